@@ -1,0 +1,69 @@
+// How a byte is laid out on the wire.
+
+must only panic explicitly
+
+// The names give the data bits, the parity and the stop bits. A second stop bit looks like an idle
+// line, so it needs no format of its own.
+pub table Format | label: Str | frame_bits: Int {
+  eight_none     | "8N1"      | 10
+  seven_even     | "7E1"      | 10
+  seven_odd      | "7O1"      | 10
+  eight_even     | "8E1"      | 11
+  eight_odd      | "8O1"      | 11
+}
+
+// The ten levels that follow a start bit, with the earliest in bit 0. A format with a frame of ten
+// bits ignores the last, which may be the next character's start bit.
+pub type Levels = u16 where it < 1 << 10
+
+// What one frame turned out to be. A damaged character has the data bits as they were read.
+pub type Character = byte(u8) | parity_error(u8) | framing_error(u8) | line_break
+
+// Returns the levels that carry a byte. A format with seven data bits leaves out the top bit.
+pub fn Format.encode(self, byte: u8) -> Levels {
+  claim @decode(result) == :byte(byte & @data_mask())
+
+  data = u16(byte & @data_mask())
+  parity = u16(data.count_ones() & 1)
+  match self {
+    :eight_none => 0x300 | data
+    :seven_even => 0x300 | parity << 7 | data
+    :seven_odd => 0x300 | (parity ^ 1) << 7 | data
+    :eight_even => 0x200 | parity << 8 | data
+    :eight_odd => 0x200 | (parity ^ 1) << 8 | data
+  }
+}
+
+pub fn Format.decode(self, levels: Levels) -> Character {
+  data = u8.wrap(levels) & @data_mask()
+  if levels == 0 { return :line_break }
+  if not @has_stop_bit(levels) { return :framing_error(data) }
+  if @has_parity(levels) { :byte(data) } else { :parity_error(data) }
+}
+
+// Whether the levels are a correctly framed character in this format.
+pub fn Format.fits(self, levels: Levels) -> Bool {
+  claim result == (@decode(levels) is :byte(_))
+
+  @has_stop_bit(levels) and @has_parity(levels)
+}
+
+fn Format.data_mask(self) -> u8 {
+  if self is :seven_even | :seven_odd { 0x7f } else { 0xff }
+}
+
+fn Format.has_stop_bit(self, levels: Levels) -> Bool {
+  levels & (if @frame_bits == 10 { 0x100 } else { 0x200 }) != 0
+}
+
+fn Format.has_parity(self, levels: Levels) -> Bool {
+  match self {
+    :eight_none => true
+    :seven_even => is_even(levels & 0xff)
+    :seven_odd => not is_even(levels & 0xff)
+    :eight_even => is_even(levels & 0x1ff)
+    :eight_odd => not is_even(levels & 0x1ff)
+  }
+}
+
+fn is_even(bits: u16) -> Bool { bits.count_ones() & 1 == 0 }
