@@ -8,10 +8,6 @@ pub module
 import random
 import ./src/format
 
-pub type Character = format.Character
-
-pub type Levels = format.Levels
-
 pub type Format = format.Format
 
 pub type TicksPerBit = F64 where 1.0 <= it <= 1e12

@@ -20,7 +20,7 @@ pub type Levels = u16 where it < 1 << 10
 pub type Character = byte(u8) | parity_error(u8) | framing_error(u8) | line_break
 
 // Returns the levels that carry a byte. A format with seven data bits leaves out the top bit.
-pub fn Format.encode(self, byte: u8) -> Levels {
+internal fn Format.encode(self, byte: u8) -> Levels {
   claim @decode(result) == :byte(byte & @data_mask())
 
   data = u16(byte & @data_mask())
@@ -34,7 +34,7 @@ pub fn Format.encode(self, byte: u8) -> Levels {
   }
 }
 
-pub fn Format.decode(self, levels: Levels) -> Character {
+internal fn Format.decode(self, levels: Levels) -> Character {
   data = u8.wrap(levels) & @data_mask()
   if levels == 0 { return :line_break }
   if not @has_stop_bit(levels) { return :framing_error(data) }
@@ -42,7 +42,7 @@ pub fn Format.decode(self, levels: Levels) -> Character {
 }
 
 // Whether the levels are a correctly framed character in this format.
-pub fn Format.fits(self, levels: Levels) -> Bool {
+internal fn Format.fits(self, levels: Levels) -> Bool {
   claim result == (@decode(levels) is :byte(_))
 
   @has_stop_bit(levels) and @has_parity(levels)

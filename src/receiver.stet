@@ -1,0 +1,166 @@
+// Turns one line's pulses into frames, at a given speed.
+//
+// It's told how long the line stayed at each level, and so works only at edges, and not at each
+// tick. It doesn't know the format: it reads ten levels after each start bit, which is enough for
+// any of them.
+
+must only panic explicitly
+
+import ./clock { BitClock, Period, Ticks, longest_period, longest_pulse, tick }
+import ./format { Levels }
+
+pub data Frame {
+  levels: Levels,
+  // Every edge came close to where the bit clock expected one.
+  is_steady: Bool,
+  // The line was high for longer than it can be inside a frame, so this began at a real start bit.
+  follows_idle: Bool,
+}
+
+// The start bit, and the ten levels after it.
+const samples_per_frame = 11
+
+// A frame that's being read. Its times count from its start edge.
+type Reading {
+  now: Time = 0,
+  next_sample: Time,
+  sample_count: Int = 0,
+  // The samples after the start bit. Each comes in at the top, and pushes the others down.
+  levels: Levels = 0,
+  // The latest falling edge, which measures the console's clock. A rising one would add the
+  // difference between the wire's rise and fall times.
+  bits_to_last_fall: Int = 0,
+  last_fall: Time = 0,
+  has_edge_since_sample: Bool = false,
+  is_steady: Bool = true,
+  follows_idle: Bool,
+} where 0 <= sample_count < samples_per_frame and 0 <= bits_to_last_fall <= 10
+  // Each bit adds a period, and its edge at most a quarter more, so every frame comes to an end.
+  claim @now <= @next_sample
+  claim @next_sample <= (5 * @sample_count + 2 + Int(@has_edge_since_sample)) * (longest_period / 4)
+
+type Time = Int where 0 <= it <= longest_pulse * tick
+
+pub type Receiver {
+  pub readonly clock: BitClock,
+  // The level that's winning the vote, and how long it has been winning.
+  pub readonly is_high: Bool,
+  level_age: Ticks = 0,
+  // How far the other level is ahead in the ticks since it appeared.
+  lead: Ticks = 0,
+  reading: Reading? = none,
+}
+
+pub fn Receiver.new(period: Period, is_high: Bool) -> Receiver {
+  Receiver { clock: BitClock(period), is_high }
+}
+
+// Takes the news that the line was at one level for some ticks, and returns the frame that this
+// completes. One level can complete two frames only if the second is a break, so the call stops at
+// the first frame, and leaves in `ticks` what it hasn't used.
+pub fn Receiver.hold(edit self, is_high: Bool, edit ticks: Ticks) -> Frame? {
+  if is_high != @is_high {
+    // Each tick is a vote. The other level takes over once it leads by the margin, which delays
+    // all clean edges equally, and ignores any shorter spike.
+    needed = max(@margin() - @lead, 1)
+    votes = min(ticks, needed)
+    ticks -= votes
+    finished = @pass(votes)
+    if votes < needed {
+      @lead += votes
+      return finished
+    }
+
+    @lead = 0
+    cut_short = @flip()
+    if (finished else cut_short) is some(frame) { return frame }
+  }
+
+  @lead = max(@lead - ticks, 0)
+  @pass(replace(edit ticks, 0))
+}
+
+// How long the line can stay at this level before the receiver may have a frame to hand over, or
+// none if it never will.
+pub fn Receiver.ticks_to_frame(self, is_high: Bool) -> Ticks? {
+  reading = @reading
+    else return if @is_high and not is_high { 10 * @clock.period / tick } else { none }
+
+  last_sample = reading.next_sample + (samples_per_frame - 1 - reading.sample_count) * @clock.period
+  ((last_sample - reading.now) / tick + 1).clamp(1, longest_pulse)
+}
+
+// The lead that wins a vote, which is a third of a bit.
+fn Receiver.margin(self) -> Ticks { @clock.nominal / (3 * tick) }
+
+// Lets time pass at the voted level, and samples the middle of each bit that goes by.
+fn Receiver.pass(edit self, ticks: Ticks) -> Frame? {
+  @level_age = min(@level_age + ticks, longest_pulse)
+  edit reading = @reading else return none
+
+  end = reading.now + ticks * tick
+  while reading.next_sample < end {
+    if reading.sample_count == 0 and @is_high {
+      @reading = none  // That was too short for a start bit.
+      return none
+    }
+
+    if reading.sample_count == samples_per_frame - 1 { return @finish(last_is_high: @is_high) }
+    reading.levels = reading.levels >> 1 | u16(@is_high) << 9
+    reading.sample_count += 1
+    reading.has_edge_since_sample = false
+    reading.next_sample += @clock.period
+  }
+
+  reading.now = end
+  none
+}
+
+// Handles an edge of the voted level.
+fn Receiver.flip(edit self) -> Frame? {
+  @is_high = not @is_high
+  age = replace(edit @level_age, 0)
+  period = @clock.period
+
+  if edit @reading is some(reading) {
+    // A fall after ten samples starts the next character, so this one had a frame of ten bits.
+    if @is_high or 0 < reading.sample_count < samples_per_frame - 1 {
+      reading.align(period, is_fall: not @is_high)
+      return none
+    }
+  }
+
+  if @is_high { return none }
+  is_complete = @reading?.sample_count == samples_per_frame - 1
+  finished = if is_complete { @finish(last_is_high: false) } else { none }
+  @reading = Reading { next_sample: period / 2, follows_idle: age * tick >= 9 * period }
+  finished
+}
+
+// Moves the sampling point halfway to where an edge says that it should be.
+fn Reading.align(edit self, period: Period, is_fall: Bool) {
+  // If each edge moved it, a fast square wave could put the next sample off forever.
+  if replace(edit @has_edge_since_sample, true) {
+    @is_steady = false
+    return
+  }
+
+  lateness = @now - (@next_sample - period / 2)
+  if lateness.abs() > period * 5 / 16 { @is_steady = false }
+  @next_sample += lateness / 2
+  if is_fall {
+    @bits_to_last_fall = @sample_count
+    @last_fall = @now
+  }
+}
+
+fn Receiver.finish(edit self, last_is_high: Bool) -> Frame? {
+  reading = try @reading.take()
+  levels = reading.levels >> 1 | u16(last_is_high) << 9
+  has_stop_bit = levels >> 8 != 0
+  if reading.is_steady and has_stop_bit {
+    @clock.follow(reading.bits_to_last_fall, reading.last_fall)
+  }
+
+  Frame { levels, is_steady: reading.is_steady, follows_idle: reading.follows_idle }
+}

@@ -1,0 +1,45 @@
+// Helpers for the tests of several modules.
+import ./clock { Period, tick }
+import ./format { Character, Format }
+import ../simulation { Device }
+
+pub const banner = "\r\nUser Access Verification\r\n\r\nUsername: "
+
+pub data Pulse { is_high: Bool, ticks: Int }
+
+// Returns the samples of a console that says something, with an idle line before and after it.
+pub fn spoken(
+  bytes: [u8],
+  ticks_per_bit: F64,
+  format: Format = :eight_none,
+  gap: Size = 0,
+) -> List<Bool> {
+  var device = Device(ticks_per_bit, format)
+  device.pause(12)
+  device.say(bytes, gap)
+  device.pause(12)
+  device.record()
+}
+
+pub fn pulses_of(samples: [Bool]) -> List<Pulse> {
+  var pulses = List<Pulse>()
+  for is_high in samples {
+    if edit pulses.last() is some(pulse) and pulse.is_high == is_high {
+      pulse.ticks += 1
+    } else {
+      pulses.push(Pulse { is_high, ticks: 1 })
+    }
+  }
+
+  pulses
+}
+
+pub fn period_of(ticks_per_bit: F64) -> Period {
+  (ticks_per_bit * F64(tick)).to_int() else panic("a test's speed is a number")
+}
+
+pub fn is_near(period: Period, ticks_per_bit: F64, percent: F64) -> Bool {
+  (F64(period) / F64(tick) / ticks_per_bit - 1.0).abs() * 100.0 <= percent
+}
+
+pub fn characters_of(bytes: [u8]) -> List<Character> { bytes.map(byte => Character.byte(byte)) }
