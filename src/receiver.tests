@@ -1,5 +1,6 @@
 import ./format { Character, Format }
-import ./wire { Pulse, banner, characters_of, is_near, period_of, pulses_of, spoken }
+import ./history { Pulse }
+import ./wire { banner, characters_of, is_near, period_of, pulses_of, spoken }
 import ../simulation { Device, add_noise, add_spikes }
 
 fn Receiver.frames(edit self, pulses: [Pulse]) -> List<Frame> {

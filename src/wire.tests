@@ -1,11 +1,10 @@
 // Helpers for the tests of several modules.
+import ./history { Pulse }
 import ./clock { Period, tick }
 import ./format { Character, Format }
 import ../simulation { Device }
 
 pub const banner = "\r\nUser Access Verification\r\n\r\nUsername: "
-
-pub data Pulse { is_high: Bool, ticks: Int }
 
 // Returns the samples of a console that says something, with an idle line before and after it.
 pub fn spoken(
