@@ -1,0 +1,101 @@
+// What a run of frames says about a line's format, and whether that's enough to go on.
+
+must only panic explicitly
+
+import ./format { Format, Levels }
+
+// Hum and other square waves frame correctly too, but as the same character over and over.
+const least_variety = 4
+
+// Every 7E1 or 7O1 character is also valid 8N1. The chance that this many different bytes of eight
+// bits have the same parity is 1 in 2,048.
+const seven_bit_variety = 12
+
+pub type Evidence {
+  // For each format, whether it's still possible.
+  possible: [Bool; 5] = [true; 5],
+  // How many of the frames were telling.
+  pub readonly count: Size = 0,
+  // A bit for each value of their low six bits.
+  seen: u64 = 0,
+  has_top_bit: Bool = false,
+  // The telling frames themselves.
+  pub readonly witnesses: ProofOnly<List<Levels>> = proof_only([]),
+}
+  claim @witnesses.size == @count
+  claim every format: Format {
+    if @allows(format) {
+      every levels in @witnesses { format.fits(levels) }
+    }
+  }
+
+pub fn Evidence.new() -> Evidence {
+  claim result.count == 0
+
+  Evidence {}
+}
+
+pub fn Evidence.allows(self, format: Format) -> Bool { @possible[Int(format)] }
+
+// Whether some format fits this frame as well as all those before it.
+pub fn Evidence.admits(self, levels: Levels) -> Bool {
+  Format.all.any(format => format.fits(levels) and (@allows(format) or is_one_pulse(levels)))
+}
+
+pub fn Evidence.add(edit self, levels: Levels) {
+  claim @witnesses == old @witnesses or @witnesses == old @witnesses + [levels]
+
+  // Plugging in a cable can make such a frame, so it mustn't rule out the real format.
+  if is_one_pulse(levels) { return }
+
+  @possible = [
+    @allows(:eight_none) and Format.eight_none.fits(levels),
+    @allows(:seven_even) and Format.seven_even.fits(levels),
+    @allows(:seven_odd) and Format.seven_odd.fits(levels),
+    @allows(:eight_even) and Format.eight_even.fits(levels),
+    @allows(:eight_odd) and Format.eight_odd.fits(levels),
+  ]
+
+  if not has_single_bit(levels) { return }
+  @count += 1
+  @witnesses = proof_only(@witnesses + [levels])
+  @seen |= 1 << (levels & 63)
+  @has_top_bit = @has_top_bit or levels & 0x80 != 0
+}
+
+// Returns the format, once there have been enough telling frames and they leave no real doubt.
+pub fn Evidence.verdict(self, enough: Size) -> Format? {
+  claim if result is some(format) {
+    @witnesses.size >= enough and every levels in @witnesses { format.decode(levels) is :byte(_) }
+  }
+
+  variety = @seen.count_ones()
+  if @count < enough or variety < least_variety { return none }
+
+  if @seven_bit_format() is some(format) {
+    // Without a top bit, this could as well be ASCII in 8N1 that has had one parity so far.
+    return if variety >= seven_bit_variety and @has_top_bit { format } else { none }
+  }
+
+  // A ten-bit format that's left with no seven-bit one has seen both parities, which rules out the
+  // eleven-bit ones. So just one of these is possible.
+  if @allows(:eight_none) { return :eight_none }
+  if @allows(:eight_even) { return :eight_even }
+  if @allows(:eight_odd) { :eight_odd } else { none }
+}
+
+pub fn Evidence.seven_bit_format(self) -> Format? {
+  if @allows(:seven_even) { :seven_even } else if @allows(:seven_odd) { :seven_odd } else { none }
+}
+
+// Has a bit for each data bit that's high and is followed by a low one.
+pub fn falls_in(levels: Levels) -> u8 { u8.wrap(levels & ~(levels >> 1)) }
+
+// A frame is telling if it has more than one low pulse, and some pulse of a single bit. A spike
+// fails the first test, and a character that's read at a multiple of its speed fails the second.
+fn is_one_pulse(levels: Levels) -> Bool { falls_in(levels) == 0 }
+
+fn has_single_bit(levels: Levels) -> Bool {
+  edges = (levels ^ (levels << 1)) & 0x1ff
+  edges & (edges << 1 | 1) != 0
+}
