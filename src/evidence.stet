@@ -88,12 +88,9 @@ pub fn Evidence.seven_bit_format(self) -> Format? {
   if @allows(:seven_even) { :seven_even } else if @allows(:seven_odd) { :seven_odd } else { none }
 }
 
-// Has a bit for each data bit that's high and is followed by a low one.
-pub fn falls_in(levels: Levels) -> u8 { u8.wrap(levels & ~(levels >> 1)) }
-
 // A frame is telling if it has more than one low pulse, and some pulse of a single bit. A spike
 // fails the first test, and a character that's read at a multiple of its speed fails the second.
-fn is_one_pulse(levels: Levels) -> Bool { falls_in(levels) == 0 }
+fn is_one_pulse(levels: Levels) -> Bool { levels & ~(levels >> 1) & 0xff == 0 }
 
 fn has_single_bit(levels: Levels) -> Bool {
   edges = (levels ^ (levels << 1)) & 0x1ff

@@ -13,8 +13,6 @@ pub data Frame {
   levels: Levels,
   // Every edge came close to where the bit clock expected one.
   is_steady: Bool,
-  // The line was high for longer than it can be inside a frame, so this began at a real start bit.
-  follows_idle: Bool,
 }
 
 // The start bit, and the ten levels after it.
@@ -33,7 +31,6 @@ type Reading {
   last_fall: Time = 0,
   has_edge_since_sample: Bool = false,
   is_steady: Bool = true,
-  follows_idle: Bool,
 } where 0 <= sample_count < samples_per_frame and 0 <= bits_to_last_fall <= 10
   // Each bit adds a period, and its edge at most a quarter more, so every frame comes to an end.
   claim @now <= @next_sample
@@ -43,17 +40,15 @@ type Time = Int where 0 <= it <= longest_pulse * tick
 
 pub type Receiver {
   pub readonly clock: BitClock,
-  // The level that's winning the vote, and how long it has been winning.
-  pub readonly is_high: Bool,
-  level_age: Ticks = 0,
+  // The level that's winning the vote.
+  pub readonly is_high: Bool = true,
   // How far the other level is ahead in the ticks since it appeared.
   lead: Ticks = 0,
   reading: Reading? = none,
 }
 
-pub fn Receiver.new(period: Period, is_high: Bool) -> Receiver {
-  Receiver { clock: BitClock(period), is_high }
-}
+// The line has to be between frames.
+pub fn Receiver.new(period: Period) -> Receiver { Receiver { clock: BitClock(period) } }
 
 // Takes the news that the line was at one level for some ticks, and returns the frame that this
 // completes. One level can complete two frames only if the second is a break, so the call stops at
@@ -95,7 +90,6 @@ fn Receiver.margin(self) -> Ticks { @clock.nominal / (3 * tick) }
 
 // Lets time pass at the voted level, and samples the middle of each bit that goes by.
 fn Receiver.pass(edit self, ticks: Ticks) -> Frame? {
-  @level_age = min(@level_age + ticks, longest_pulse)
   edit reading = @reading else return none
 
   end = reading.now + ticks * tick
@@ -119,7 +113,6 @@ fn Receiver.pass(edit self, ticks: Ticks) -> Frame? {
 // Handles an edge of the voted level.
 fn Receiver.flip(edit self) -> Frame? {
   @is_high = not @is_high
-  age = replace(edit @level_age, 0)
   period = @clock.period
 
   if edit @reading is some(reading) {
@@ -133,7 +126,7 @@ fn Receiver.flip(edit self) -> Frame? {
   if @is_high { return none }
   is_complete = @reading?.sample_count == samples_per_frame - 1
   finished = if is_complete { @finish(last_is_high: false) } else { none }
-  @reading = Reading { next_sample: period / 2, follows_idle: age * tick >= 9 * period }
+  @reading = Reading { next_sample: period / 2 }
   finished
 }
 
@@ -162,5 +155,5 @@ fn Receiver.finish(edit self, last_is_high: Bool) -> Frame? {
     @clock.follow(reading.bits_to_last_fall, reading.last_fall)
   }
 
-  Frame { levels, is_steady: reading.is_steady, follows_idle: reading.follows_idle }
+  Frame { levels, is_steady: reading.is_steady }
 }

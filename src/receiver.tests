@@ -16,7 +16,7 @@ fn Receiver.frames(edit self, pulses: [Pulse]) -> List<Frame> {
 }
 
 fn frames_of(samples: [Bool], ticks_per_bit: F64) -> List<Frame> {
-  var receiver = Receiver(period_of(ticks_per_bit), true)
+  var receiver = Receiver(period_of(ticks_per_bit))
   receiver.frames(pulses_of(samples))
 }
 
@@ -44,7 +44,7 @@ test "every byte is read from a clock that's 4% off, and the clock is learned" {
   real = speed * each(0.96, 1.04)
   bytes = List.filled_by(256, i => u8(i))
 
-  var receiver = Receiver(period_of(speed), true)
+  var receiver = Receiver(period_of(speed))
   frames = receiver.frames(pulses_of(spoken(bytes, real, format)))
   expect frames.map(frame => format.decode(frame.levels)) == characters_of(bytes)
   expect is_near(receiver.clock.period, real, percent: 1.0)
@@ -77,13 +77,13 @@ test "a break is one frame however long it lasts, and may cut a character short"
   expect decoded(levels("1" + "011" + "0".repeat(30)), 16.0) == [:framing_error(3)]
 }
 
-test "a frame says whether it followed an idle line, and whether its edges were on time" {
-  expect frames_of(spoken("ab", 16.0), 16.0).map(frame => frame.follows_idle) == [true, false]
+test "a frame says whether its edges were on time" {
+  expect frames_of(spoken("U", 16.0), 16.0)[0].is_steady
   expect not frames_of(spoken("U", 24.0), 16.0)[0].is_steady
 }
 
 test "a fast square wave can't hold a frame open" {
-  var receiver = Receiver(period_of(8.9), true)
+  var receiver = Receiver(period_of(8.9))
   start = [Pulse { is_high: false, ticks: 9 }]
   wave = List.filled_by(100, i => Pulse { is_high: i % 2 == 0, ticks: 2 })
   frames = receiver.frames(start + wave)
@@ -96,7 +96,7 @@ test "whole pulses give the same frames as single ticks" (lengths: List<Length>)
   pulses = List.filled_by(lengths.size, i => Pulse { is_high: i % 2 == 0, ticks: lengths[i] })
   ticks = pulses.flat_map(pulse => List.filled(pulse.ticks, Pulse { ..pulse, ticks: 1 }))
 
-  var by_pulse = Receiver(period_of(9.3), true), by_tick = Receiver(period_of(9.3), true)
+  var by_pulse = Receiver(period_of(9.3)), by_tick = Receiver(period_of(9.3))
   expect by_pulse.frames(pulses) == by_tick.frames(ticks)
   expect by_pulse == by_tick
 }

@@ -1,0 +1,124 @@
+// Looks for a line's speed and format. It guesses a speed from the latest pulses, and then tries to
+// read the line at that speed, beginning with the pulses that have already gone by.
+
+must only panic explicitly
+
+import ./alignment { Alignment }
+import ./clock { Period, Ticks }
+import ./format { Format }
+import ./history { History, Pulse }
+import ./inbox { Inbox }
+import ./receiver { Receiver }
+import ./trial { Trial }
+
+// Old pulses are read a few at a time, so that no single tick takes long. This is more than can
+// arrive in a tick, so the search catches up before the history drops one that it needs.
+const pulses_per_step = 4
+
+// A guess is left alone once it has this many telling frames, for as long as frames keep coming.
+const promising_frames = 4
+const most_pulses_between_frames = 32
+
+// A new guess has to differ from the old by more than one part in this many to be worth a retrial.
+const guess_resolution = 64
+
+pub type Search { attempt: Attempt? = none, pub readonly trial: Trial }
+
+type Attempt {
+  guess: Period,
+  alignment: Alignment = Alignment(),
+  // There's none until a start bit has been found.
+  receiver: Receiver? = none,
+  // The age of the pulse that's being read, and how much of it has been.
+  backlog: Size,
+  ticks_read: Ticks = 0,
+  pulses_since_frame: Size = 0,
+}
+
+// What a search found. The receiver is up to date with the line, and may be partway through a
+// frame.
+pub data Finding { format: Format, receiver: Receiver }
+
+pub fn Search.new() -> Search { Search { trial: Trial() } }
+
+pub fn Search.reset(edit self) {
+  @attempt = none
+  @trial.restart()
+}
+
+// Reads some of what the history has gained.
+pub fn Search.step(edit self, history: History) {
+  edit attempt = @attempt else return
+  for _ in 0..pulses_per_step {
+    if attempt.backlog > history.size() { panic("the search keeps up with the history") }
+    pulse = history.back(attempt.backlog)
+    attempt.read(pulse, edit @trial)
+    if attempt.backlog == 0 { return }
+
+    attempt.backlog -= 1
+    attempt.end_pulse(pulse)
+  }
+}
+
+// Reads the part of a pulse that hasn't been read yet.
+fn Attempt.read(edit self, pulse: Pulse, edit trial: Trial) {
+  var ticks: Ticks = Ticks.of(pulse.ticks - @ticks_read) else panic("a pulse never gets shorter")
+  @ticks_read = pulse.ticks
+  while ticks > 0 {
+    edit receiver = @receiver else return
+    frame = receiver.hold(pulse.is_high, edit ticks) else continue
+    @pulses_since_frame = 0
+    if not trial.observe(frame) { @receiver = none }
+  }
+}
+
+fn Attempt.end_pulse(edit self, pulse: Pulse) {
+  @ticks_read = 0
+  @alignment.observe(pulse, @guess)
+  if @receiver is none and pulse.is_high and @alignment.expects_start() {
+    @receiver = Receiver(@guess)
+  }
+}
+
+// Takes the news that the history's current pulse has just begun, and reconsiders the guess.
+pub fn Search.note_edge(edit self, history: History) {
+  if edit @attempt is some(attempt) {
+    is_behind = attempt.backlog > 0
+    attempt.backlog += 1
+    attempt.pulses_since_frame += 1
+    is_promising = @trial.evidence.count >= promising_frames
+      and attempt.pulses_since_frame <= most_pulses_between_frames
+    if is_behind or is_promising { return }
+  }
+
+  current = @attempt?.guess
+  guess = history.improve(current) else return
+  if current is some(period) and (guess - period).abs() <= period / guess_resolution { return }
+
+  @attempt = Attempt { guess, backlog: history.size() }
+  @trial.restart()
+}
+
+// Returns the speed and the format, once enough characters have framed correctly.
+pub fn Search.finding(self, enough: Size) -> Finding? {
+  claim if result is some(found) {
+    @trial.evidence.witnesses.size >= enough
+      and every levels in @trial.evidence.witnesses { found.format.decode(levels) is :byte(_) }
+  }
+
+  attempt = try @attempt
+  if attempt.backlog > 0 { return none }
+  Finding { format: try @trial.evidence.verdict(enough), receiver: try attempt.receiver }
+}
+
+// Ends the search, and hands over the characters that it held.
+pub fn Search.deliver(edit self, format: Format, edit inbox: Inbox) {
+  @trial.deliver(format, edit inbox)
+  @attempt = none
+}
+
+// How soon the search needs another step, if the line stays at this level.
+pub fn Search.ticks_to_step(self, is_high: Bool) -> Ticks? {
+  attempt = try @attempt
+  if attempt.backlog > 0 { 1 } else { (try attempt.receiver).ticks_to_frame(is_high) }
+}
