@@ -29,6 +29,10 @@ pub type Evidence {
     }
   }
 
+// A format, with the frames that showed it. Only this module can make one.
+pub type Verdict { pub readonly format: Format, pub readonly witnesses: ProofOnly<List<Levels>> }
+  claim every levels in @witnesses { @format.decode(levels) is :byte(_) }
+
 pub fn Evidence.new() -> Evidence {
   claim result.count == 0
 
@@ -64,13 +68,18 @@ pub fn Evidence.add(edit self, levels: Levels) {
 }
 
 // Returns the format, once there have been enough telling frames and they leave no real doubt.
-pub fn Evidence.verdict(self, enough: Size) -> Format? {
-  claim if result is some(format) {
-    @witnesses.size >= enough and every levels in @witnesses { format.decode(levels) is :byte(_) }
+pub fn Evidence.verdict(self, enough: Size) -> Verdict? {
+  claim if result is some(verdict) {
+    verdict.witnesses == @witnesses and @witnesses.size >= enough
   }
 
+  if @count < enough { return none }
+  Verdict { format: try @clear_format(), witnesses: @witnesses }
+}
+
+fn Evidence.clear_format(self) -> Format? {
   variety = @seen.count_ones()
-  if @count < enough or variety < least_variety { return none }
+  if variety < least_variety { return none }
 
   if @seven_bit_format() is some(format) {
     // Without a top bit, this could as well be ASCII in 8N1 that has had one parity so far.

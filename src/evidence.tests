@@ -8,12 +8,12 @@ fn evidence_of(bytes: [u8], format: Format) -> Evidence {
 
 test "ordinary text gives its format away" {
   format = each(Format.all)
-  expect evidence_of(banner, format).verdict(8) == format
+  expect evidence_of(banner, format).verdict(8)?.format == format
 }
 
 test "there's no verdict before enough characters" {
   expect evidence_of("login: ", :eight_none).verdict(8) is none
-  expect evidence_of("login: a", :eight_none).verdict(8) == :eight_none
+  expect evidence_of("login: a", :eight_none).verdict(8)?.format == :eight_none
 }
 
 test "a few characters over and over are never enough" {
@@ -23,9 +23,9 @@ test "a few characters over and over are never enough" {
 test "ASCII that happens to have one parity waits for a character that settles it" {
   odd = "abdghkmnsuvy12478"
   expect evidence_of(odd, :eight_none).verdict(8) is none
-  expect evidence_of(odd + "c", :eight_none).verdict(8) == :eight_none
-  expect evidence_of(odd + "c", :seven_odd).verdict(8) == :seven_odd
-  expect evidence_of(odd + "c", :eight_even).verdict(8) == :eight_even
+  expect evidence_of(odd + "c", :eight_none).verdict(8)?.format == :eight_none
+  expect evidence_of(odd + "c", :seven_odd).verdict(8)?.format == :seven_odd
+  expect evidence_of(odd + "c", :eight_even).verdict(8)?.format == :eight_even
 }
 
 test "a spike that reads as a character neither counts nor changes the verdict" {
@@ -35,7 +35,7 @@ test "a spike that reads as a character neither counts nor changes the verdict" 
   spike: Levels = each(0x3ff, 0x3fe, 0x3f0)
   expect evidence.admits(spike)
   evidence.add(spike)
-  expect evidence.count == count and evidence.verdict(8) == format
+  expect evidence.count == count and evidence.verdict(8)?.format == format
 }
 
 test "a break, or a frame with the other parity, isn't admitted" {
@@ -48,7 +48,7 @@ type Ascii = u8 where it < 128
 
 test "ASCII is never given the wrong format" (text: List<Ascii>) {
   format = each(Format.all)
-  verdict = evidence_of(text.map(byte => u8(byte)), format).verdict(4)
+  verdict = evidence_of(text.map(byte => u8(byte)), format).verdict(4)?.format
   expect verdict is none or verdict == format
 }
 

@@ -5,6 +5,7 @@ must only panic explicitly
 
 import ./alignment { Alignment }
 import ./clock { Period, Ticks }
+import ./evidence { Verdict }
 import ./format { Format }
 import ./history { History, Pulse }
 import ./inbox { Inbox }
@@ -37,7 +38,7 @@ type Attempt {
 
 // What a search found. The receiver is up to date with the line, and may be partway through a
 // frame.
-pub data Finding { format: Format, receiver: Receiver }
+pub data Finding { verdict: Verdict, receiver: Receiver }
 
 pub fn Search.new() -> Search { Search { trial: Trial() } }
 
@@ -102,13 +103,12 @@ pub fn Search.note_edge(edit self, history: History) {
 // Returns the speed and the format, once enough characters have framed correctly.
 pub fn Search.finding(self, enough: Size) -> Finding? {
   claim if result is some(found) {
-    @trial.evidence.witnesses.size >= enough
-      and every levels in @trial.evidence.witnesses { found.format.decode(levels) is :byte(_) }
+    found.verdict.witnesses == @trial.evidence.witnesses and found.verdict.witnesses.size >= enough
   }
 
   attempt = try @attempt
   if attempt.backlog > 0 { return none }
-  Finding { format: try @trial.evidence.verdict(enough), receiver: try attempt.receiver }
+  Finding { verdict: try @trial.evidence.verdict(enough), receiver: try attempt.receiver }
 }
 
 // Ends the search, and hands over the characters that it held.

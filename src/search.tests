@@ -18,7 +18,7 @@ fn search_in(samples: [Bool]) -> Outcome {
   }
 
   finding = search.finding(8)
-  if finding is some(found) { search.deliver(found.format, edit inbox) }
+  if finding is some(found) { search.deliver(found.verdict.format, edit inbox) }
 
   var characters = List<Character>()
   while inbox.next() is some(delivery) {
@@ -33,7 +33,7 @@ test "the speed and the format are found, and no character is missed" {
   speed = each(8.0, 8.68, 52.08)
   outcome = search_in(spoken(banner, speed, format, gap: each(0, 2)))
   expect outcome.finding is some(found)
-    and found.format == format
+    and found.verdict.format == format
     and is_near(found.receiver.clock.period, speed, percent: 1.0)
   expect outcome.characters == characters_of(banner)
 }
@@ -48,7 +48,7 @@ test "joining in the middle of a character gives only real characters" {
   text = "abcdefghijklmnopqrstuvwxyz, and then some more words"
   format = each(Format.eight_none, Format.seven_even, Format.eight_odd)
   outcome = search_in(spoken(text, 10.0, format)[120 + 10 * each(0..20)..])
-  expect outcome.finding?.format == format
+  expect outcome.finding?.verdict.format == format
   expect outcome.characters == characters_of(text.last_bytes(outcome.characters.size))
 }
 

@@ -1,0 +1,88 @@
+import ./wire { banner, pulses_of, spoken }
+import ../simulation { Device }
+
+fn listener(capacity: Size = 1000) -> Listener { Listener(960_000, 8, capacity) }
+
+// Calls the listener only at edges and when it asks, as the driver does.
+fn Listener.hear(edit self, samples: [Bool]) {
+  for pulse in pulses_of(samples) {
+    if pulse.is_high != @history.current.is_high { @flip() }
+    var left = pulse.ticks
+    while left > 0 {
+      ticks = min(left, @ticks_to_wake() else left)
+      @hold(ticks)
+      left -= ticks
+    }
+  }
+}
+
+// Returns the events as text, with all but the bytes in angle brackets.
+fn Listener.transcript(edit self) -> Text {
+  var text = ""
+  while @next() is some(event) {
+    match event {
+      :byte(byte) => text.push_char(Char(byte))
+      :adopted(settings) => text.add("<{settings}>")
+      else => text.add("<{event}>")
+    }
+  }
+
+  text
+}
+
+fn levels(pattern: Str) -> List<Bool> {
+  var device = Device(100.0, :eight_none)
+  device.say_levels(pattern)
+  device.record()
+}
+
+test "the settings are announced, and then everything that the console said" {
+  format = each(Format.all)
+  var line = listener()
+  line.hear(spoken(banner, 100.0, format))
+  expect line.transcript() == "<9600 {format.label}>{banner}"
+  expect line.ticks_to_wake() is none
+}
+
+test "nothing comes out until enough characters have framed, however slowly they come" {
+  var line = Listener(960_000, each(4, 8, 20), 100)
+  text = "acegikmoqsuwyACEGIKM".first_bytes(line.characters_to_adopt)
+  for byte in text.bytes {
+    expect line.settings() is none and line.timing() is none and line.next() is none
+    line.hear(spoken([byte], 100.0))
+  }
+
+  expect line.transcript() == "<9600 8N1>{text}"
+}
+
+test "line errors come out in their places" {
+  var line = listener()
+  line.hear(spoken(banner, 100.0, :eight_even))
+  _ = line.transcript()
+
+  line.hear(spoken("a", 100.0, :eight_odd))
+  line.hear(spoken("b", 100.0, :eight_even))
+  line.hear(levels("0" + "10000010" + "0" + "0" + "111"))
+  line.hear(spoken("c", 100.0, :eight_even))
+  line.hear(levels("0".repeat(40) + "111"))
+  expect line.transcript() == "<parity_error(97)>b<framing_error(65)>c<line_break>"
+}
+
+test "what doesn't fit is counted, both at adoption and after it" {
+  var line = listener(capacity: 5)
+  line.hear(spoken("Password: secret", 100.0))
+  expect line.transcript() == "<9600 8N1>Passw<lost(11)>"
+  line.hear(spoken("1234567", 100.0))
+  expect line.transcript() == "12345<lost(2)>"
+  expect line.inbox.lost == 13
+}
+
+test "forgetting keeps what was decoded, and doesn't decode it again" {
+  var line = listener()
+  line.hear(spoken(banner, 100.0))
+  expect line.next() is :adopted(_)
+  line.forget()
+  expect line.settings() is none
+  line.hear(spoken("Password: ", 100.0))
+  expect line.transcript() == "{banner}<9600 8N1>Password: "
+}
