@@ -1,0 +1,98 @@
+// The sending half of one line.
+
+must only panic explicitly
+
+import ./clock { Ticks, tick }
+import ./format { Levels }
+import ./listener { Timing }
+import ./ring { Ring }
+
+pub type Transmitter {
+  pub readonly queue: Ring<u8>,
+  pub readonly sending: Sending? = none,
+  // The part of a tick that's owed to the next bit, so that rounding doesn't add up.
+  carry: Int = tick / 2,
+} where 0 <= carry < tick
+
+// The character that's on the wire. It has its own copy of the settings, which nothing can change.
+// `bit` counts from the start bit.
+pub data Sending { timing: Timing, levels: Levels, bit: Int } where 0 <= bit <= 10
+
+pub fn Transmitter.new(capacity: Size) -> Transmitter {
+  require capacity > 0
+  claim result.sending is none
+
+  Transmitter { queue: Ring.new(capacity, 0) }
+}
+
+// Queues as many of the bytes as there's room for, and returns how many that was.
+pub fn Transmitter.enqueue(edit self, bytes: [u8]) -> Size {
+  claim @sending == old @sending
+  claim result == min(bytes.size, old @queue.capacity() - old @queue.size)
+
+  count = min(bytes.size, @queue.capacity() - @queue.size)
+  for i in 0..count {
+    invariant @queue.capacity() - @queue.size >= count - i
+
+    @queue.push(bytes[i])
+  }
+
+  count
+}
+
+// Drops the bytes that haven't begun to go out, and returns how many there were.
+pub fn Transmitter.discard(edit self) -> Size {
+  claim @sending == old @sending and @queue.size == 0 and result == old @queue.size
+
+  count = @queue.size
+  @queue.clear()
+  count
+}
+
+pub fn Transmitter.is_high(self) -> Bool {
+  sending = @sending else return true
+  sending.bit > 0 and (sending.levels >> (sending.bit - 1)) & 1 == 1
+}
+
+// Moves on to the next bit, and returns how long that lasts, or none if the line is now idle.
+// `timing` is what a new character would be sent with, or none if no speed has been adopted.
+pub fn Transmitter.step(edit self, timing: Timing?) -> Ticks? {
+  claim if old @sending is some(was) and has_more_bits(was) {
+    @sending is some(now)
+      and is_same_character(was, now)
+      and now.bit == was.bit + 1
+      and identical(@queue, old @queue)
+  } else if timing is some(current) and old @queue.size > 0 {
+    @sending
+        == Sending { timing: current, levels: current.format.encode((old @queue).at(0)), bit: 0 }
+      and @queue.size == old @queue.size - 1
+  } else {
+    @sending is none and identical(@queue, old @queue)
+  }
+
+  claim if @sending is some(now) {
+    result is some(ticks) and (ticks * tick - now.timing.period).abs() < tick
+  } else {
+    result is none
+  }
+
+  @sending = if @sending is some(sending) and sending.bit + 1 < sending.timing.format.frame_bits {
+    Sending { ..sending, bit: sending.bit + 1 }
+  } else if timing is some(current) and @queue.size > 0 {
+    Sending { timing: current, levels: current.format.encode(@queue.pop()), bit: 0 }
+  } else {
+    none
+  }
+
+  length = @carry + (try @sending).timing.period
+  @carry = length % tick
+  length / tick
+}
+
+pub spec fn has_more_bits(sending: Sending) -> Bool {
+  sending.bit < sending.timing.format.frame_bits - 1
+}
+
+pub spec fn is_same_character(was: Sending, now: Sending) -> Bool {
+  now.timing == was.timing and now.levels == was.levels
+}
