@@ -1,0 +1,21 @@
+// Sixteen lines as the bits of one word.
+
+must only panic explicitly
+
+pub const line_count = 16
+
+pub type Line = Int where 0 <= it < line_count
+
+pub fn mask_of(line: Line) -> u16 { 1 << line }
+
+pub fn has_line(word: u16, line: Line) -> Bool { (word >> line) & 1 == 1 }
+
+// Removes the lowest line from a word, and returns it.
+pub fn take_line(edit word: u16) -> Line {
+  require word != 0
+  claim word < old word
+
+  line = word.trailing_zeros()
+  word &= word - 1
+  line
+}
