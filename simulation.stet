@@ -6,6 +6,7 @@
 pub module
 
 import random
+import ./softuart { Pins, line_count }
 import ./src/format
 
 pub type Format = format.Format
@@ -104,6 +105,25 @@ fn frame_of(byte: u8, format: Format) -> List<Bool> {
 table data_bits(format: Format) -> Size {
   :seven_even or :seven_odd                => 7
   :eight_none or :eight_even or :eight_odd => 8
+}
+
+// A device on each line, wired to the driver's pins.
+pub data Rack { devices: [Device; line_count], driven: u16 = 0xffff }
+
+// Every device starts as a copy of this one.
+pub fn Rack.new(device: Device) -> Rack { Rack { devices: [device; line_count] } }
+
+pub Rack is Pins {
+  fn sample(edit self) -> u16 {
+    var word: u16 = 0
+    for line, edit device in @devices {
+      word |= u16(device.tick((@driven >> line) & 1 == 1)) << line
+    }
+
+    word
+  }
+
+  fn drive(edit self, levels: u16) { @driven = levels }
 }
 
 // Inverts each sample with some probability. The same seed gives the same noise.

@@ -1,7 +1,147 @@
-// Sixteen serial ports in software.
+// Sixteen serial ports, made from plain pins and one timer.
+//
+// Call `on_timer` at a steady rate, of at least eight ticks for each bit of the fastest console.
+// Each line finds its console's speed and format from what the console prints.
 
 pub module
 
-import ./src/format
+must only panic explicitly
 
+import ./src/alarms { Alarms }
+import ./src/clock { longest_pulse }
+import ./src/format
+import ./src/inputs { Inputs }
+import ./src/lines { has_line, take_line }
+import ./src/listener { Listener }
+import ./src/outputs { Outputs, carries_on }
+import ./src/settings { baud_of }
+
+pub const line_count = lines.line_count
+
+pub type Line = lines.Line
+pub type Event = listener.Event
 pub type Format = format.Format
+pub type Settings = settings.Settings
+pub type TimerRate = settings.TimerRate
+
+// The board. Bit n of each word is line n, and 1 is high, which is the level of an idle line.
+pub port Pins {
+  sample() -> u16
+  drive(levels: u16)
+}
+
+pub type Capacity = Size where it >= 1
+
+// Fewer than four can't show the variety that tells a console from hum.
+pub type CharactersToAdopt = Size where it >= 4
+
+pub data Options {
+  // How many characters in a row have to frame correctly before a speed is adopted.
+  characters_to_adopt: CharactersToAdopt = 8,
+  // How many characters each line keeps for `receive`, and how many bytes it takes from `send`.
+  receive_capacity: Capacity = 256,
+  send_capacity: Capacity = 256,
+}
+
+pub type Driver {
+  timer_rate: TimerRate,
+  // A count of ticks, which wraps around.
+  now: u64 = 0,
+  inputs: Inputs = Inputs(),
+  listeners: [Listener; line_count],
+  // When each listener was last brought up to date, and when it next has to be.
+  heard_until: [u64; line_count] = [0; line_count],
+  alarms: Alarms = Alarms(),
+  outputs: Outputs,
+}
+
+// This is the only call that allocates.
+pub fn Driver.new(timer_rate: TimerRate, options: Options = Options {}) -> Driver {
+  listener = Listener(timer_rate, options.characters_to_adopt, options.receive_capacity)
+  Driver { timer_rate, listeners: [listener; line_count], outputs: Outputs(options.send_capacity) }
+}
+
+// Reads the pins once and writes them once.
+pub fn Driver.on_timer(edit self) uses Pins { Pins.drive(@tick(Pins.sample())) }
+
+// Does the same for a block of samples, as from DMA, and fills in a level to write for each.
+pub fn Driver.run(edit self, samples: [u16], edit levels: [u16]) {
+  require levels.size == samples.size
+
+  for i, sample in samples { levels[i] = @tick(sample) }
+}
+
+// Takes one sample of the input pins, and returns the levels for the output pins.
+pub inline fn Driver.tick(edit self, sample: u16) -> u16 {
+  @now +%= 1
+  edges = @inputs.edges(sample)
+  to_hear = edges | @alarms.take_due(@now)
+  if to_hear != 0 { @hear(to_hear, edges) }
+
+  to_step = @outputs.take_due(@now)
+  if to_step != 0 { @step_outputs(to_step) }
+  @outputs.levels
+}
+
+// Returns the line's next byte, error or notice.
+pub fn Driver.receive(edit self, line: Line) -> Event? { @listeners[line].next() }
+
+// Queues as many of the bytes as there's room for, and returns how many that was. They wait until
+// the line has settings. A format with seven data bits leaves out each byte's top bit.
+pub fn Driver.send(edit self, line: Line, bytes: [u8]) -> Size {
+  @outputs.enqueue(line, bytes, @now)
+}
+
+// How many bytes haven't been sent in full.
+pub fn Driver.unsent(self, line: Line) -> Int {
+  @outputs.queued(line) + Int(@outputs.sending(line) is not none)
+}
+
+// Drops the bytes that haven't begun to go out, and returns how many there were.
+pub fn Driver.discard_unsent(edit self, line: Line) -> Size { @outputs.discard(line) }
+
+// Returns none until a speed has been adopted.
+pub fn Driver.settings(self, line: Line) -> Settings? { @listeners[line].settings() }
+
+// The speed that the console's clock is really running at, by this board's timer.
+pub fn Driver.measured_baud(self, line: Line) -> Int? {
+  baud_of((try @listeners[line].timing()).period, @timer_rate)
+}
+
+// How many characters the line has ever lost to a full buffer.
+pub fn Driver.lost(self, line: Line) -> Int { @listeners[line].inbox.lost }
+
+// Drops the line's settings, as when its cable is moved. No more characters begin to go out until
+// it has adopted new ones.
+pub fn Driver.forget(edit self, line: Line) { @listeners[line].forget() }
+
+fn Driver.hear(edit self, to_hear: u16, edges: u16) {
+  var left = to_hear
+  while left != 0 {
+    decreases left
+
+    line = take_line(edit left)
+    edit listener = @listeners[line]
+    elapsed = @now -% replace(edit @heard_until[line], @now)
+    had_settings = listener.settings() is not none
+    listener.hold(Int(min(elapsed, longest_pulse)))
+    if has_line(edges, line) { listener.flip() }
+
+    match listener.ticks_to_wake() {
+      some(ticks) => @alarms.set(line, @now +% u64(ticks))
+      none => @alarms.cancel(line)
+    }
+
+    if not had_settings and listener.settings() is not none { @outputs.wake(line, @now) }
+  }
+}
+
+fn Driver.step_outputs(edit self, to_step: u16) {
+  var left = to_step
+  while left != 0 {
+    decreases left
+
+    line = take_line(edit left)
+    @outputs.step(line, @listeners[line].timing(), @now)
+  }
+}

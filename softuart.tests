@@ -1,0 +1,138 @@
+import ./simulation { Device, Rack }
+import ./src/wire { banner }
+
+const timer_rate = 960_000
+
+fn device_at(baud: F64, format: Format = :eight_none) -> Device {
+  var device = Device(F64(timer_rate) / baud, format)
+  device.pause(12)
+  device
+}
+
+// Runs one device on a line, until it and the driver have both been quiet for a while.
+fn Driver.converse(edit self, line: Line, edit device: Device) {
+  var levels = @outputs.levels, quiet = 0.0
+  while quiet < 3.0 * device.ticks_per_bit {
+    is_high = device.tick(has_line(levels, line))
+    levels = @tick(~(u16(not is_high) << line))
+    is_busy = device.is_talking() or @outputs.sending(line) is not none
+    quiet = if is_busy { 0.0 } else { quiet + 1.0 }
+  }
+}
+
+// Returns the events as text, with all but the bytes in angle brackets.
+fn Driver.transcript(edit self, line: Line) -> Text {
+  var text = ""
+  while @receive(line) is some(event) {
+    match event {
+      :byte(byte) => text.push_char(Char(byte))
+      :adopted(settings) => text.add("<{settings}>")
+      else => text.add("<{event}>")
+    }
+  }
+
+  text
+}
+
+test "sixteen consoles with different settings are all read and answered at once" {
+  speeds = [115_200, 57_600, 38_400, 19_200]
+  var rack = Rack(device_at(9600.0)), driver = Driver(timer_rate)
+  for line, edit device in rack.devices {
+    error = F64(line - 8) * 0.004
+    device = device_at(F64(speeds[line % 4]) * (1.0 + error), Format.all[line % 5])
+    device.say("{banner}{line}", gap: line % 3)
+    _ = driver.send(line, "admin{line}\r")
+  }
+
+  with Pins = edit rack {
+    for _ in 0..35_000 { driver.on_timer() }
+  }
+
+  for line, device in rack.devices {
+    expect driver.transcript(line) == "<{speeds[line % 4]} {device.format.label}>{banner}{line}"
+    expect device.heard == "admin{line}\r".bytes and device.errors == 0
+  }
+}
+
+test "nothing is sent until a speed is adopted" {
+  var driver = Driver(timer_rate), device = device_at(57_600.0)
+  expect driver.send(3, "hello") == 5
+  device.say(banner)
+  while driver.settings(3) is none {
+    expect device.is_talking()
+    expect driver.tick(~(u16(not device.tick(true)) << 3)) == 0xffff
+  }
+
+  expect driver.unsent(3) == 5
+  driver.converse(3, edit device)
+  expect device.heard == "hello".bytes and driver.unsent(3) == 0
+}
+
+test "a send takes only what fits, and what's waiting can be discarded" {
+  var driver = Driver(timer_rate, Options { send_capacity: 4 }), device = device_at(57_600.0)
+  expect driver.send(0, "reload") == 4 and driver.send(0, "!") == 0
+  expect driver.discard_unsent(0) == 4
+  device.say(banner)
+  driver.converse(0, edit device)
+  expect device.heard == []
+}
+
+test "a clock that drifts by 7% is followed, in both directions" {
+  drift = each(0.995, 1.005)
+  var driver = Driver(timer_rate), device = device_at(57_600.0)
+  device.say(banner)
+  for _ in 0..14 {
+    driver.converse(0, edit device)
+    device.ticks_per_bit /= drift
+    device.say("0123456789 abcdef")
+  }
+
+  driver.converse(0, edit device)
+  _ = driver.send(0, banner)
+  driver.converse(0, edit device)
+  expect driver.transcript(0)
+    == "<57600 8N1>" + banner + "0123456789 abcdef".repeat(14).first_bytes(216) + "<lost(22)>"
+  expect driver.lost(0) == 22
+  expect device.heard == banner.bytes and device.errors == 0
+  expect driver.measured_baud(0) is some(baud)
+    and (F64(baud) / (57_600.0 * drift.powi(14)) - 1.0).abs() < 0.01
+}
+
+test "forgetting a line's settings lets the character that has begun finish" {
+  var driver = Driver(timer_rate), device = device_at(96_000.0)
+  device.say(banner)
+  driver.converse(0, edit device)
+  _ = driver.send(0, "ab")
+  for _ in 0..each(1, 15, 55, 99) { _ = device.tick(has_line(driver.tick(0xffff), 0)) }
+
+  driver.forget(0)
+  driver.converse(0, edit device)
+  expect device.heard == "a".bytes and device.errors == 0 and driver.unsent(0) == 1
+
+  var other = device_at(38_400.0, :seven_odd)
+  other.say(banner)
+  driver.converse(0, edit other)
+  expect other.heard == "b".bytes and other.errors == 0
+}
+
+test "idle lines have no alarms, and the count of ticks may wrap" {
+  var driver = Driver(timer_rate), device = device_at(57_600.0)
+  driver.now = u64.max_value() - 3000
+  device.say(banner)
+  _ = driver.send(9, "hello")
+  driver.converse(9, edit device)
+  expect driver.transcript(9) == "<57600 8N1>{banner}" and device.heard == "hello".bytes
+  expect driver.listeners.all(listener => listener.ticks_to_wake() is none)
+}
+
+test "a block gives the same levels as its samples do one at a time" {
+  var device = device_at(57_600.0), by_block = Driver(timer_rate), by_tick = Driver(timer_rate)
+  device.say(banner)
+  samples = device.record().map(is_high => 0xfffe | u16(is_high))
+  _ = by_block.send(0, "hello")
+  _ = by_tick.send(0, "hello")
+
+  var levels = List.filled(samples.size, u16(0))
+  by_block.run(samples, edit levels)
+  expect levels == samples.map(sample => by_tick.tick(sample)) and levels.has(0xfffe)
+}
