@@ -123,7 +123,7 @@ fn Driver.hear(edit self, to_hear: u16, edges: u16) {
     line = take_line(edit left)
     edit listener = @listeners[line]
     elapsed = @now -% replace(edit @heard_until[line], @now)
-    had_settings = listener.settings() is not none
+    had_settings = listener.has_settings()
     listener.hold(Int(min(elapsed, longest_pulse)))
     if has_line(edges, line) { listener.flip() }
 
@@ -132,7 +132,7 @@ fn Driver.hear(edit self, to_hear: u16, edges: u16) {
       none => @alarms.cancel(line)
     }
 
-    if not had_settings and listener.settings() is not none { @outputs.wake(line, @now) }
+    if not had_settings and listener.has_settings() { @outputs.wake(line, @now) }
   }
 }
 

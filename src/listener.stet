@@ -1,13 +1,15 @@
 // The receiving half of one line. It searches until it can adopt settings, and then decodes.
+//
+// Errors alone never take the settings away, since a line without any can't send, and many consoles
+// speak only when they're spoken to. They start another search, alongside the decoding.
 
 must only panic explicitly
 
 import ./clock { Period, Ticks }
-import ./evidence { Verdict }
 import ./format { Format }
 import ./history { History }
 import ./inbox { Inbox }
-import ./receiver { Receiver }
+import ./lock { Lock }
 import ./search { Finding, Search }
 import ./settings { Settings, TimerRate, named_baud }
 
@@ -39,8 +41,6 @@ pub type Listener {
   // A line has settings only if enough characters have framed correctly in them.
   claim if @lock is some(lock) { lock.verdict.witnesses.size >= @characters_to_adopt }
 
-type Lock { verdict: Verdict, baud: Int, receiver: Receiver }
-
 // `position` is the number of characters that were decoded before the adoption.
 type Notice { settings: Settings, position: Int }
 
@@ -57,9 +57,14 @@ pub fn Listener.new(timer_rate: TimerRate, characters_to_adopt: Size, capacity: 
   }
 }
 
+pub fn Listener.has_settings(self) -> Bool { @lock is not none }
+
 pub fn Listener.settings(self) -> Settings? {
   lock = try @lock
-  Settings { baud: lock.baud, format: lock.verdict.format }
+  Settings {
+    baud: named_baud(lock.receiver.clock.nominal, @timer_rate),
+    format: lock.verdict.format,
+  }
 }
 
 pub fn Listener.timing(self) -> Timing? {
@@ -73,8 +78,12 @@ pub fn Listener.timing(self) -> Timing? {
 pub fn Listener.hold(edit self, ticks: Ticks) {
   @history.hold(ticks)
   if edit @lock is some(lock) {
-    lock.decode(@history.current.is_high, ticks, edit @inbox)
-    return
+    was_in_doubt = lock.is_in_doubt
+    lock.hold(@history.current.is_high, ticks, edit @inbox)
+    if not lock.is_in_doubt {
+      if was_in_doubt { @search.reset() }
+      return
+    }
   }
 
   @search.step(@history)
@@ -83,18 +92,18 @@ pub fn Listener.hold(edit self, ticks: Ticks) {
 
 // Takes the news that the line has changed its level. A call of `hold` has to come between two.
 pub fn Listener.flip(edit self) {
+  if edit @lock is some(lock) { lock.end_pulse(was_high: @history.current.is_high) }
   @history.flip()
-  if @lock is none { @search.note_edge(@history) }
+  if @lock?.is_in_doubt else true { @search.note_edge(@history) }
 }
 
 // How soon `hold` has to be called if there's no edge, or none if the line is idle.
 pub fn Listener.ticks_to_wake(self) -> Ticks? {
   is_high = @history.current.is_high
-  if @lock is some(lock) {
-    lock.receiver.ticks_to_frame(is_high)
-  } else {
-    @search.ticks_to_step(is_high)
-  }
+  for_search = @search.ticks_to_step(is_high)
+  lock = @lock else return for_search
+  for_lock = lock.receiver.ticks_to_frame(is_high) else return for_search
+  min(for_lock, for_search else for_lock)
 }
 
 pub fn Listener.next(edit self) -> Event? {
@@ -124,19 +133,31 @@ pub fn Listener.forget(edit self) {
 fn Listener.adopt(edit self, finding: Finding) {
   proved require finding.verdict.witnesses.size >= @characters_to_adopt
 
-  format = finding.verdict.format
-  baud = named_baud(finding.receiver.clock.period, @timer_rate)
-  @lock = Lock { verdict: finding.verdict, baud, receiver: finding.receiver }
-  @notice = Notice { settings: Settings { baud, format }, position: @inbox.decoded }
-  @search.deliver(format, edit @inbox)
+  before = @settings()
+  period = finding.receiver.clock.period
+  if edit @lock is some(lock) and lock.is_near(period) {
+    if @search.trial.evidence.allows(lock.verdict.format) {
+      lock.renew(lock.verdict, period)  // The doubt came from noise, or a jump of the clock.
+    } else if lock.is_rechecking {
+      lock.renew(finding.verdict, period)
+    } else {
+      // The run may span the change of format, and 7E1 followed by 7O1 looks like 8N1.
+      lock.is_rechecking = true
+    }
+
+    // The characters that the search held have been delivered already.
+    @search.reset()
+    if @settings() != before { @announce() }
+  } else {
+    @lock = Lock(finding.verdict, finding.receiver)
+    @announce()
+    @search.deliver(finding.verdict.format, edit @inbox)
+  }
+
+  // No later search may decode these pulses again.
+  @history.forget()
 }
 
-fn Lock.decode(edit self, is_high: Bool, ticks: Ticks, edit inbox: Inbox) {
-  claim identical(@verdict, old @verdict)
-
-  var left: Ticks = ticks
-  while left > 0 {
-    frame = @receiver.hold(is_high, edit left) else continue
-    inbox.offer(@verdict.format.decode(frame.levels))
-  }
+fn Listener.announce(edit self) {
+  if @settings() is some(settings) { @notice = Notice { settings, position: @inbox.decoded } }
 }

@@ -1,5 +1,5 @@
 import ./wire { banner, pulses_of, spoken }
-import ../simulation { Device }
+import ../simulation { Device, add_spikes }
 
 fn listener(capacity: Size = 1000) -> Listener { Listener(960_000, 8, capacity) }
 
@@ -85,4 +85,55 @@ test "forgetting keeps what was decoded, and doesn't decode it again" {
   expect line.settings() is none
   line.hear(spoken("Password: ", 100.0))
   expect line.transcript() == "{banner}<9600 8N1>Password: "
+}
+
+fn locked_at(ticks_per_bit: F64, format: Format = :eight_none) -> Listener {
+  var line = listener()
+  line.hear(spoken(banner, ticks_per_bit, format))
+  expect line.transcript().ends_with(">{banner}")
+  line
+}
+
+test "a console that changes speed is found again, and its first words are recovered" {
+  (before, after) = each((100, 50), (50, 100), (100, 25), (400, 10), (10, 400), (25, 75), (75, 50))
+  var line = locked_at(F64(before))
+  line.hear(spoken(banner, F64(after)))
+  expect line.transcript().ends_with("<{960_000 / after} 8N1>{banner}")
+}
+
+test "a console that changes to a format that causes errors is found again" {
+  (before, after) = each(
+    (Format.eight_none, Format.eight_even),
+    (Format.seven_even, Format.eight_none),
+    (Format.seven_even, Format.seven_odd),
+    (Format.eight_odd, Format.eight_even),
+  )
+
+  var line = locked_at(20.0, before)
+  line.hear(spoken(banner.repeat(2), 20.0, after))
+  _ = line.transcript()
+  expect line.settings()?.format == after and line.inbox.decoded == 3 * banner.size
+  line.hear(spoken("ok", 20.0, after))
+  expect line.transcript() == "ok"
+}
+
+test "noise and breaks don't take the settings away, or repeat what was delivered" {
+  var line = locked_at(100.0)
+  var spikes = List.filled(30_000, true)
+  add_spikes(edit spikes, width: 10, spacing: 100, seed: 1)
+  line.hear(spikes)
+  line.hear(levels(("0".repeat(20) + "1111").repeat(10)))
+  expect line.settings() == Settings { baud: 9600, format: :eight_none }
+
+  line.hear(spoken(banner, 100.0))
+  expect line.transcript() == "<line_break>".repeat(10) + banner
+  expect line.lock?.is_in_doubt == false
+}
+
+test "going back to an earlier speed doesn't repeat what was said at it" {
+  var line = locked_at(400.0)
+  line.hear(spoken("Password: ", 8.0))
+  expect line.settings()?.baud == 115_200
+  line.hear(spoken("Welcome back", 400.0))
+  expect line.transcript().ends_with("<2400 8N1>Welcome back")
 }

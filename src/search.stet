@@ -50,15 +50,15 @@ pub fn Search.reset(edit self) {
 // Reads some of what the history has gained.
 pub fn Search.step(edit self, history: History) {
   edit attempt = @attempt else return
-  for _ in 0..pulses_per_step {
-    if attempt.backlog > history.size() { panic("the search keeps up with the history") }
+  for _ in 0..min(attempt.backlog, pulses_per_step) {
+    if not (0 < attempt.backlog <= history.size()) { panic("the search keeps up with the history") }
     pulse = history.back(attempt.backlog)
     attempt.read(pulse, edit @trial)
-    if attempt.backlog == 0 { return }
-
-    attempt.backlog -= 1
     attempt.end_pulse(pulse)
+    attempt.backlog -= 1
   }
+
+  if attempt.backlog == 0 { attempt.read(history.current, edit @trial) }
 }
 
 // Reads the part of a pulse that hasn't been read yet.

@@ -1,0 +1,78 @@
+// The settings that a line has adopted, and how well they're working.
+
+must only panic explicitly
+
+import ./clock { Period, Ticks, reach }
+import ./evidence { Verdict }
+import ./inbox { Inbox }
+import ./receiver { Receiver }
+
+// Signs of the wrong settings add to a score, and good characters take away from it. The settings
+// are in doubt from when it reaches `doubtful` until it's back to zero.
+const for_error = 8
+const for_unsteady_frame = 4
+const for_outvoted_pulse = 1
+const for_good_frame = -2
+const doubtful = 24
+const most_trouble = 48
+
+type Trouble = Int where 0 <= it <= most_trouble
+
+pub type Lock {
+  pub readonly verdict: Verdict,
+  pub readonly receiver: Receiver,
+  trouble: Trouble = 0,
+  pub readonly is_in_doubt: Bool = false,
+  // The search has begun again since the doubt arose, so it has nothing from before then.
+  pub is_rechecking: Bool = false,
+}
+
+// The receiver's clock is centered on the speed that it measured, and not on the first guess.
+pub fn Lock.new(verdict: Verdict, take receiver: Receiver) -> Lock {
+  receiver.retune(receiver.clock.period)
+  Lock { verdict, receiver }
+}
+
+// Decodes some ticks at one level.
+pub fn Lock.hold(edit self, is_high: Bool, ticks: Ticks, edit inbox: Inbox) {
+  claim identical(@verdict, old @verdict)
+
+  var left: Ticks = ticks
+  while left > 0 {
+    frame = @receiver.hold(is_high, edit left) else continue
+    character = @verdict.format.decode(frame.levels)
+    inbox.offer(character)
+    if character is not :byte(_) {
+      @score(for_error)
+    } else {
+      @score(if frame.is_steady { for_good_frame } else { for_unsteady_frame })
+    }
+  }
+}
+
+// A much faster console may cause no errors at all, because each of its pulses is outvoted.
+pub fn Lock.end_pulse(edit self, was_high: Bool) {
+  if was_high != @receiver.is_high { @score(for_outvoted_pulse) }
+}
+
+// Whether a speed is so close to this one that characters at it were being read already.
+pub fn Lock.is_near(self, period: Period) -> Bool {
+  (period - @receiver.clock.period).abs() <= @receiver.clock.period / reach
+}
+
+// Takes new settings of nearly the same speed, without disturbing the frame that's being read.
+pub fn Lock.renew(edit self, verdict: Verdict, period: Period) {
+  @verdict = verdict
+  @receiver.retune(period)
+  @trouble = 0
+  @is_in_doubt = false
+  @is_rechecking = false
+}
+
+fn Lock.score(edit self, points: Int) {
+  require -most_trouble <= points <= most_trouble
+
+  @trouble = (@trouble + points).clamp(0, most_trouble)
+  @is_in_doubt = @trouble >= doubtful or (@is_in_doubt and @trouble > 0)
+  if not @is_in_doubt { @is_rechecking = false }
+}
