@@ -80,7 +80,9 @@ pub fn Listener.hold(edit self, ticks: Ticks) {
   if edit @lock is some(lock) {
     was_in_doubt = lock.is_in_doubt
     lock.hold(@history.current.is_high, ticks, edit @inbox)
-    if not lock.is_in_doubt {
+    is_in_doubt = lock.is_in_doubt
+    if lock.correct_format(@characters_to_adopt) { @announce() }
+    if not is_in_doubt {
       if was_in_doubt { @search.reset() }
       return
     }

@@ -1,3 +1,4 @@
+import random
 import ./wire { banner, pulses_of, spoken }
 import ../simulation { Device, add_spikes }
 
@@ -136,4 +137,28 @@ test "going back to an earlier speed doesn't repeat what was said at it" {
   expect line.settings()?.baud == 115_200
   line.hear(spoken("Welcome back", 400.0))
   expect line.transcript().ends_with("<2400 8N1>Welcome back")
+}
+
+test "a change to seven bits is noticed, though it causes no errors" {
+  (before, after) = each(
+    (Format.eight_none, Format.seven_even),
+    (Format.eight_none, Format.seven_odd),
+    (Format.eight_even, Format.seven_odd),
+    (Format.eight_odd, Format.seven_even),
+  )
+
+  var line = locked_at(10.0, before)
+  line.hear(spoken(banner.repeat(3), 10.0, after, gap: 2))
+  expect line.transcript().contains("<96000 {after.label}>")
+  line.hear(spoken(banner, 10.0, after))
+  expect line.transcript() == banner
+}
+
+test "binary data passes unchanged, and leaves the settings alone" (seed: u16) {
+  format = each(Format.eight_none, Format.eight_even, Format.eight_odd)
+  var line = locked_at(8.68, format), rng = random.new(seed)
+  bytes = rng.bytes(300) + List.filled(100, u8(0xff)) + List.filled(100, u8(0))
+  line.hear(spoken(bytes, 8.68, format))
+  for byte in bytes { expect line.next() == :byte(byte) }
+  expect line.next() is none
 }

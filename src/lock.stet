@@ -3,7 +3,7 @@
 must only panic explicitly
 
 import ./clock { Period, Ticks, reach }
-import ./evidence { Verdict }
+import ./evidence { Evidence, Verdict }
 import ./inbox { Inbox }
 import ./receiver { Receiver }
 
@@ -18,6 +18,10 @@ const most_trouble = 48
 
 type Trouble = Int where 0 <= it <= most_trouble
 
+// Seven bits with parity can be read as eight bits with no errors, only wrong top bits. It takes
+// this many characters in a row to show that, which binary data won't match by chance.
+const seven_bit_run = 64
+
 pub type Lock {
   pub readonly verdict: Verdict,
   pub readonly receiver: Receiver,
@@ -25,6 +29,8 @@ pub type Lock {
   pub readonly is_in_doubt: Bool = false,
   // The search has begun again since the doubt arose, so it has nothing from before then.
   pub is_rechecking: Bool = false,
+  // The latest frames that would all fit a format of seven bits.
+  seven_bit_frames: Evidence = Evidence(),
 }
 
 // The receiver's clock is centered on the speed that it measured, and not on the first guess.
@@ -42,12 +48,27 @@ pub fn Lock.hold(edit self, is_high: Bool, ticks: Ticks, edit inbox: Inbox) {
     frame = @receiver.hold(is_high, edit left) else continue
     character = @verdict.format.decode(frame.levels)
     inbox.offer(character)
+    @seven_bit_frames.add(frame.levels)
+    if @seven_bit_frames.seven_bit_format() is none { @seven_bit_frames = Evidence() }
+
     if character is not :byte(_) {
       @score(for_error)
     } else {
       @score(if frame.is_steady { for_good_frame } else { for_unsteady_frame })
     }
   }
+}
+
+// Changes to a format of seven bits if a long run of characters calls for one, and says whether it
+// did.
+pub fn Lock.correct_format(edit self, enough: Size) -> Bool {
+  claim identical(@verdict, old @verdict) or @verdict.witnesses.size >= enough
+
+  verdict = @seven_bit_frames.verdict(max(enough, seven_bit_run)) else return false
+  @seven_bit_frames = Evidence()
+  if verdict.format == @verdict.format { return false }
+  @verdict = verdict
+  true
 }
 
 // A much faster console may cause no errors at all, because each of its pulses is outvoted.
