@@ -7,6 +7,7 @@ pub module
 
 must only panic explicitly
 
+import hint
 import ./src/alarms { Alarms }
 import ./src/clock { longest_pulse }
 import ./src/format
@@ -116,6 +117,8 @@ pub fn Driver.lost(self, line: Line) -> Int { @listeners[line].inbox.lost }
 pub fn Driver.forget(edit self, line: Line) { @listeners[line].forget() }
 
 fn Driver.hear(edit self, to_hear: u16, edges: u16) {
+  hint.no_inline()
+
   var left = to_hear
   while left != 0 {
     decreases left
@@ -137,6 +140,8 @@ fn Driver.hear(edit self, to_hear: u16, edges: u16) {
 }
 
 fn Driver.step_outputs(edit self, to_step: u16) {
+  hint.no_inline()
+
   var left = to_step
   while left != 0 {
     decreases left

@@ -1,4 +1,5 @@
-import ./simulation { Device, Rack }
+import random
+import ./simulation { Device, Rack, add_noise, add_spikes }
 import ./src/wire { banner }
 
 const timer_rate = 960_000
@@ -135,4 +136,74 @@ test "a block gives the same levels as its samples do one at a time" {
   var levels = List.filled(samples.size, u16(0))
   by_block.run(samples, edit levels)
   expect levels == samples.map(sample => by_tick.tick(sample)) and levels.has(0xfffe)
+}
+
+// Returns samples from a pin that isn't connected.
+fn floating(size: Size, mean_pulse: F64, seed: Int) -> List<Bool> {
+  var rng = random.new(seed), is_high = true
+  List.filled_by(size, _ => {
+    if rng.chance(1.0 / mean_pulse) { is_high = not is_high }
+    is_high
+  })
+}
+
+fn Driver.replay(edit self, samples: [Bool]) {
+  for is_high in samples { _ = @tick(0xfffe | u16(is_high)) }
+}
+
+test "floating pins are never adopted, and don't disturb the line beside them" (seed: u16) {
+  var device = device_at(115_200.0), rng = random.new(seed)
+  var noisy = Driver(timer_rate), quiet = Driver(timer_rate), noise: u16 = 0
+  device.say(banner)
+  for line in 0..line_count {
+    _ = noisy.send(line, "hello")
+    _ = quiet.send(line, "hello")
+  }
+
+  for is_high in device.record() + List.filled(20, true) {
+    for line in 1..line_count { noise ^= u16(rng.below(3 * line) == 0) << line }
+    expect noisy.tick(noise | u16(is_high)) == quiet.tick(0xfffe | u16(is_high))
+  }
+
+  expect noisy.transcript(0) == "<115200 8N1>{banner}"
+  for line in 1..line_count {
+    expect noisy.settings(line) is none and noisy.receive(line) is none
+  }
+}
+
+test "a console that's plugged into a floating pin is heard from its first character" (seed: u16) {
+  var driver = Driver(timer_rate), device = device_at(115_200.0)
+  driver.replay(floating(5000, mean_pulse: 15.0, seed) + List.filled(20_000, true))
+  device.say(banner)
+  driver.converse(0, edit device)
+
+  // About one seed in a hundred ends its noise with an idle line and a good frame. Nothing tells
+  // that from a character, so it comes out ahead of the banner.
+  transcript = driver.transcript(0)
+  expect transcript.starts_with("<115200 8N1>") and transcript.ends_with(banner)
+}
+
+test "a console is found and read through noise" {
+  seed = each(0..5)
+  format = each(Format.all)
+  var driver = Driver(timer_rate), device = device_at(19_200.0 * 1.03, format)
+  device.say(banner)
+  device.pause(12)
+  var samples = device.record()
+  if each(true, false) {
+    add_noise(edit samples, 0.01, seed)
+  } else {
+    add_spikes(edit samples, 5, 1200, seed)
+  }
+
+  driver.replay(samples)
+  expect driver.transcript(0) == "<19200 {format.label}>{banner}"
+}
+
+test "the tail of some noise isn't delivered, though it happens to frame correctly" {
+  var driver = Driver(timer_rate), device = device_at(115_200.0)
+  driver.replay(floating(5000, mean_pulse: 15.0, seed: 283) + List.filled(20_000, true))
+  device.say(banner)
+  driver.converse(0, edit device)
+  expect driver.transcript(0) == "<115200 8N1>{banner}"
 }

@@ -4,7 +4,7 @@
 must only panic explicitly
 
 import ./alignment { Alignment }
-import ./clock { Period, Ticks }
+import ./clock { Period, Ticks, tick }
 import ./evidence { Verdict }
 import ./format { Format }
 import ./history { History, Pulse }
@@ -23,13 +23,26 @@ const most_pulses_between_frames = 32
 // A new guess has to differ from the old by more than one part in this many to be worth a retrial.
 const guess_resolution = 64
 
-pub type Search { attempt: Attempt? = none, pub readonly trial: Trial }
+// Reconsidering the guess is the costly part, and a pin that's left floating would ask for it at
+// every edge. So a line earns one review for each so many ticks, and can save up for a burst.
+const ticks_per_review = 512
+const most_credit = 64 * ticks_per_review
+
+type Credit = Int where 0 <= it <= most_credit
+
+pub type Search {
+  attempt: Attempt? = none,
+  pub readonly trial: Trial,
+  credit: Credit = most_credit,
+}
 
 type Attempt {
   guess: Period,
   alignment: Alignment = Alignment(),
   // There's none until a start bit has been found.
   receiver: Receiver? = none,
+  // The trial began with no idle line before it.
+  began_mid_stream: Bool = false,
   // The age of the pulse that's being read, and how much of it has been.
   backlog: Size,
   ticks_read: Ticks = 0,
@@ -54,7 +67,7 @@ pub fn Search.step(edit self, history: History) {
     if not (0 < attempt.backlog <= history.size()) { panic("the search keeps up with the history") }
     pulse = history.back(attempt.backlog)
     attempt.read(pulse, edit @trial)
-    attempt.end_pulse(pulse)
+    attempt.end_pulse(pulse, edit @trial)
     attempt.backlog -= 1
   }
 
@@ -73,16 +86,27 @@ fn Attempt.read(edit self, pulse: Pulse, edit trial: Trial) {
   }
 }
 
-fn Attempt.end_pulse(edit self, pulse: Pulse) {
+fn Attempt.end_pulse(edit self, pulse: Pulse, edit trial: Trial) {
   @ticks_read = 0
   @alignment.observe(pulse, @guess)
-  if @receiver is none and pulse.is_high and @alignment.expects_start() {
+  if not pulse.is_high { return }
+
+  was_idle = pulse.ticks * tick >= 10 * @guess
+  if @receiver is none and @alignment.expects_start() {
     @receiver = Receiver(@guess)
+    @began_mid_stream = not was_idle
+  } else if was_idle and @began_mid_stream {
+    // The end of a burst of noise can frame correctly by chance, for a character or two.
+    if trial.evidence.count < promising_frames { trial.restart() }
+    @began_mid_stream = false
   }
 }
 
 // Takes the news that the history's current pulse has just begun, and reconsiders the guess.
 pub fn Search.note_edge(edit self, history: History) {
+  require history.size() > 0
+
+  @credit = min(@credit + history.back(1).ticks, most_credit)
   if edit @attempt is some(attempt) {
     is_behind = attempt.backlog > 0
     attempt.backlog += 1
@@ -91,6 +115,9 @@ pub fn Search.note_edge(edit self, history: History) {
       and attempt.pulses_since_frame <= most_pulses_between_frames
     if is_behind or is_promising { return }
   }
+
+  if @credit < ticks_per_review { return }
+  @credit -= ticks_per_review
 
   current = @attempt?.guess
   guess = history.improve(current) else return
