@@ -55,25 +55,60 @@ pub type Driver {
   alarms: Alarms = Alarms(),
   outputs: Outputs,
 }
+  // Whatever is called, a character that has begun keeps its speed and format to its stop bit.
+  claim every pub method except [run] {
+    every line in 0..line_count {
+      carries_on((old @outputs).sending(line), @outputs.sending(line))
+    }
+  }
+
+  // No character begins on a line that has no settings.
+  claim every pub method {
+    every line in 0..line_count {
+      if (old self).is_silent(line) and @settings(line) is none { @is_silent(line) }
+    }
+  }
+
+spec fn Driver.is_silent(self, line: Line) -> Bool { @outputs.sending(line) is none }
 
 // This is the only call that allocates.
 pub fn Driver.new(timer_rate: TimerRate, options: Options = Options {}) -> Driver {
+  claim every line in 0..line_count { result.settings(line) is none and result.is_silent(line) }
+
   listener = Listener(timer_rate, options.characters_to_adopt, options.receive_capacity)
   Driver { timer_rate, listeners: [listener; line_count], outputs: Outputs(options.send_capacity) }
 }
 
 // Reads the pins once and writes them once.
-pub fn Driver.on_timer(edit self) uses Pins { Pins.drive(@tick(Pins.sample())) }
+pub fn Driver.on_timer(edit self) uses Pins {
+  claim Pins.sample.calls.size == 1 and Pins.drive.calls.size == 1
+  claim every Pins.drive(levels) returned _ { levels == @outputs.levels }
+
+  Pins.drive(@tick(Pins.sample()))
+}
 
 // Does the same for a block of samples, as from DMA, and fills in a level to write for each.
 pub fn Driver.run(edit self, samples: [u16], edit levels: [u16]) {
   require levels.size == samples.size
 
-  for i, sample in samples { levels[i] = @tick(sample) }
+  for i, sample in samples {
+    invariant every line in 0..line_count {
+      if (old self).is_silent(line) and @settings(line) is none { @is_silent(line) }
+    }
+
+    levels[i] = @tick(sample)
+  }
 }
 
 // Takes one sample of the input pins, and returns the levels for the output pins.
 pub inline fn Driver.tick(edit self, sample: u16) -> u16 {
+  claim never allocates
+  claim result == @outputs.levels
+  claim keeps_settings(old @listeners, @listeners)
+  claim every line in 0..line_count {
+    if (old self).is_silent(line) and @settings(line) is none { has_line(result, line) }
+  }
+
   @now +%= 1
   edges = @inputs.edges(sample)
   to_hear = edges | @alarms.take_due(@now)
@@ -117,11 +152,16 @@ pub fn Driver.lost(self, line: Line) -> Int { @listeners[line].inbox.lost }
 pub fn Driver.forget(edit self, line: Line) { @listeners[line].forget() }
 
 fn Driver.hear(edit self, to_hear: u16, edges: u16) {
+  claim keeps_settings(old @listeners, @listeners)
+  claim every line in 0..line_count { @outputs.sending(line) == (old @outputs).sending(line) }
+
   hint.no_inline()
 
   var left = to_hear
   while left != 0 {
     decreases left
+    invariant keeps_settings(old @listeners, @listeners)
+    invariant every line in 0..line_count { @outputs.sending(line) == (old @outputs).sending(line) }
 
     line = take_line(edit left)
     edit listener = @listeners[line]
@@ -140,13 +180,32 @@ fn Driver.hear(edit self, to_hear: u16, edges: u16) {
 }
 
 fn Driver.step_outputs(edit self, to_step: u16) {
+  claim every line in 0..line_count {
+    carries_on((old @outputs).sending(line), @outputs.sending(line))
+      and if (old self).is_silent(line) and @settings(line) is none { @is_silent(line) }
+  }
+
   hint.no_inline()
 
   var left = to_step
   while left != 0 {
     decreases left
+    invariant every line in 0..line_count {
+      if has_line(left, line) {
+        @outputs.sending(line) == (old @outputs).sending(line)
+      } else {
+        carries_on((old @outputs).sending(line), @outputs.sending(line))
+          and if (old self).is_silent(line) and @settings(line) is none { @is_silent(line) }
+      }
+    }
 
     line = take_line(edit left)
     @outputs.step(line, @listeners[line].timing(), @now)
+  }
+}
+
+spec fn keeps_settings(before: [Listener; line_count], after: [Listener; line_count]) -> Bool {
+  every line in 0..line_count {
+    if before[line].has_settings() { after[line].has_settings() }
   }
 }

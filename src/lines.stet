@@ -13,7 +13,10 @@ pub fn has_line(word: u16, line: Line) -> Bool { (word >> line) & 1 == 1 }
 // Removes the lowest line from a word, and returns it.
 pub fn take_line(edit word: u16) -> Line {
   require word != 0
-  claim word < old word
+  claim word < old word and has_line(old word, result)
+  claim every other in 0..16 {
+    has_line(word, other) == (other != result and has_line(old word, other))
+  }
 
   line = word.trailing_zeros()
   word &= word - 1

@@ -76,6 +76,8 @@ pub fn Listener.timing(self) -> Timing? {
 
 // Takes the news that the line has stayed at its level for some more ticks.
 pub fn Listener.hold(edit self, ticks: Ticks) {
+  claim if (old self).has_settings() { @has_settings() }
+
   @history.hold(ticks)
   if edit @lock is some(lock) {
     was_in_doubt = lock.is_in_doubt
@@ -94,6 +96,8 @@ pub fn Listener.hold(edit self, ticks: Ticks) {
 
 // Takes the news that the line has changed its level. A call of `hold` has to come between two.
 pub fn Listener.flip(edit self) {
+  claim @has_settings() == (old self).has_settings()
+
   if edit @lock is some(lock) { lock.end_pulse(was_high: @history.current.is_high) }
   @history.flip()
   if @lock?.is_in_doubt else true { @search.note_edge(@history) }
@@ -134,6 +138,7 @@ pub fn Listener.forget(edit self) {
 
 fn Listener.adopt(edit self, finding: Finding) {
   proved require finding.verdict.witnesses.size >= @characters_to_adopt
+  claim @has_settings()
 
   before = @settings()
   period = finding.receiver.clock.period
