@@ -1,6 +1,6 @@
 import random
 import ./simulation { Device, Rack, add_noise, add_spikes }
-import ./src/wire { banner }
+import ./src/wire { banner, pulses_of }
 
 const timer_rate = 960_000
 
@@ -206,4 +206,24 @@ test "the tail of some noise isn't delivered, though it happens to frame correct
   device.say(banner)
   driver.converse(0, edit device)
   expect driver.transcript(0) == "<115200 8N1>{banner}"
+}
+
+test "a new speed that's adopted while sending takes effect between two characters" {
+  var driver = Driver(timer_rate), device = device_at(9600.0)
+  device.say("Password: ")
+  driver.converse(0, edit device)
+
+  // Each NUL is one low pulse of nine bits, so a change partway through would show in its length.
+  var faster = device_at(96_000.0), levels = List<Bool>()
+  faster.pause(each(0..10) * 10)
+  faster.say(banner)
+  for _ in 0..5000 {
+    _ = driver.send(0, [0])
+    levels.push(has_line(driver.tick(0xfffe | u16(faster.tick(true))), 0))
+  }
+
+  lows = pulses_of(levels).filter(pulse => not pulse.is_high).map(pulse => pulse.ticks)
+  var lengths = copy lows[..lows.size - 1]
+  lengths.dedup()
+  expect lengths == [900, 90]
 }

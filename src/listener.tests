@@ -1,12 +1,16 @@
 import random
+import ./clock { longest_pulse }
+import ./history { Pulse }
 import ./wire { banner, pulses_of, spoken }
 import ../simulation { Device, add_spikes }
 
 fn listener(capacity: Size = 1000) -> Listener { Listener(960_000, 8, capacity) }
 
 // Calls the listener only at edges and when it asks, as the driver does.
-fn Listener.hear(edit self, samples: [Bool]) {
-  for pulse in pulses_of(samples) {
+fn Listener.hear(edit self, samples: [Bool]) { @hear_pulses(pulses_of(samples)) }
+
+fn Listener.hear_pulses(edit self, pulses: [Pulse]) {
+  for pulse in pulses {
     if pulse.is_high != @history.current.is_high { @flip() }
     var left = pulse.ticks
     while left > 0 {
@@ -161,4 +165,26 @@ test "binary data passes unchanged, and leaves the settings alone" (seed: u16) {
   line.hear(spoken(bytes, 8.68, format))
   for byte in bytes { expect line.next() == :byte(byte) }
   expect line.next() is none
+}
+
+test "the slowest console is read, with the longest pause before it" {
+  pulses = pulses_of(spoken(banner, 1.0, :eight_odd))
+  var line = Listener(1 << 20, 8, 100)
+  line.hold(longest_pulse)
+  line.hear_pulses(pulses.map(pulse => Pulse { ..pulse, ticks: pulse.ticks << 20 }))
+  expect line.transcript() == "<1 8O1>{banner}"
+}
+
+type ShortPulse = Int where 1 <= it <= 120
+
+test "a console is read again after any garbage" (short: List<ShortPulse>, long: List<Ticks>) {
+  var line = if each(true, false) { locked_at(10.0) } else { listener() }
+  lengths = short.map(ticks => Int(ticks)) + long.map(ticks => max(ticks, 1))
+  line.hear_pulses(List.filled_by(lengths.size, i => Pulse {
+    is_high: i % 2 == 1,
+    ticks: lengths[i],
+  }))
+
+  line.hear(spoken(banner.repeat(2), 31.0))
+  expect line.transcript().ends_with(banner)
 }
