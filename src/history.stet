@@ -80,7 +80,7 @@ fn History.measure(self, period: Period) -> Fit? {
     if 1 <= bits <= 9 and (length - bits * one_bit).abs() <= one_bit / 4 {
       total_ticks += ticks
       total_bits += bits
-      score += 10 - bits
+      score += max(12 - 2 * bits, 1)
     }
   }
 

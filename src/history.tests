@@ -58,3 +58,9 @@ test "the guess moves to a new speed, whether it's faster or slower" {
 test "pulses that are too short for any speed give no guess" {
   expect guess_from(List.filled_by(300, i => i / 3 % 2 == 0)) is none
 }
+
+test "pulses that spikes have cut in two don't suggest twice the speed" {
+  var samples = spoken(banner, 104.17)
+  add_spikes(edit samples, width: 12, spacing: 2000, seed: each(25, 1486, 1501))
+  expect is_guessed(samples, 104.17, percent: 3.0)
+}
