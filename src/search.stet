@@ -4,7 +4,7 @@
 must only panic explicitly
 
 import ./alignment { Alignment }
-import ./clock { Period, Ticks, tick }
+import ./clock { Period, Ticks, longest_pulse, tick }
 import ./evidence { Verdict }
 import ./format { Format }
 import ./history { History, Pulse }
@@ -41,6 +41,8 @@ type Attempt {
   alignment: Alignment = Alignment(),
   // There's none until a start bit has been found.
   receiver: Receiver? = none,
+  // How long the line has been high, apart from spikes.
+  high_ticks: Ticks = 0,
   // The trial began with no idle line before it.
   began_mid_stream: Bool = false,
   // The age of the pulse that's being read, and how much of it has been.
@@ -89,9 +91,14 @@ fn Attempt.read(edit self, pulse: Pulse, edit trial: Trial) {
 fn Attempt.end_pulse(edit self, pulse: Pulse, edit trial: Trial) {
   @ticks_read = 0
   @alignment.observe(pulse, @guess)
-  if not pulse.is_high { return }
+  if not pulse.is_high {
+    is_spike = pulse.ticks * tick < @guess / 3
+    if not is_spike { @high_ticks = 0 }
+    return
+  }
 
-  was_idle = pulse.ticks * tick >= 10 * @guess
+  @high_ticks = min(@high_ticks + pulse.ticks, longest_pulse)
+  was_idle = @high_ticks * tick >= 10 * @guess
   if @receiver is none and @alignment.expects_start() {
     @receiver = Receiver(@guess)
     @began_mid_stream = not was_idle

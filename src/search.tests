@@ -72,3 +72,9 @@ test "spikes aren't a console" {
 test "a console that's too fast for the timer isn't taken for a slower one" {
   expect search_in(spoken(banner.repeat(5), each(2.0, 3.0, 4.0, 4.34, 5.0, 6.0))).finding is none
 }
+
+test "a spike in the idle line before a slow typist doesn't cost the first character" {
+  var samples = spoken("login: admin", 40.0, gap: 20)
+  samples[300..305].fill(false)
+  expect search_in(samples).characters == characters_of("login: admin")
+}
