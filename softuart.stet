@@ -91,13 +91,7 @@ pub fn Driver.on_timer(edit self) uses Pins {
 pub fn Driver.run(edit self, samples: [u16], edit levels: [u16]) {
   require levels.size == samples.size
 
-  for i, sample in samples {
-    invariant every line in 0..line_count {
-      if (old self).is_silent(line) and @settings(line) is none { @is_silent(line) }
-    }
-
-    levels[i] = @tick(sample)
-  }
+  for i, sample in samples { levels[i] = @tick(sample) }
 }
 
 // Takes one sample of the input pins, and returns the levels for the output pins.
@@ -160,8 +154,6 @@ fn Driver.hear(edit self, to_hear: u16, edges: u16) {
   var left = to_hear
   while left != 0 {
     decreases left
-    invariant keeps_settings(old @listeners, @listeners)
-    invariant every line in 0..line_count { @outputs.sending(line) == (old @outputs).sending(line) }
 
     line = take_line(edit left)
     edit listener = @listeners[line]

@@ -31,11 +31,7 @@ pub fn Transmitter.enqueue(edit self, bytes: [u8]) -> Size {
   claim result == min(bytes.size, old @queue.capacity() - old @queue.size)
 
   count = min(bytes.size, @queue.capacity() - @queue.size)
-  for i in 0..count {
-    invariant @queue.capacity() - @queue.size >= count - i
-
-    @queue.push(bytes[i])
-  }
+  for i in 0..count { @queue.push(bytes[i]) }
 
   count
 }

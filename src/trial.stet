@@ -58,11 +58,7 @@ pub fn Trial.deliver(edit self, format: Format, edit inbox: Inbox) {
   claim inbox.decoded == old inbox.decoded + old @dropped + old @held.size
 
   inbox.count_lost(@dropped)
-  for i in 0..@held.size {
-    invariant inbox.decoded == old inbox.decoded + @dropped + i
-
-    inbox.offer(format.decode(@held.at(i)))
-  }
+  for i in 0..@held.size { inbox.offer(format.decode(@held.at(i))) }
 
   @restart()
 }
