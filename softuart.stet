@@ -7,7 +7,6 @@ pub module
 
 must only panic explicitly
 
-import hint
 import ./src/alarms { Alarms }
 import ./src/clock { longest_pulse }
 import ./src/format
@@ -56,6 +55,7 @@ pub type Driver {
   outputs: Outputs,
 }
   // Whatever is called, a character that has begun keeps its speed and format to its stop bit.
+  // `run` is many ticks, in which a character may end.
   claim every pub method except [run] {
     every line in 0..line_count {
       carries_on((old @outputs).sending(line), @outputs.sending(line))
@@ -149,8 +149,6 @@ fn Driver.hear(edit self, to_hear: u16, edges: u16) {
   claim keeps_settings(old @listeners, @listeners)
   claim every line in 0..line_count { @outputs.sending(line) == (old @outputs).sending(line) }
 
-  hint.no_inline()
-
   var left = to_hear
   while left != 0 {
     decreases left
@@ -176,8 +174,6 @@ fn Driver.step_outputs(edit self, to_step: u16) {
     carries_on((old @outputs).sending(line), @outputs.sending(line))
       and if (old self).is_silent(line) and @settings(line) is none { @is_silent(line) }
   }
-
-  hint.no_inline()
 
   var left = to_step
   while left != 0 {
