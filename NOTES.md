@@ -4,6 +4,7 @@
 - **How many characters are "enough"?** The spec gives no number. It's 8 by default, and an option.
 - **What about a console that never speaks first?** The spec forbids sending before a speed is adopted, so the driver can't press Enter for you, and there's no call that sets a speed by hand. Such a line stays silent until its console prints something.
 - **Is a byte that's queued before adoption refused or kept?** It's kept, and goes out once the line has settings.
+- **Should errors take a line's settings away?** They don't, since a line without settings can't send, and so a burst of noise could silence a console for good. A line whose console changes speed therefore goes on sending at the old one until it has adopted the new. `forget` stops that at once.
 
 ## Rules that must always hold
 1. A speed is adopted only after enough characters in a row have framed correctly at it. Noise or hum isn't taken for a console.
@@ -12,3 +13,16 @@
 4. Every decoded byte is delivered once and in order, or is counted as lost to a full buffer.
 5. A console whose clock is a few percent off, or drifts, is still read and written correctly.
 6. What happens on one line never changes what another receives or sends.
+
+## Other rules
+- Only telling characters count toward adoption: those with two or more low pulses, and some pulse of a single bit. Most text is. At least four of them have to differ, so a line of dots or of `U`s is never enough.
+- A format isn't guessed. 7E1 and 7O1 need twelve different characters, since they're also valid 8N1, and text that has had only one parity so far waits for more.
+- The characters that led to an adoption are delivered after its notice. The last 64 are kept, and earlier ones in that run are counted as lost. Whatever came before the run was never decoded, and isn't counted.
+- A stream that's joined without a pause of ten bits is skipped until a start bit is certain, which usually takes a few words.
+- When a console changes speed, its first characters come out as errors or wrong bytes, and then again correctly after the notice. A change of format alone repeats nothing.
+- A change to seven data bits may cause no errors, and is then noticed after 64 telling characters. Until then, top bits are wrong. A wrong 8N1 that heavy noise led to is corrected in the same way.
+- If a line adopts settings twice before the first notice is received, only the later notice comes out.
+- A full receive buffer keeps the oldest characters. Damaged characters and breaks take room in it, and are counted if they're lost. Notices take none.
+- A break is one event, however long it lasts.
+- A speed within 6% of a standard one is given that name. Sending uses the measured speed, and one stop bit.
+- A bit may last from 7 to 2^20 ticks. A console outside that range is never adopted.
