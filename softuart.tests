@@ -177,7 +177,7 @@ test "a console that's plugged into a floating pin is heard from its first chara
   device.say(banner)
   driver.converse(0, edit device)
 
-  // About one seed in a hundred ends its noise with an idle line and a good frame. Nothing tells
+  // About one seed in a thousand ends its noise with an idle line and a good frame. Nothing tells
   // that from a character, so it comes out ahead of the banner.
   transcript = driver.transcript(0)
   expect transcript.starts_with("<115200 8N1>") and transcript.ends_with(banner)
@@ -202,7 +202,9 @@ test "a console is found and read through noise" {
 
 test "the tail of some noise isn't delivered, though it happens to frame correctly" {
   var driver = Driver(timer_rate), device = device_at(115_200.0)
-  driver.replay(floating(5000, mean_pulse: 15.0, seed: 283) + List.filled(20_000, true))
+  driver.replay(
+    floating(5000, mean_pulse: 15.0, seed: each(283, 134, 195, 3354)) + List.filled(20_000, true)
+  )
   device.say(banner)
   driver.converse(0, edit device)
   expect driver.transcript(0) == "<115200 8N1>{banner}"

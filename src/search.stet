@@ -23,6 +23,10 @@ const most_pulses_between_frames = 32
 // A new guess has to differ from the old by more than one part in this many to be worth a retrial.
 const guess_resolution = 64
 
+// The line is idle once it has been high for a whole frame. Noise has such gaps too, now and then.
+const idle_bits = 10
+const idle_bits_after_noise = 50
+
 // Reconsidering the guess is the costly part, and a pin that's left floating would ask for it at
 // every edge. So a line earns one review for each so many ticks, and can save up for a burst.
 const ticks_per_review = 512
@@ -43,7 +47,8 @@ type Attempt {
   receiver: Receiver? = none,
   // How long the line has been high, apart from spikes.
   high_ticks: Ticks = 0,
-  // The trial began with no idle line before it.
+  has_seen_bad_frame: Bool = false,
+  // The trial began with too little idle line before it to be sure that it isn't noise.
   began_mid_stream: Bool = false,
   // The age of the pulse that's being read, and how much of it has been.
   backlog: Size,
@@ -84,7 +89,10 @@ fn Attempt.read(edit self, pulse: Pulse, edit trial: Trial) {
     edit receiver = @receiver else return
     frame = receiver.hold(pulse.is_high, edit ticks) else continue
     @pulses_since_frame = 0
-    if not trial.observe(frame) { @receiver = none }
+    if not trial.observe(frame) {
+      @receiver = none
+      @has_seen_bad_frame = true
+    }
   }
 }
 
@@ -98,11 +106,12 @@ fn Attempt.end_pulse(edit self, pulse: Pulse, edit trial: Trial) {
   }
 
   @high_ticks = min(@high_ticks + pulse.ticks, longest_pulse)
-  was_idle = @high_ticks * tick >= 10 * @guess
+  high_bits = @high_ticks * tick / @guess
   if @receiver is none and @alignment.expects_start() {
     @receiver = Receiver(@guess)
-    @began_mid_stream = not was_idle
-  } else if was_idle and @began_mid_stream {
+    @began_mid_stream = high_bits
+      < if @has_seen_bad_frame { idle_bits_after_noise } else { idle_bits }
+  } else if high_bits >= idle_bits and @began_mid_stream {
     // The end of a burst of noise can frame correctly by chance, for a character or two.
     if trial.evidence.count < promising_frames { trial.restart() }
     @began_mid_stream = false
