@@ -97,6 +97,7 @@ pub fn Driver.run(edit self, samples: [u16], edit levels: [u16]) {
 // Takes one sample of the input pins, and returns the levels for the output pins.
 pub inline fn Driver.tick(edit self, sample: u16) -> u16 {
   claim never allocates
+  claim terminates
   claim result == @outputs.levels
   claim keeps_settings(old @listeners, @listeners)
   claim every line in 0..line_count {

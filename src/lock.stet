@@ -45,6 +45,8 @@ pub fn Lock.hold(edit self, is_high: Bool, ticks: Ticks, edit inbox: Inbox) {
 
   var left: Ticks = ticks
   while left > 0 {
+    decreases left
+
     frame = @receiver.hold(is_high, edit left) else continue
     character = @verdict.format.decode(frame.levels)
     inbox.offer(character)

@@ -56,6 +56,8 @@ pub fn Receiver.retune(edit self, period: Period) { @clock = BitClock(period) }
 // completes. One level can complete two frames only if the second is a break, so the call stops at
 // the first frame, and leaves in `ticks` what it hasn't used.
 pub fn Receiver.hold(edit self, is_high: Bool, edit ticks: Ticks) -> Frame? {
+  claim ticks < old ticks or old ticks == 0
+
   if is_high != @is_high {
     // Each tick is a vote. The other level takes over once it leads by the margin, which delays
     // all clean edges equally, and ignores any shorter spike.
@@ -96,6 +98,8 @@ fn Receiver.pass(edit self, ticks: Ticks) -> Frame? {
 
   end = reading.now + ticks * tick
   while reading.next_sample < end {
+    decreases samples_per_frame - reading.sample_count
+
     if reading.sample_count == 0 and @is_high {
       @reading = none  // That was too short for a start bit.
       return none

@@ -86,6 +86,8 @@ fn Attempt.read(edit self, pulse: Pulse, edit trial: Trial) {
   var ticks: Ticks = Ticks.of(pulse.ticks - @ticks_read) else panic("a pulse never gets shorter")
   @ticks_read = pulse.ticks
   while ticks > 0 {
+    decreases ticks
+
     edit receiver = @receiver else return
     frame = receiver.hold(pulse.is_high, edit ticks) else continue
     @pulses_since_frame = 0
