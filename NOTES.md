@@ -26,4 +26,4 @@
 - A break is one event, however long it lasts.
 - A speed within 6% of a standard one is given that name. Sending uses the measured speed, and one stop bit.
 - A bit may last from 7 to 2^20 ticks. A console outside that range is never adopted.
-- Noise that ends with an idle line and a well-formed frame can't be told from a character, and may come out as a stray byte ahead of a console's first words.
+- Noise that ends with an idle line and a well-formed frame can't be told from a character, and may come out as a stray byte ahead of a console's first words. If it's a frame of another format, it breaks the run, and the first word is missed.
