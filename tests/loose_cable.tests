@@ -1,0 +1,178 @@
+// A line whose input floats, as when its cable is loose, after it has adopted settings.
+import softuart { Driver, Format, Settings }
+import softuart/simulation { Device }
+
+const timer_rate = 1_000_000
+const second = timer_rate
+const greeting = "User Access Verification\r\nUsername: "
+const digits = "0123456789 abcdef"
+const answer = "admin\r"
+
+// A console on line 0, whose events are received as they come.
+type Cable {
+  driver: Driver = Driver(timer_rate),
+  console: Device,
+  is_output_high: Bool = true,
+  // The events, with all but the bytes in angle brackets.
+  transcript: Text = "",
+}
+
+fn Cable.new(baud: Int, format: Format = :eight_none) -> Cable {
+  var cable = Cable { console: console_at(baud, format) }
+  cable.greet()
+  expect cable.transcript == "<{baud} {format.label}>{greeting}"
+  cable
+}
+
+fn console_at(baud: Int, format: Format) -> Device { Device(F64(timer_rate) / F64(baud), format) }
+
+// The driver hears the console, unless it's given some noise instead.
+fn Cable.tick(edit self, noise: Bool? = none) {
+  from_console = @console.tick(@is_output_high)
+  @is_output_high = @driver.tick(0xfffe | u16(noise else from_console)) & 1 == 1
+  while @driver.receive(0) is some(event) {
+    match event {
+      :byte(byte) => @transcript.push_char(Char(byte))
+      :adopted(settings) => @transcript.add("<{settings}>")
+      else => @transcript.add("<{event}>")
+    }
+  }
+}
+
+fn Cable.idle(edit self, bits: Size) {
+  @console.pause(bits)
+  while @console.is_talking() { @tick() }
+}
+
+fn Cable.print(edit self, text: Str) {
+  @console.say(text)
+  @idle(0)
+}
+
+fn Cable.greet(edit self) {
+  @idle(20)
+  @print(greeting)
+  @idle(50)
+}
+
+// Pulses of random lengths, low first.
+type Noise { state: Int, longest: Int, is_high: Bool = true, ticks_left: Int = 0 }
+
+fn Noise.new(seed: Int, longest: Int) -> Noise { Noise { state: seed, longest } }
+
+fn Noise.next_pulse(edit self) -> Int {
+  @state = (@state * 1_103_515_245 + 12_345) % (1 << 31)
+  1 + @state / 65_536 % @longest
+}
+
+fn Cable.play(edit self, edit noise: Noise, ticks: Int) {
+  for _ in 0..ticks {
+    if noise.ticks_left == 0 {
+      noise.ticks_left = noise.next_pulse()
+      noise.is_high = not noise.is_high
+    }
+
+    noise.ticks_left -= 1
+    @tick(noise.is_high)
+  }
+}
+
+fn Cable.float(edit self, seed: Int, longest: Int = 300, ticks: Int = second) {
+  var noise = Noise(seed, longest)
+  @play(edit noise, ticks)
+  @idle(50)
+}
+
+fn Cable.measured(self) -> Int { @driver.measured_baud(0) else panic("the line has settings") }
+
+fn is_within(percent: Int, baud: Int, of: Int) -> Bool { (baud - of).abs() * 100 <= percent * of }
+
+fn Cable.expect_answer_is_heard(edit self) {
+  expected = @console.heard + answer.bytes
+  expect @driver.send(0, answer) == answer.size
+  @idle(12 * answer.size)
+  expect @console.heard == expected and @console.errors == 0
+}
+
+fn Cable.expect_to_outlast(edit self, seed: Int, longest: Int = 300, ticks: Int = second) {
+  settings = @driver.settings(0)
+  before = @measured()
+  @float(seed, longest, ticks)
+  @expect_answer_is_heard()
+  expect @driver.settings(0) == settings
+  expect is_within(2, @measured(), of: before)
+}
+
+test "the noise is the kind that was reported" {
+  var noise = Noise(seed: 1, longest: 300)
+  expect List.filled_by(4, _ => noise.next_pulse()) == [39, 59, 214, 116]
+}
+
+test "a console is answered after a second of noise" {
+  set_time_limit(120s)
+  (baud, format, longest) = each(
+    (9600, Format.eight_none, 300),
+    (115_200, Format.eight_none, 25),
+    (9600, Format.seven_even, 300),
+  )
+
+  var cable = Cable(baud, format)
+  cable.expect_to_outlast(seed: each(1..=20), longest)
+}
+
+test "a console is answered after thirty seconds of noise" {
+  set_time_limit(120s)
+  var cable = Cable(9600)
+  cable.expect_to_outlast(seed: 1, ticks: 30 * second)
+}
+
+test "a console is answered during noise" {
+  var cable = Cable(9600), noise = Noise(seed: 1, longest: 300)
+  before = cable.measured()
+  for _ in 0..10 {
+    expect cable.driver.send(0, answer) == answer.size
+    cable.play(edit noise, second / 10)
+    expect is_within(2, cable.measured(), of: before)
+  }
+
+  cable.idle(50)
+  expect cable.console.heard == answer.repeat(10).bytes and cable.console.errors == 0
+  expect cable.driver.settings(0) == Settings { baud: 9600, format: :eight_none }
+}
+
+test "noise leaves a line at the speed that its console had drifted to" {
+  set_time_limit(120s)
+  var cable = Cable(9600)
+  for _ in 0..10 {
+    cable.console.ticks_per_bit /= 1.005
+    cable.print(digits)
+  }
+
+  cable.idle(50)
+  expect is_within(1, cable.measured(), of: 10_091)
+  cable.expect_to_outlast(seed: each(1..=20))
+}
+
+test "a console that drifts after noise is followed" {
+  var cable = Cable(9600)
+  cable.float(seed: 1)
+  cable.transcript.clear()
+  for _ in 0..14 {
+    cable.console.ticks_per_bit *= 1.005
+    cable.print(digits)
+  }
+
+  cable.expect_answer_is_heard()
+  expect cable.transcript == digits.repeat(14)
+  expect is_within(1, cable.measured(), of: 8953)
+}
+
+test "a console at another speed is found after noise" {
+  var cable = Cable(9600)
+  cable.float(seed: 1)
+  cable.idle(1000)
+  cable.console = console_at(19_200, :eight_none)
+  cable.greet()
+  expect cable.transcript.ends_with("<19200 8N1>{greeting}")
+  cable.expect_answer_is_heard()
+}
