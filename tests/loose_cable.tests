@@ -176,3 +176,49 @@ test "a console at another speed is found after noise" {
   expect cable.transcript.ends_with("<19200 8N1>{greeting}")
   cable.expect_answer_is_heard()
 }
+
+type Baud = Int where 4800 <= it <= 115_200
+type Percent = Int where -8 <= it <= 8
+type Strays = List<u8> where it.size <= 3
+type TenthsOfBit = Int where 1 <= it <= 100
+type Bits = Int where 0 <= it <= 1000
+
+// Noise may begin with a few well-formed characters, at a speed that's a little wrong.
+data Burst { strays: Strays, stray_error: Percent, seed: u16, longest: TenthsOfBit, length: Bits }
+
+// The console prints the last so many characters of its greeting, and then the input floats.
+data Episode { said: Said, burst: Burst }
+type Said = Int where 0 <= it <= greeting.size
+type Episodes = List<Episode> where it.size <= 6
+
+fn Cable.disturb(edit self, burst: Burst) {
+  bit = @console.ticks_per_bit
+  if not burst.strays.is_empty() {
+    var source = Device(bit * (1.0 + F64(burst.stray_error) / 100.0), @console.format)
+    source.say(burst.strays)
+    source.say_levels("0".repeat(24))  // The rest of the noise mustn't lengthen their run.
+    for is_high in source.record() { @tick(is_high) }
+  }
+
+  longest = (bit * F64(burst.longest) / 10.0).to_int_clamped(1, second)
+  @float(burst.seed, longest, ticks: (bit * F64(burst.length)).to_int_clamped(0, second))
+}
+
+test "whatever a loose cable does, its console is understood" (baud: Baud, episodes: Episodes) {
+  set_time_limit(120s)
+  format = each(Format.all)
+  var cable = Cable { console: console_at(baud, format) }
+  cable.greet()
+  for episode in episodes {
+    cable.print(greeting.last_bytes(episode.said))
+    before = cable.measured()
+    expect cable.driver.send(0, answer) == answer.size
+    expected = cable.console.heard + answer.bytes
+    cable.disturb(episode.burst)
+    cable.idle(12 * answer.size)
+    expect cable.console.heard == expected
+    cable.expect_answer_is_heard()
+    expect is_within(2, cable.measured(), of: before) and is_within(2, cable.measured(), of: baud)
+    expect cable.driver.settings(0)?.format == format
+  }
+}
