@@ -1,10 +1,7 @@
 # Notes
 
 ## Open questions
-- **How many characters are "enough"?** The spec gives no number. It's 8 by default, and an option.
-- **What about a console that never speaks first?** The spec forbids sending before a speed is adopted, so the driver can't press Enter for you, and there's no call that sets a speed by hand. Such a line stays silent until its console prints something.
-- **Is a byte that's queued before adoption refused or kept?** It's kept, and goes out once the line has settings.
-- **Should errors take a line's settings away?** They don't, since a line without settings can't send, and so a burst of noise could silence a console for good. A line whose console changes speed therefore goes on sending at the old one until it has adopted the new. `forget` stops that at once.
+None.
 
 ## Rules that must always hold
 1. A speed is adopted only after enough characters in a row have framed correctly at it. Noise or hum isn't taken for a console.
@@ -13,8 +10,15 @@
 4. Every decoded byte is delivered once and in order, or is counted as lost to a full buffer.
 5. A console whose clock is a few percent off, or drifts, is still read and written correctly.
 6. What happens on one line never changes what another receives or sends.
+7. A floating input never changes the speed at which a line sends by enough for its console to misread it. However long it floats, what's sent during and after it is understood, and the measured speed stays within 2% of what it was. README.md gives the one limit.
+8. Errors never take a line's settings away, since a line without any can't send.
 
 ## Other rules
+- "Enough" characters is 8 by default, and an option.
+- A line stays silent until its console prints something. The driver can't press Enter for you, and there's no call that sets a speed by hand.
+- A byte that's queued before adoption is kept, and goes out once the line has settings.
+- A line whose console changes speed goes on sending at the old one until it has adopted the new. `forget` stops that at once.
+- The measured speed is eight characters behind the console. After a line error, it stays as it is until sixteen well-formed characters have come. A badly timed character takes one off that count, and a character of one low pulse doesn't count. A speed that's more than 4% away is also taken as soon as a search finds it.
 - Only telling characters count toward adoption: those with two or more low pulses, and some pulse of a single bit. Most text is. At least four of them have to differ, so a line of dots or of `U`s is never enough.
 - A format isn't guessed. 7E1 and 7O1 need twelve different characters, since they're also valid 8N1, and text that has had only one parity so far waits for more.
 - The characters that led to an adoption are delivered after its notice. The last 64 are kept, and earlier ones in that run are counted as lost. Whatever came before the run was never decoded, and isn't counted.

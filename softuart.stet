@@ -134,7 +134,8 @@ pub fn Driver.discard_unsent(edit self, line: Line) -> Size { @outputs.discard(l
 // Returns none until a speed has been adopted.
 pub fn Driver.settings(self, line: Line) -> Settings? { @listeners[line].settings() }
 
-// The speed that the console's clock is really running at, by this board's timer.
+// The speed that the console's clock is really running at, by this board's timer. The line sends at
+// this speed, and noise doesn't move it.
 pub fn Driver.measured_baud(self, line: Line) -> Int? {
   baud_of((try @listeners[line].timing()).period, @timer_rate)
 }

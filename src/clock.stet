@@ -33,8 +33,15 @@ pub fn BitClock.follow(edit self, bits: Int, elapsed: Int) {
   claim @nominal == old @nominal
 
   error = elapsed - bits * @period
+  @steer(@period + error * bits / 256)
+}
+
+// Sets the period, or comes as close to it as the clock can reach.
+pub fn BitClock.steer(edit self, period: Int) {
+  claim @nominal == old @nominal
+
   slack = @nominal / reach
   lowest = max(@nominal - slack, shortest_period)
   highest = min(@nominal + slack, longest_period)
-  @period = (@period + error * bits / 256).clamp(lowest, highest)
+  @period = period.clamp(lowest, highest)
 }

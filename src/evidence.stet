@@ -99,7 +99,7 @@ pub fn Evidence.seven_bit_format(self) -> Format? {
 
 // A frame is telling if it has more than one low pulse, and some pulse of a single bit. A spike
 // fails the first test, and a character that's read at a multiple of its speed fails the second.
-fn is_one_pulse(levels: Levels) -> Bool { levels & ~(levels >> 1) & 0xff == 0 }
+pub fn is_one_pulse(levels: Levels) -> Bool { levels & ~(levels >> 1) & 0xff == 0 }
 
 fn has_single_bit(levels: Levels) -> Bool {
   edges = (levels ^ (levels << 1)) & 0x1ff

@@ -71,7 +71,7 @@ pub fn Listener.timing(self) -> Timing? {
   claim (result is none) == (@settings() is none)
 
   lock = try @lock
-  Timing { period: lock.receiver.clock.period, format: lock.verdict.format }
+  Timing { period: lock.pace.period, format: lock.verdict.format }
 }
 
 // Takes the news that the line has stayed at its level for some more ticks.
@@ -141,12 +141,12 @@ fn Listener.adopt(edit self, finding: Finding) {
   claim @has_settings()
 
   before = @settings()
-  period = finding.receiver.clock.period
-  if edit @lock is some(lock) and lock.is_near(period) {
+  clock = finding.receiver.clock
+  if edit @lock is some(lock) and lock.is_near(clock.period) {
     if @search.trial.evidence.allows(lock.verdict.format) {
-      lock.renew(lock.verdict, period)  // The doubt came from noise, or a jump of the clock.
+      lock.renew(lock.verdict, clock)  // The doubt came from noise, or a jump of the clock.
     } else if lock.is_rechecking {
-      lock.renew(finding.verdict, period)
+      lock.renew(finding.verdict, clock)
     } else {
       // The run may span the change of format, and 7E1 followed by 7O1 looks like 8N1.
       lock.is_rechecking = true

@@ -2,10 +2,11 @@
 
 must only panic explicitly
 
-import ./clock { Period, Ticks, reach }
-import ./evidence { Evidence, Verdict }
+import ./clock { BitClock, Period, Ticks, reach }
+import ./evidence { Evidence, Verdict, is_one_pulse }
 import ./inbox { Inbox }
-import ./receiver { Receiver }
+import ./pace { Pace, long_run }
+import ./receiver { Frame, Receiver }
 
 // Signs of the wrong settings add to a score, and good characters take away from it. The settings
 // are in doubt from when it reaches `doubtful` until it's back to zero.
@@ -22,9 +23,13 @@ type Trouble = Int where 0 <= it <= most_trouble
 // this many characters in a row to show that, which binary data won't match by chance.
 const seven_bit_run = 64
 
+// A console can't read what's off by much more than one part in this many.
+const tolerance = 24
+
 pub type Lock {
   pub readonly verdict: Verdict,
   pub readonly receiver: Receiver,
+  pub readonly pace: Pace,
   trouble: Trouble = 0,
   pub readonly is_in_doubt: Bool = false,
   // The search has begun again since the doubt arose, so it has nothing from before then.
@@ -32,11 +37,12 @@ pub type Lock {
   // The latest frames that would all fit a format of seven bits.
   seven_bit_frames: Evidence = Evidence(),
 }
+  claim (@pace.period - @receiver.clock.nominal).abs() <= @receiver.clock.nominal / reach
 
 // The receiver's clock is centered on the speed that it measured, and not on the first guess.
 pub fn Lock.new(verdict: Verdict, take receiver: Receiver) -> Lock {
   receiver.retune(receiver.clock.period)
-  Lock { verdict, receiver }
+  Lock { verdict, pace: Pace(receiver.clock.period), receiver }
 }
 
 // Decodes some ticks at one level.
@@ -50,6 +56,7 @@ pub fn Lock.hold(edit self, is_high: Bool, ticks: Ticks, edit inbox: Inbox) {
     frame = @receiver.hold(is_high, edit left) else continue
     character = @verdict.format.decode(frame.levels)
     inbox.offer(character)
+    @keep_pace(frame)
     @seven_bit_frames.add(frame.levels)
     if @seven_bit_frames.seven_bit_format() is none { @seven_bit_frames = Evidence() }
 
@@ -59,6 +66,29 @@ pub fn Lock.hold(edit self, is_high: Bool, ticks: Ticks, edit inbox: Inbox) {
       @score(if frame.is_steady { for_good_frame } else { for_unsteady_frame })
     }
   }
+}
+
+// Believes what the receiver's clock has measured, or takes it back, by how a frame turned out.
+fn Lock.keep_pace(edit self, frame: Frame) {
+  spec is_valid = (old @verdict).format.decode(frame.levels) is :byte(_)
+
+  claim identical(@verdict, old @verdict)
+  claim @pace.period == old @pace.period or @pace.length == long_run
+  claim if is_valid and frame.is_steady {
+    old @pace.length <= @pace.length <= old @pace.length + 1
+  } else {
+    @pace.length == if is_valid { max(old @pace.length - 1, 0) } else { 0 }
+  }
+
+  fits = @verdict.format.fits(frame.levels)
+  if fits and frame.is_steady {
+    // One pulse measures nothing, and noise makes such frames easily.
+    if not is_one_pulse(frame.levels) { @pace.extend_run(@receiver.clock.period) }
+    return
+  }
+
+  if fits { @pace.shorten_run() } else { @pace.end_run() }
+  @receiver.steer(@pace.latest())
 }
 
 // Changes to a format of seven bits if a long run of characters calls for one, and says whether it
@@ -84,12 +114,23 @@ pub fn Lock.is_near(self, period: Period) -> Bool {
 }
 
 // Takes new settings of nearly the same speed, without disturbing the frame that's being read.
-pub fn Lock.renew(edit self, verdict: Verdict, period: Period) {
+pub fn Lock.renew(edit self, verdict: Verdict, found: BitClock) {
+  // The search's last frames may be noise, so its speed is sent at only if this one won't do. Its
+  // guess was made before those frames, and has to say so too.
+  has_jumped = not @is_understood_at(found.period) and not @is_understood_at(found.nominal)
+  if has_jumped or verdict.format != @verdict.format { @pace = Pace(found.period) }
+
   @verdict = verdict
-  @receiver.retune(period)
+  @receiver.retune(@pace.period)
+  @receiver.steer(found.period)
   @trouble = 0
   @is_in_doubt = false
   @is_rechecking = false
+}
+
+// Whether a console at this speed can read what the line sends.
+fn Lock.is_understood_at(self, period: Period) -> Bool {
+  (period - @pace.period).abs() <= @pace.period / tolerance
 }
 
 fn Lock.score(edit self, points: Int) {

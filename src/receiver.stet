@@ -52,6 +52,8 @@ pub fn Receiver.new(period: Period) -> Receiver { Receiver { clock: BitClock(per
 
 pub fn Receiver.retune(edit self, period: Period) { @clock = BitClock(period) }
 
+pub fn Receiver.steer(edit self, period: Period) { @clock.steer(period) }
+
 // Takes the news that the line was at one level for some ticks, and returns the frame that this
 // completes. One level can complete two frames only if the second is a break, so the call stops at
 // the first frame, and leaves in `ticks` what it hasn't used.

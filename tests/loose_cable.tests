@@ -1,6 +1,6 @@
 // A line whose input floats, as when its cable is loose, after it has adopted settings.
 import softuart { Driver, Format, Settings }
-import softuart/simulation { Device }
+import softuart/simulation { Device, add_noise, add_spikes }
 
 const timer_rate = 1_000_000
 const second = timer_rate
@@ -174,6 +174,64 @@ test "a console at another speed is found after noise" {
   cable.console = console_at(19_200, :eight_none)
   cable.greet()
   expect cable.transcript.ends_with("<19200 8N1>{greeting}")
+  cable.expect_answer_is_heard()
+}
+
+test "a console is answered after noise at each usual speed, in each format" {
+  set_time_limit(120s)
+  baud = each(300, 1200, 19_200, 57_600, 115_200)
+  var cable = Cable(baud, each(Format.all))
+  cable.expect_to_outlast(seed: 1, longest: 3 * second / baud, ticks: 1000 * second / baud)
+}
+
+test "a console that drifts is followed through light noise" {
+  set_time_limit(120s)
+  drift = each(0.995, 1.005)
+  has_spikes = each(false, true)
+  var cable = Cable(9600, each(Format.all))
+  cable.transcript.clear()
+  first_seed = each(0, 10, 20)
+  for seed in first_seed..first_seed + 10 {
+    cable.console.ticks_per_bit *= drift
+    cable.console.say(digits)
+    cable.console.pause(3)
+    var samples = cable.console.record()
+    if has_spikes {
+      add_spikes(edit samples, 20, 1040, seed)
+    } else {
+      add_noise(edit samples, 0.05, seed)
+    }
+
+    for is_high in samples { cable.tick(is_high) }
+    expect (F64(cable.measured()) * cable.console.ticks_per_bit / F64(second) - 1.0).abs() < 0.02
+  }
+
+  cable.expect_answer_is_heard()
+  expect cable.transcript == digits.repeat(10)
+}
+
+test "noise that ends a search's run doesn't set the speed" {
+  var cable = Cable(9600)
+  before = cable.measured()
+  cable.float(seed: 1, ticks: second / 10)
+  cable.print("Username".first_bytes(each(5..=7)))
+  cable.disturb(Burst {
+    strays: copy "acg".bytes,
+    stray_error: each(-6, 6),
+    seed: 1,
+    longest: 1,
+    length: 0,
+  })
+
+  cable.expect_answer_is_heard()
+  expect cable.measured() == before
+}
+
+test "a console whose clock is 6% from the last one's is answered after a short prompt" {
+  var cable = Cable(9600)
+  cable.float(seed: 1, ticks: second / 10)
+  cable.console.ticks_per_bit *= each(0.94, 1.06)
+  cable.print("Username: ")
   cable.expect_answer_is_heard()
 }
 
