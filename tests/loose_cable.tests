@@ -235,6 +235,49 @@ test "a console whose clock is 6% from the last one's is answered after a short 
   cable.expect_answer_is_heard()
 }
 
+// Plays characters that didn't come from the console. These are valid 8N1 and 7O1, but not 7E1.
+fn Cable.stray_odd_bytes(edit self, count: Size) {
+  var source = Device(@console.ticks_per_bit, :eight_none)
+  source.say("adgk".first_bytes(count))
+  for is_high in source.record() { @tick(is_high) }
+}
+
+test "stray characters in separate bursts don't add up to a new format" {
+  var cable = Cable(9600, :seven_even)
+  strays = each(1, 4)
+  for seed in 1..=3 {
+    cable.float(seed, ticks: second / 10)
+    cable.print("Username: ")
+    cable.stray_odd_bytes(strays)
+  }
+
+  cable.expect_answer_is_heard()
+}
+
+test "stray characters on both sides of a console's words don't change its format" {
+  var cable = Cable(9600, :seven_even)
+  cable.float(seed: 1, ticks: second / 10)
+  cable.stray_odd_bytes(1)
+  cable.print("Password: Password:")
+  cable.stray_odd_bytes(each(1..=3))
+  cable.expect_answer_is_heard()
+}
+
+test "badly timed noise after a row of dots isn't a change to seven bits" {
+  var cable = Cable(9600), source = console_at(9600, :seven_even)
+  cable.print(".".repeat(70))
+
+  // Each low pulse is two fifths of a bit too long.
+  source.say("abcdefghijklmnop", gap: 1)
+  var ticks_high = 1000
+  for is_high in source.record() {
+    ticks_high = if is_high { ticks_high + 1 } else { 0 }
+    cable.tick(ticks_high > 42)
+  }
+
+  cable.expect_answer_is_heard()
+}
+
 type Baud = Int where 4800 <= it <= 115_200
 type Percent = Int where -8 <= it <= 8
 type Strays = List<u8> where it.size <= 3
