@@ -217,6 +217,7 @@ test "noise that ends a search's run doesn't set the speed" {
   cable.print("Username".first_bytes(each(5..=7)))
   cable.disturb(Burst {
     strays: copy "acg".bytes,
+    stray_format: :eight_none,
     stray_error: each(-6, 6),
     seed: 1,
     longest: 1,
@@ -284,18 +285,28 @@ type Strays = List<u8> where it.size <= 3
 type TenthsOfBit = Int where 1 <= it <= 100
 type Bits = Int where 0 <= it <= 1000
 
-// Noise may begin with a few well-formed characters, at a speed that's a little wrong.
-data Burst { strays: Strays, stray_error: Percent, seed: u16, longest: TenthsOfBit, length: Bits }
+// Noise may begin with a few well-formed characters, in any format and at a speed that's a little
+// wrong.
+data Burst {
+  strays: Strays,
+  stray_format: Format,
+  stray_error: Percent,
+  seed: u16,
+  longest: TenthsOfBit,
+  length: Bits,
+}
 
 // The console prints the last so many characters of its greeting, and then the input floats.
-data Episode { said: Said, burst: Burst }
+// That may happen several times over.
+data Episode { said: Said, burst: Burst, times: Times }
+type Times = Int where 1 <= it <= 4
 type Said = Int where 0 <= it <= greeting.size
 type Episodes = List<Episode> where it.size <= 6
 
 fn Cable.disturb(edit self, burst: Burst) {
   bit = @console.ticks_per_bit
   if not burst.strays.is_empty() {
-    var source = Device(bit * (1.0 + F64(burst.stray_error) / 100.0), @console.format)
+    var source = Device(bit * (1.0 + F64(burst.stray_error) / 100.0), burst.stray_format)
     source.say(burst.strays)
     source.say_levels("0".repeat(24))  // The rest of the noise mustn't lengthen their run.
     for is_high in source.record() { @tick(is_high) }
@@ -311,15 +322,17 @@ test "whatever a loose cable does, its console is understood" (baud: Baud, episo
   var cable = Cable { console: console_at(baud, format) }
   cable.greet()
   for episode in episodes {
-    cable.print(greeting.last_bytes(episode.said))
-    before = cable.measured()
-    expect cable.driver.send(0, answer) == answer.size
-    expected = cable.console.heard + answer.bytes
-    cable.disturb(episode.burst)
-    cable.idle(12 * answer.size)
-    expect cable.console.heard == expected
-    cable.expect_answer_is_heard()
-    expect is_within(2, cable.measured(), of: before) and is_within(2, cable.measured(), of: baud)
-    expect cable.driver.settings(0)?.format == format
+    for _ in 0..episode.times {
+      cable.print(greeting.last_bytes(episode.said))
+      before = cable.measured()
+      expect cable.driver.send(0, answer) == answer.size
+      expected = cable.console.heard + answer.bytes
+      cable.disturb(episode.burst)
+      cable.idle(12 * answer.size)
+      expect cable.console.heard == expected
+      cable.expect_answer_is_heard()
+      expect is_within(2, cable.measured(), of: before) and is_within(2, cable.measured(), of: baud)
+      expect cable.driver.settings(0)?.format == format
+    }
   }
 }
