@@ -22,9 +22,10 @@ None.
 - Only telling characters count toward adoption: those with two or more low pulses, and some pulse of a single bit. Most text is. At least four of them have to differ, so a line of dots or of `U`s is never enough.
 - A format isn't guessed. 7E1 and 7O1 need twelve different characters, since they're also valid 8N1, and text that has had only one parity so far waits for more.
 - The characters that led to an adoption are delivered after its notice. The last 64 are kept, and earlier ones in that run are counted as lost. Whatever came before the run was never decoded, and isn't counted.
-- A stream that's joined without a pause of ten bits is skipped until a start bit is certain, which usually takes a few words.
+- A stream that's joined without a pause of ten bits is skipped until a start bit is certain, which usually takes a few words. If a cable comes back in the middle of such a stream, the misread words can now and then pass for another format, until the console's next words put that right.
 - When a console changes speed, its first characters come out as errors or wrong bytes, and then again correctly after the notice. A change of format alone repeats nothing.
-- A change to seven data bits may cause no errors, and is then noticed after 64 telling characters. Until then, top bits are wrong. A wrong 8N1 that heavy noise led to is corrected in the same way.
+- A change of format that causes errors is adopted after two runs of enough characters, with no floating input between them. Four characters of the second have to be invalid in the old format.
+- A change to seven data bits may cause no errors, and is then noticed after 64 telling characters that are well timed. Until then, top bits are wrong. A wrong 8N1 that heavy noise led to is corrected in the same way.
 - If a line adopts settings twice before the first notice is received, only the later notice comes out.
 - A full receive buffer keeps the oldest characters. Damaged characters and breaks take room in it, and are counted if they're lost. Notices take none.
 - A break is one event, however long it lasts.

@@ -11,9 +11,15 @@ const least_variety = 4
 // bits have the same parity is 1 in 2,048.
 const seven_bit_variety = 12
 
+// A run may begin or end with a few frames of noise, so it takes this many to refute a format that
+// has been working.
+const misfits_to_refute = 4
+
+type Misfits = Int where 0 <= it <= misfits_to_refute
+
 pub type Evidence {
-  // For each format, whether it's still possible.
-  possible: [Bool; 5] = [true; 5],
+  // For each format, how many of the frames don't fit it, as far as that matters.
+  misfits: [Misfits; 5] = [0; 5],
   // How many of the frames were telling.
   pub readonly count: Size = 0,
   // A bit for each value of their low six bits.
@@ -39,7 +45,9 @@ pub fn Evidence.new() -> Evidence {
   Evidence {}
 }
 
-pub fn Evidence.allows(self, format: Format) -> Bool { @possible[Int(format)] }
+pub fn Evidence.allows(self, format: Format) -> Bool { @misfits[Int(format)] == 0 }
+
+pub fn Evidence.refutes(self, format: Format) -> Bool { @misfits[Int(format)] == misfits_to_refute }
 
 // Whether some format fits this frame as well as all those before it.
 pub fn Evidence.admits(self, levels: Levels) -> Bool {
@@ -52,12 +60,12 @@ pub fn Evidence.add(edit self, levels: Levels) {
   // Plugging in a cable can make such a frame, so it mustn't rule out the real format.
   if is_one_pulse(levels) { return }
 
-  @possible = [
-    @allows(:eight_none) and Format.eight_none.fits(levels),
-    @allows(:seven_even) and Format.seven_even.fits(levels),
-    @allows(:seven_odd) and Format.seven_odd.fits(levels),
-    @allows(:eight_even) and Format.eight_even.fits(levels),
-    @allows(:eight_odd) and Format.eight_odd.fits(levels),
+  @misfits = [
+    @misfits_with(levels, :eight_none),
+    @misfits_with(levels, :seven_even),
+    @misfits_with(levels, :seven_odd),
+    @misfits_with(levels, :eight_even),
+    @misfits_with(levels, :eight_odd),
   ]
 
   if not has_single_bit(levels) { return }
@@ -65,6 +73,10 @@ pub fn Evidence.add(edit self, levels: Levels) {
   @witnesses = proof_only(@witnesses + [levels])
   @seen |= 1 << (levels & 63)
   @has_top_bit = @has_top_bit or levels & 0x80 != 0
+}
+
+fn Evidence.misfits_with(self, levels: Levels, format: Format) -> Misfits {
+  min(@misfits[Int(format)] + Int(not format.fits(levels)), misfits_to_refute)
 }
 
 // Returns the format, once there have been enough telling frames and they leave no real doubt.

@@ -146,6 +146,7 @@ fn Listener.adopt(edit self, finding: Finding) {
     if @search.trial.evidence.allows(lock.verdict.format) {
       lock.renew(lock.verdict, clock)  // The doubt came from noise, or a jump of the clock.
     } else if lock.is_rechecking {
+      if not @search.trial.evidence.refutes(lock.verdict.format) { return }  // The run goes on.
       lock.renew(finding.verdict, clock)
     } else {
       // The run may span the change of format, and 7E1 followed by 7O1 looks like 8N1.

@@ -23,6 +23,11 @@ type Trouble = Int where 0 <= it <= most_trouble
 // this many characters in a row to show that, which binary data won't match by chance.
 const seven_bit_run = 64
 
+// This many unsteady frames in a row are a floating input, and not a console in another format.
+const floating_run = 3
+
+type UnsteadyRun = Int where 0 <= it <= floating_run
+
 // A console can't read what's off by much more than one part in this many.
 const tolerance = 24
 
@@ -32,8 +37,10 @@ pub type Lock {
   pub readonly pace: Pace,
   trouble: Trouble = 0,
   pub readonly is_in_doubt: Bool = false,
-  // The search has begun again since the doubt arose, so it has nothing from before then.
+  // The search found another format and has begun again, so it has nothing from before the doubt
+  // arose. If the input floats, what it found no longer counts.
   pub is_rechecking: Bool = false,
+  unsteady_frames: UnsteadyRun = 0,
   // The latest frames that would all fit a format of seven bits.
   seven_bit_frames: Evidence = Evidence(),
 }
@@ -57,8 +64,7 @@ pub fn Lock.hold(edit self, is_high: Bool, ticks: Ticks, edit inbox: Inbox) {
     character = @verdict.format.decode(frame.levels)
     inbox.offer(character)
     @keep_pace(frame)
-    @seven_bit_frames.add(frame.levels)
-    if @seven_bit_frames.seven_bit_format() is none { @seven_bit_frames = Evidence() }
+    @watch_format(frame)
 
     if character is not :byte(_) {
       @score(for_error)
@@ -89,6 +95,23 @@ fn Lock.keep_pace(edit self, frame: Frame) {
 
   if fits { @pace.shorten_run() } else { @pace.end_run() }
   @receiver.steer(@pace.latest())
+}
+
+// Keeps the evidence for another format, and drops what noise may have supplied.
+fn Lock.watch_format(edit self, frame: Frame) {
+  claim identical(@verdict, old @verdict)
+
+  // An unsteady frame can count against seven bits, but not for them.
+  var extended = @seven_bit_frames
+  extended.add(frame.levels)
+  if extended.seven_bit_format() is none {
+    @seven_bit_frames = Evidence()
+  } else if frame.is_steady {
+    @seven_bit_frames = extended
+  }
+
+  @unsteady_frames = if frame.is_steady { 0 } else { min(@unsteady_frames + 1, floating_run) }
+  if @unsteady_frames == floating_run { @is_rechecking = false }
 }
 
 // Changes to a format of seven bits if a long run of characters calls for one, and says whether it

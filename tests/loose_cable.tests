@@ -255,6 +255,23 @@ test "stray characters in separate bursts don't add up to a new format" {
   cable.expect_answer_is_heard()
 }
 
+test "stray characters that are followed by a break don't add up to a new format" {
+  var cable = Cable(4800, :seven_even)
+  for _ in 0..3 {
+    cable.print("rname: ")
+    cable.disturb(Burst {
+      strays: [0, 25],
+      stray_format: :eight_even,
+      stray_error: 0,
+      seed: 0,
+      longest: 1,
+      length: 0,
+    })
+
+    cable.expect_answer_is_heard()
+  }
+}
+
 test "stray characters on both sides of a console's words don't change its format" {
   var cable = Cable(9600, :seven_even)
   cable.float(seed: 1, ticks: second / 10)
