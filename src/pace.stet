@@ -8,8 +8,8 @@ must only panic explicitly
 
 import ./clock { Period }
 
-// A measurement is believed once it's at the end of one stretch of this many well-formed
-// characters, and another has followed it.
+// A measurement is believed once it ends one stretch of this many well-formed characters, and a
+// second stretch has followed it.
 const stretch = 8
 pub const long_run = 2 * stretch
 
