@@ -142,13 +142,14 @@ fn Listener.adopt(edit self, finding: Finding) {
   claim @has_settings()
 
   before = @settings()
-  clock = finding.receiver.clock
-  if edit @lock is some(lock) and lock.is_near(clock.period) {
+  period = finding.receiver.clock.period
+  if edit @lock is some(lock) and lock.is_near(period) {
     if @search.trial.evidence.allows(lock.verdict.format) {
-      lock.renew(lock.verdict, clock)  // The doubt came from noise, or a jump of the clock.
+      // The doubt came from noise, or a jump of the clock.
+      lock.renew(lock.verdict, period, finding.early_period)
     } else if lock.is_rechecking {
       if not @search.trial.evidence.refutes(lock.verdict.format) { return }  // The run goes on.
-      lock.renew(finding.verdict, clock)
+      lock.renew(finding.verdict, period, finding.early_period)
     } else {
       // The run may span the change of format, and 7E1 followed by 7O1 looks like 8N1.
       lock.is_rechecking = true

@@ -2,7 +2,7 @@
 
 must only panic explicitly
 
-import ./clock { BitClock, Period, Ticks, reach }
+import ./clock { Period, Ticks, reach }
 import ./evidence { Evidence, Verdict, is_one_pulse }
 import ./inbox { Inbox }
 import ./pace { Pace, long_run }
@@ -137,15 +137,15 @@ pub fn Lock.is_near(self, period: Period) -> Bool {
 }
 
 // Takes new settings of nearly the same speed, without disturbing the frame that's being read.
-pub fn Lock.renew(edit self, verdict: Verdict, found: BitClock) {
-  // The search's last frames may be noise, so its speed is sent at only if this one won't do. Its
-  // guess was made before those frames, and has to say so too.
-  has_jumped = not @is_understood_at(found.period) and not @is_understood_at(found.nominal)
-  if has_jumped or verdict.format != @verdict.format { @pace = Pace(found.period) }
+pub fn Lock.renew(edit self, verdict: Verdict, period: Period, early_period: Period) {
+  // Either end of the search's run may be noise. So its speed is sent at only if what it measured,
+  // both early on and at the end, shows that this one won't do.
+  has_jumped = not @is_understood_at(period) and not @is_understood_at(early_period)
+  if has_jumped or verdict.format != @verdict.format { @pace = Pace(period) }
 
   @verdict = verdict
   @receiver.retune(@pace.period)
-  @receiver.steer(found.period)
+  @receiver.steer(period)
   @trouble = 0
   @is_in_doubt = false
   @is_rechecking = false

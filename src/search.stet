@@ -42,6 +42,8 @@ pub type Search {
 
 type Attempt {
   guess: Period,
+  // What the receiver's clock measured when the trial became promising.
+  early_period: Period,
   alignment: Alignment = Alignment(),
   // There's none until a start bit has been found.
   receiver: Receiver? = none,
@@ -57,8 +59,8 @@ type Attempt {
 }
 
 // What a search found. The receiver is up to date with the line, and may be partway through a
-// frame.
-pub data Finding { verdict: Verdict, receiver: Receiver }
+// frame. `early_period` is what it measured before the run's last frames, which may be noise.
+pub data Finding { verdict: Verdict, receiver: Receiver, early_period: Period }
 
 pub fn Search.new() -> Search { Search { trial: Trial() } }
 
@@ -91,6 +93,7 @@ fn Attempt.read(edit self, pulse: Pulse, edit trial: Trial) {
     edit receiver = @receiver else return
     frame = receiver.hold(pulse.is_high, edit ticks) else continue
     @pulses_since_frame = 0
+    if trial.evidence.count < promising_frames { @early_period = receiver.clock.period }
     if not trial.observe(frame) {
       @receiver = none
       @has_seen_bad_frame = true
@@ -141,7 +144,7 @@ pub fn Search.note_edge(edit self, history: History) {
   guess = history.improve(current) else return
   if current is some(period) and (guess - period).abs() <= period / guess_resolution { return }
 
-  @attempt = Attempt { guess, backlog: history.size() }
+  @attempt = Attempt { guess, early_period: guess, backlog: history.size() }
   @trial.restart()
 }
 
@@ -153,7 +156,11 @@ pub fn Search.finding(self, enough: Size) -> Finding? {
 
   attempt = try @attempt
   if attempt.backlog > 0 { return none }
-  Finding { verdict: try @trial.evidence.verdict(enough), receiver: try attempt.receiver }
+  Finding {
+    verdict: try @trial.evidence.verdict(enough),
+    receiver: try attempt.receiver,
+    early_period: attempt.early_period,
+  }
 }
 
 // Ends the search, and hands over the characters that it held.

@@ -228,6 +228,29 @@ test "noise that ends a search's run doesn't set the speed" {
   expect cable.measured() == before
 }
 
+test "stray characters that mislead a search's guess and then end its run don't set the speed" {
+  var cable = Cable { console: console_at(115_128, :seven_odd) }
+  cable.greet()
+  before = cable.measured()
+  errors = Burst {
+    strays: [0, 0],
+    stray_format: :seven_even,
+    stray_error: 0,
+    seed: 0,
+    longest: 1,
+    length: 0,
+  }
+
+  slow = Burst { ..errors, strays: [0x1a, 0x11, 0x31], stray_format: :seven_odd, stray_error: 8 }
+  for (said, burst) in [("", errors), ("", errors), ("Username: ", slow), ("Username: ", slow)] {
+    cable.print(said)
+    cable.disturb(burst)
+    cable.idle(24 * answer.size)
+  }
+
+  expect is_within(2, cable.measured(), of: before)
+}
+
 test "a console whose clock is 6% from the last one's is answered after a short prompt" {
   var cable = Cable(9600)
   cable.float(seed: 1, ticks: second / 10)
