@@ -177,8 +177,8 @@ test "a console that's plugged into a floating pin is heard from its first chara
   device.say(banner)
   driver.converse(0, edit device)
 
-  // About one seed in a thousand ends its noise with an idle line and a good frame. Nothing tells
-  // that from a character, so it comes out ahead of the banner.
+  // Three of the seeds end their noise with four or more good frames. Nothing tells those from
+  // characters, so they come out ahead of the banner.
   transcript = driver.transcript(0)
   expect transcript.starts_with("<115200 8N1>") and transcript.ends_with(banner)
 }
@@ -208,6 +208,25 @@ test "the tail of some noise isn't delivered, though it happens to frame correct
   device.say(banner)
   driver.converse(0, edit device)
   expect driver.transcript(0) == "<115200 8N1>{banner}"
+}
+
+test "a short gap in noise doesn't make the frames after it trusted" {
+  var driver = Driver(timer_rate), device = device_at(115_200.0)
+  seed = each(32_591, 33_929, 43_262, 2297, 4865)
+  driver.replay(floating(5000, mean_pulse: 15.0, seed) + List.filled(20_000, true))
+  device.say(banner)
+  driver.converse(0, edit device)
+  expect driver.transcript(0) == "<115200 8N1>{banner}"
+}
+
+test "a console that speaks soon after noise may only have its first words missed" {
+  var driver = Driver(timer_rate), device = device_at(115_200.0)
+  driver.replay(floating(5000, mean_pulse: 15.0, each(0..40)) + List.filled(each(0, 3000), true))
+  device.say(banner)
+  driver.converse(0, edit device)
+  expect driver.transcript(0).strip_prefix("<115200 8N1>") is some(text)
+    and banner.ends_with(text)
+    and text.ends_with("Username: ")
 }
 
 test "a new speed that's adopted while sending takes effect between two characters" {

@@ -50,13 +50,16 @@ type Attempt {
   // How long the line has been high, apart from spikes.
   high_ticks: Ticks = 0,
   has_seen_bad_frame: Bool = false,
-  // The trial began with too little idle line before it to be sure that it isn't noise.
-  began_mid_stream: Bool = false,
+  began: Beginning = :after_idle,
   // The age of the pulse that's being read, and how much of it has been.
   backlog: Size,
   ticks_read: Ticks = 0,
   pulses_since_frame: Size = 0,
 }
+
+// What came before a trial's first frame. A gap is a whole frame of high, but too little to be sure
+// that noise has ended.
+type Beginning = mid_stream | after_gap | after_idle
 
 // What a search found. The receiver is up to date with the line, and may be partway through a
 // frame. `early_period` is what it measured before the run's last frames, which may be noise.
@@ -112,14 +115,23 @@ fn Attempt.end_pulse(edit self, pulse: Pulse, edit trial: Trial) {
 
   @high_ticks = min(@high_ticks + pulse.ticks, longest_pulse)
   high_bits = @high_ticks * tick / @guess
+  is_surely_idle = high_bits >= if @has_seen_bad_frame { idle_bits_after_noise } else { idle_bits }
   if @receiver is none and @alignment.expects_start() {
     @receiver = Receiver(@guess)
-    @began_mid_stream = high_bits
-      < if @has_seen_bad_frame { idle_bits_after_noise } else { idle_bits }
-  } else if high_bits >= idle_bits and @began_mid_stream {
+    @began = if is_surely_idle { :after_idle } else { :mid_stream }
+    return
+  }
+
+  is_better_start = match @began {
+    :mid_stream => high_bits >= idle_bits
+    :after_gap => is_surely_idle
+    :after_idle => false
+  }
+
+  if is_better_start {
     // The end of a burst of noise can frame correctly by chance, for a character or two.
     if trial.evidence.count < promising_frames { trial.restart() }
-    @began_mid_stream = false
+    @began = if is_surely_idle { :after_idle } else { :after_gap }
   }
 }
 
