@@ -21,7 +21,7 @@ None.
 - The measured speed is eight characters behind the console. After a line error, it stays as it is until sixteen well-formed characters have come. A badly timed character takes one off that count, and a character of one low pulse doesn't count. A speed that's more than 4% away is also taken as soon as a search finds it.
 - Only telling characters count toward adoption: those with two or more low pulses, and some pulse of a single bit. Most text is. At least four of them have to differ, so a line of dots or of `U`s is never enough.
 - A format isn't guessed. 7E1 and 7O1 need twelve different characters, since they're also valid 8N1, and text that has had only one parity so far waits for more.
-- The characters that led to an adoption are delivered after its notice. The last 64 are kept, and earlier ones in that run are counted as lost. Whatever came before the run was never decoded, and isn't counted.
+- The characters that led to an adoption are delivered after its notice. If the run is longer than both the receive buffer and 64 characters, it's the earliest that are counted as lost. Whatever came before the run was never decoded, and isn't counted.
 - A stream that's joined without a pause of ten bits is skipped until a start bit is certain, which usually takes a few words. If a cable comes back in the middle of such a stream, the misread words can now and then pass for another format, until the console's next words put that right.
 - When a console changes speed, its first characters come out as errors or wrong bytes, and then again correctly after the notice. A change of format alone repeats nothing.
 - A change of format that causes errors is adopted after two runs of enough characters, with no floating input between them. Four characters of the second have to be invalid in the old format.

@@ -52,7 +52,7 @@ pub fn Listener.new(timer_rate: TimerRate, characters_to_adopt: Size, capacity: 
     timer_rate,
     characters_to_adopt,
     history: History(),
-    search: Search(),
+    search: Search(capacity),
     inbox: Inbox(capacity),
   }
 }

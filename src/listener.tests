@@ -82,6 +82,19 @@ test "what doesn't fit is counted, both at adoption and after it" {
   expect line.inbox.lost == 13
 }
 
+test "a long run before adoption isn't lost while the buffer has room" {
+  text = ".".repeat(100) + banner
+  var line = listener(capacity: each(text.size, 256))
+  line.hear(spoken(text, 100.0))
+  expect line.transcript() == "<9600 8N1>{text}" and line.inbox.lost == 0
+}
+
+test "a run that's longer than the buffer loses just what doesn't fit, and keeps its end" {
+  var line = listener(capacity: 256)
+  line.hear(spoken(".".repeat(300) + "log", 100.0))
+  expect line.transcript() == "<9600 8N1><lost(47)>" + ".".repeat(253) + "log"
+}
+
 test "forgetting keeps what was decoded, and doesn't decode it again" {
   var line = listener()
   line.hear(spoken(banner, 100.0))

@@ -65,7 +65,8 @@ type Beginning = mid_stream | after_gap | after_idle
 // frame. `early_period` is what it measured before the run's last frames, which may be noise.
 pub data Finding { verdict: Verdict, receiver: Receiver, early_period: Period }
 
-pub fn Search.new() -> Search { Search { trial: Trial() } }
+// `capacity` is that of the inbox which it will deliver to.
+pub fn Search.new(capacity: Size) -> Search { Search { trial: Trial(capacity) } }
 
 pub fn Search.reset(edit self) {
   @attempt = none

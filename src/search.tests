@@ -6,7 +6,7 @@ data Outcome { finding: Finding?, characters: List<Character>, lost: Int }
 
 // Searches through all of the samples, and only then takes what was found.
 fn search_in(samples: [Bool]) -> Outcome {
-  var history = History(), search = Search(), inbox = Inbox(100)
+  var history = History(), search = Search(100), inbox = Inbox(100)
   for is_high in samples {
     if is_high != history.current.is_high {
       history.flip()
@@ -39,8 +39,8 @@ test "the speed and the format are found, and no character is missed" {
 }
 
 test "characters that there's no room to hold are counted as lost" {
-  outcome = search_in(spoken(".".repeat(70) + "login: admin", 10.0))
-  expect outcome.characters == characters_of(".".repeat(52) + "login: admin")
+  outcome = search_in(spoken(".".repeat(106) + "login: admin", 10.0))
+  expect outcome.characters == characters_of(".".repeat(88) + "login: admin")
   expect outcome.lost == 18
 }
 

@@ -9,7 +9,8 @@ import ./inbox { Inbox }
 import ./receiver { Frame }
 import ./ring { Ring }
 
-const frames_held = 64
+// A small inbox is given the oldest of this many, as it would be if it were filled as they came.
+const least_held = 64
 
 pub type Trial {
   pub readonly evidence: Evidence = Evidence(),
@@ -18,7 +19,8 @@ pub type Trial {
   dropped: Size = 0,
 }
 
-pub fn Trial.new() -> Trial { Trial { held: Ring.new(frames_held, 0) } }
+// It holds enough to fill an inbox of this capacity, so it never drops what that has room for.
+pub fn Trial.new(capacity: Size) -> Trial { Trial { held: Ring.new(max(capacity, least_held), 0) } }
 
 pub fn Trial.restart(edit self) {
   claim @evidence.count == 0
