@@ -3,7 +3,7 @@
 must only panic explicitly
 
 import ./alarms { Alarms }
-import ./lines { Line, has_line, line_count, mask_of }
+import ./lines { Line, has_line, line_count, with_line }
 import ./listener { Timing }
 import ./transmitter { Sending, Transmitter, has_more_bits, is_same_character }
 
@@ -63,14 +63,6 @@ pub fn Outputs.step(edit self, line: Line, timing: Timing?, now: u64) {
 
   if @transmitters[line].step(timing) is some(ticks) { @alarms.set(line, now +% u64(ticks)) }
   @levels = with_line(@levels, line, @transmitters[line].is_high())
-}
-
-fn with_line(word: u16, line: Line, is_set: Bool) -> u16 {
-  claim every other in 0..16 {
-    has_line(result, other) == if other == line { is_set } else { has_line(word, other) }
-  }
-
-  (word & ~mask_of(line)) | u16(is_set) << line
 }
 
 // A character that hadn't reached its stop bit is still going out, with the same speed and format.
