@@ -19,9 +19,33 @@ pub type Levels = u16 where it < 1 << 10
 // What one frame turned out to be. A damaged character has the data bits as they were read.
 pub type Character = byte(u8) | parity_error(u8) | framing_error(u8) | line_break
 
+// The level of each bit of a frame, as any UART has it: a low start bit, the data from its lowest
+// bit up, any parity bit, and a high stop bit. It shares nothing with `encode` and `decode`, which
+// could agree with each other and both be wrong.
+pub spec fn wire_level(format: Format, byte: u8, bit: Int) -> Bool {
+  data_bits = if format is :seven_even | :seven_odd { 7 } else { 8 }
+  has_odd_data = (if data_bits == 7 { byte % 128 } else { byte }).count_ones() % 2 == 1
+  if bit <= 0 { return false }
+  if bit <= data_bits { return (byte >> (bit - 1)) & 1 == 1 }
+  if bit > data_bits + 1 { return true }
+  match format {
+    :eight_none => true
+    :seven_even | :eight_even => has_odd_data
+    :seven_odd | :eight_odd => not has_odd_data
+  }
+}
+
+// The bit of a frame that's its stop bit, where the start bit is 0.
+pub spec fn stop_bit(format: Format) -> Int {
+  if format is :eight_even | :eight_odd { 10 } else { 9 }
+}
+
+claim every format: Format { format.frame_bits == stop_bit(format) + 1 }
+
 // Returns the levels that carry a byte. A format with seven data bits leaves out the top bit.
 internal fn Format.encode(self, byte: u8) -> Levels {
   claim @decode(result) == :byte(byte & @data_mask())
+  claim every i in 0..10 { ((result >> i) & 1 == 1) == wire_level(self, byte, i + 1) }
 
   data = u16(byte & @data_mask())
   parity = u16(data.count_ones() & 1)
@@ -35,6 +59,11 @@ internal fn Format.encode(self, byte: u8) -> Levels {
 }
 
 internal fn Format.decode(self, levels: Levels) -> Character {
+  // Only a frame that a UART would send for that byte is taken for it.
+  claim if result is :byte(byte) {
+    every i in 0..stop_bit(self) { ((levels >> i) & 1 == 1) == wire_level(self, byte, i + 1) }
+  }
+
   data = u8.wrap(levels) & @data_mask()
   if levels == 0 { return :line_break }
   if not @has_stop_bit(levels) { return :framing_error(data) }

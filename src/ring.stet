@@ -24,11 +24,20 @@ pub fn Ring.at(self, position: Int) -> T {
   @slots[@slot_of(position)]
 }
 
+// All of the items, oldest first.
+pub spec fn Ring.items(self) -> [T] {
+  claim result.size == @size
+  claim every i in 0..@size { identical(result[i], @at(i)) }
+
+  range_list(0, @size).map(i => @at(i))
+}
+
 pub fn Ring.push(edit self, item: T) {
   require not @is_full()
   claim @size == old @size + 1 and @capacity() == old @capacity()
   claim identical(@at(old @size), item)
   claim every i in 0..old @size { identical(@at(i), (old self).at(i)) }
+  claim identical(@items(), (old self).items() + [item])
 
   @slots[@slot_of(@size)] = item
   @size += 1
@@ -40,6 +49,7 @@ pub fn Ring.pop(edit self) -> T {
   claim @size == old @size - 1 and @capacity() == old @capacity()
   claim identical(result, (old self).at(0))
   claim every i in 0..@size { identical(@at(i), (old self).at(i + 1)) }
+  claim identical(@items(), (old self).items()[1..])
 
   item = @slots[@start]
   @start = if @start + 1 < @slots.size { @start + 1 } else { 0 }

@@ -20,7 +20,7 @@ pub data Sending { timing: Timing, levels: Levels, bit: Int } where 0 <= bit <= 
 
 pub fn Transmitter.new(capacity: Size) -> Transmitter {
   require capacity > 0
-  claim result.sending is none
+  claim result.sending is none and result.queue.size == 0 and result.queue.capacity() == capacity
 
   Transmitter { queue: Ring.new(capacity, 0) }
 }
@@ -29,9 +29,14 @@ pub fn Transmitter.new(capacity: Size) -> Transmitter {
 pub fn Transmitter.enqueue(edit self, bytes: [u8]) -> Size {
   claim @sending == old @sending
   claim result == min(bytes.size, old @queue.capacity() - old @queue.size)
+  claim @queue.items() == (old @queue).items() + bytes[..result]
 
   count = min(bytes.size, @queue.capacity() - @queue.size)
-  for i in 0..count { @queue.push(bytes[i]) }
+  for i in 0..count {
+    invariant @queue.items() == (old @queue).items() + bytes[..i]
+
+    @queue.push(bytes[i])
+  }
 
   count
 }
@@ -61,7 +66,7 @@ pub fn Transmitter.step(edit self, timing: Timing?) -> Ticks? {
   } else if timing is some(current) and old @queue.size > 0 {
     @sending
         == Sending { timing: current, levels: current.format.encode((old @queue).at(0)), bit: 0 }
-      and @queue.size == old @queue.size - 1
+      and @queue.items() == (old @queue).items()[1..]
   } else {
     @sending is none and identical(@queue, old @queue)
   }
