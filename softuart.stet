@@ -14,6 +14,7 @@ import ./src/inputs { Inputs }
 import ./src/lines { has_line, take_line }
 import ./src/listener { Listener }
 import ./src/outputs { Outputs, carries_on }
+import ./src/sender { Sender }
 import ./src/settings { baud_of }
 
 pub const line_count = lines.line_count
@@ -69,11 +70,34 @@ pub type Driver {
     }
   }
 
+  claim every pub method {
+    if (old self).is_on_schedule() { @is_on_schedule() }
+  }
+
+  // Time passes only in ticks, and only `send` and `discard_unsent` change what's waiting.
+  claim every pub method except [on_timer, run, tick, send, discard_unsent] {
+    every line in 0..line_count { @sender(line) == (old self).sender(line) }
+  }
+
+// Every line that has something to do has an alarm for it. A new driver starts like this, and each
+// call keeps it so. It isn't a claim on the type, since it doesn't hold partway through a tick.
+spec fn Driver.is_on_schedule(self) -> Bool {
+  every line in 0..line_count {
+    @outputs.is_on_schedule(line, @listeners[line].has_settings(), @now)
+  }
+}
+
+spec fn Driver.sender(self, line: Line) -> Sender { @outputs.sender(line, @now) }
+
 spec fn Driver.is_silent(self, line: Line) -> Bool { @outputs.sending(line) is none }
 
 // This is the only call that allocates.
 pub fn Driver.new(timer_rate: TimerRate, options: Options = Options {}) -> Driver {
   claim every line in 0..line_count { result.settings(line) is none and result.is_silent(line) }
+  claim result.is_on_schedule()
+  claim every line in 0..line_count {
+    result.sender(line) == Sender { capacity: options.send_capacity }
+  }
 
   listener = Listener(timer_rate, options.characters_to_adopt, options.receive_capacity)
   Driver { timer_rate, listeners: [listener; line_count], outputs: Outputs(options.send_capacity) }
@@ -83,6 +107,8 @@ pub fn Driver.new(timer_rate: TimerRate, options: Options = Options {}) -> Drive
 pub fn Driver.on_timer(edit self) uses Pins {
   claim Pins.sample.calls.size == 1 and Pins.drive.calls.size == 1
   claim every Pins.drive(levels) returned _ { levels == @outputs.levels }
+  claim Driver.tick.calls.size == 1
+  claim before Driver.tick(_, sample) { Pins.sample returned sample }
 
   Pins.drive(@tick(Pins.sample()))
 }
@@ -90,6 +116,7 @@ pub fn Driver.on_timer(edit self) uses Pins {
 // Does the same for a block of samples, as from DMA, and fills in a level to write for each.
 pub fn Driver.run(edit self, samples: [u16], edit levels: [u16]) {
   require levels.size == samples.size
+  claim Driver.tick.calls.size == samples.size
 
   for i, sample in samples { levels[i] = @tick(sample) }
 }
@@ -103,6 +130,17 @@ pub inline fn Driver.tick(edit self, sample: u16) -> u16 {
   claim every line in 0..line_count {
     if (old self).is_silent(line) and @settings(line) is none { has_line(result, line) }
   }
+
+  // A line that's idle when it adopts settings begins in the next tick.
+  claim if (old self).is_on_schedule() {
+    every line in 0..line_count {
+      is_waking = (old self).is_silent(line) and (old self).settings(line) is none
+      timing = if is_waking { none } else { @listeners[line].timing() }
+      @sender(line) == (old self).sender(line).after_tick(timing)
+    }
+  }
+
+  claim every line in 0..line_count { has_line(result, line) == @sender(line).is_high() }
 
   @now +%= 1
   edges = @inputs.edges(sample)
@@ -120,16 +158,30 @@ pub fn Driver.receive(edit self, line: Line) -> Event? { @listeners[line].next()
 // Queues as many of the bytes as there's room for, and returns how many that was. They wait until
 // the line has settings. A format with seven data bits leaves out each byte's top bit.
 pub fn Driver.send(edit self, line: Line, bytes: [u8]) -> Size {
+  spec before = (old self).sender(line)
+
+  claim result == min(bytes.size, before.room())
+  claim @sender(line) == Sender { ..before, waiting: before.waiting + bytes[..result] }
+  claim every other in 0..line_count { other == line or @outputs.is_as(old @outputs, other) }
+
   @outputs.enqueue(line, bytes, @now)
 }
 
 // How many bytes haven't been sent in full.
 pub fn Driver.unsent(self, line: Line) -> Int {
+  claim result == @sender(line).waiting.size + min(@sender(line).bits.size, 1)
+
   @outputs.queued(line) + Int(@outputs.sending(line) is not none)
 }
 
 // Drops the bytes that haven't begun to go out, and returns how many there were.
-pub fn Driver.discard_unsent(edit self, line: Line) -> Size { @outputs.discard(line) }
+pub fn Driver.discard_unsent(edit self, line: Line) -> Size {
+  claim result == (old self).sender(line).waiting.size
+  claim @sender(line) == Sender { ..(old self).sender(line), waiting: [] }
+  claim every other in 0..line_count { other == line or @outputs.is_as(old @outputs, other) }
+
+  @outputs.discard(line)
+}
 
 // Returns none until a speed has been adopted.
 pub fn Driver.settings(self, line: Line) -> Settings? { @listeners[line].settings() }
@@ -150,10 +202,16 @@ pub fn Driver.forget(edit self, line: Line) { @listeners[line].forget() }
 fn Driver.hear(edit self, to_hear: u16, edges: u16) {
   claim keeps_settings(old @listeners, @listeners)
   claim every line in 0..line_count { @outputs.sending(line) == (old @outputs).sending(line) }
+  claim @now == old @now
+  claim every line in 0..line_count { @wakes_if_adopted(old self, line) }
 
   var left = to_hear
   while left != 0 {
     decreases left
+    invariant every line in 0..line_count {
+      @wakes_if_adopted(old self, line)
+        and if has_line(left, line) { identical(@listeners[line], (old @listeners)[line]) }
+    }
 
     line = take_line(edit left)
     edit listener = @listeners[line]
@@ -177,9 +235,29 @@ fn Driver.step_outputs(edit self, to_step: u16) {
       and if (old self).is_silent(line) and @settings(line) is none { @is_silent(line) }
   }
 
+  claim every line in 0..line_count {
+    if has_line(to_step, line) {
+      @outputs.has_stepped(old @outputs, line, @listeners[line].timing(), @now)
+    } else {
+      @outputs.is_as(old @outputs, line)
+    }
+  }
+
   var left = to_step
   while left != 0 {
     decreases left
+    invariant every line in 0..line_count {
+      if has_line(to_step, line) and not has_line(left, line) {
+        @outputs.has_stepped(old @outputs, line, @listeners[line].timing(), @now)
+      } else {
+        @outputs.is_as(old @outputs, line)
+      }
+    }
+
+    invariant every line in 0..line_count {
+      if has_line(left, line) { has_line(to_step, line) }
+    }
+
     invariant every line in 0..line_count {
       if has_line(left, line) {
         @outputs.sending(line) == (old @outputs).sending(line)
@@ -191,6 +269,15 @@ fn Driver.step_outputs(edit self, to_step: u16) {
 
     line = take_line(edit left)
     @outputs.step(line, @listeners[line].timing(), @now)
+  }
+}
+
+spec fn Driver.wakes_if_adopted(self, before: Driver, line: Line) -> Bool {
+  has_adopted = @listeners[line].has_settings() and not before.listeners[line].has_settings()
+  if has_adopted {
+    @outputs.is_woken(before.outputs, line, @now)
+  } else {
+    @outputs.is_as(before.outputs, line)
   }
 }
 

@@ -5,6 +5,7 @@ must only panic explicitly
 import ./alarms { Alarms }
 import ./lines { Line, has_line, line_count, with_line }
 import ./listener { Timing }
+import ./sender { Sender }
 import ./transmitter { Sending, Transmitter, has_more_bits, is_same_character }
 
 pub type Outputs {
@@ -13,6 +14,50 @@ pub type Outputs {
   pub readonly levels: u16 = 0xffff,
 }
   claim every line in 0..line_count { has_line(@levels, line) == @transmitters[line].is_high() }
+
+pub spec fn Outputs.sender(self, line: Line, now: u64) -> Sender {
+  @transmitters[line].sender((@alarm(line) else now) -% now)
+}
+
+// When the line next takes a step.
+pub spec fn Outputs.alarm(self, line: Line) -> u64? { @alarms.time_of(line) }
+
+pub spec fn Outputs.transmitter(self, line: Line) -> Transmitter { @transmitters[line] }
+
+// Whether nothing about a line has changed.
+pub spec fn Outputs.is_as(self, before: Outputs, line: Line) -> Bool {
+  identical(@transmitters[line], before.transmitters[line]) and @alarm(line) == before.alarm(line)
+}
+
+// A bit that's going out has an alarm for its end, and a byte that could begin has one for the next
+// tick. An idle line has no other.
+pub spec fn Outputs.is_on_schedule(self, line: Line, has_settings: Bool, now: u64) -> Bool {
+  is_idle = @sending(line) is none
+  match @alarm(line) {
+    some(time) => if is_idle { time == now +% 1 } else { time != now }
+    none => is_idle and (@queued(line) == 0 or not has_settings)
+  }
+}
+
+pub spec fn Outputs.is_woken(self, before: Outputs, line: Line, now: u64) -> Bool {
+  identical(@transmitters[line], before.transmitters[line])
+    and @alarm(line) == if @sending(line) is none { some(now +% 1) } else { before.alarm(line) }
+}
+
+pub spec fn Outputs.has_stepped(
+  self,
+  before: Outputs,
+  line: Line,
+  timing: Timing?,
+  now: u64,
+) -> Bool {
+  @sender(line, now) == before.transmitters[line].sender(1).after_bit(timing)
+    and if @sending(line) is none {
+      @alarm(line) == before.alarm(line) and (timing is none or @queued(line) == 0)
+    } else {
+      @alarm(line) is some(time) and time != now
+    }
+}
 
 pub fn Outputs.new(capacity: Size) -> Outputs {
   require capacity > 0
@@ -41,6 +86,8 @@ pub fn Outputs.discard(edit self, line: Line) -> Size {
 // Has an idle line look at its queue in the next tick.
 pub fn Outputs.wake(edit self, line: Line, now: u64) {
   claim every other in 0..line_count { @sending(other) == (old self).sending(other) }
+  claim every other in 0..line_count { other == line or @is_as(old self, other) }
+  claim @is_woken(old self, line, now)
 
   if @sending(line) is none { @alarms.set(line, now +% 1) }
 }
@@ -58,6 +105,8 @@ pub fn Outputs.step(edit self, line: Line, timing: Timing?, now: u64) {
     other == line or @sending(other) == (old self).sending(other)
   }
 
+  claim every other in 0..line_count { other == line or @is_as(old self, other) }
+  claim @has_stepped(old self, line, timing, now)
   claim carries_on((old self).sending(line), @sending(line))
   claim if timing is none and (old self).sending(line) is none { @sending(line) is none }
 

@@ -6,6 +6,7 @@ import ./clock { Ticks, tick }
 import ./format { Levels }
 import ./listener { Timing }
 import ./ring { Ring }
+import ./sender { Sender }
 
 pub type Transmitter {
   pub readonly queue: Ring<u8>,
@@ -13,14 +14,27 @@ pub type Transmitter {
   // The part of a tick that's owed to the next bit, so that rounding doesn't add up.
   carry: Int = tick / 2,
 } where 0 <= carry < tick
+  claim if @sending is some(sending) { sending.bit < sending.timing.format.frame_bits }
 
 // The character that's on the wire. It has its own copy of the settings, which nothing can change.
 // `bit` counts from the start bit.
 pub data Sending { timing: Timing, levels: Levels, bit: Int } where 0 <= bit <= 10
 
+// The transmitter doesn't count ticks, so it has to be told how many its bit has left.
+pub spec fn Transmitter.sender(self, ticks_left: Int) -> Sender {
+  idle = Sender { waiting: @queue.items(), capacity: @queue.capacity(), carry: @carry }
+  sending = @sending else return idle
+  Sender { ..idle, bits: bits_left(sending), period: sending.timing.period, ticks_left }
+}
+
+spec fn bits_left(sending: Sending) -> [Bool] {
+  range_list(sending.bit, sending.timing.format.frame_bits)
+    .map(bit => bit > 0 and (sending.levels >> (bit - 1)) & 1 == 1)
+}
+
 pub fn Transmitter.new(capacity: Size) -> Transmitter {
   require capacity > 0
-  claim result.sending is none and result.queue.size == 0 and result.queue.capacity() == capacity
+  claim result.sending is none and result.sender(0) == Sender { capacity }
 
   Transmitter { queue: Ring.new(capacity, 0) }
 }
@@ -51,6 +65,8 @@ pub fn Transmitter.discard(edit self) -> Size {
 }
 
 pub fn Transmitter.is_high(self) -> Bool {
+  claim result == @sender(0).is_high()
+
   sending = @sending else return true
   sending.bit > 0 and (sending.levels >> (sending.bit - 1)) & 1 == 1
 }
@@ -58,6 +74,7 @@ pub fn Transmitter.is_high(self) -> Bool {
 // Moves on to the next bit, and returns how long that lasts, or none if the line is now idle.
 // `timing` is what a new character would be sent with, or none if no speed has been adopted.
 pub fn Transmitter.step(edit self, timing: Timing?) -> Ticks? {
+  claim @sender(result else 0) == (old self).sender(1).after_bit(timing)
   claim if old @sending is some(was) and has_more_bits(was) {
     @sending is some(now)
       and is_same_character(was, now)
