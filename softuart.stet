@@ -79,6 +79,9 @@ pub type Driver {
     every line in 0..line_count { @sender(line) == (old self).sender(line) }
   }
 
+  // Only `receive` takes a character out, and none is lost that a buffer has room for.
+  claim every method except [receive] { only_takes_in(old @listeners, @listeners) }
+
 // Every line that has something to do has an alarm for it. A new driver starts like this, and each
 // call keeps it so. It isn't a claim on the type, since it doesn't hold partway through a tick.
 spec fn Driver.is_on_schedule(self) -> Bool {
@@ -95,6 +98,12 @@ spec fn Driver.is_silent(self, line: Line) -> Bool { @outputs.sending(line) is n
 pub fn Driver.new(timer_rate: TimerRate, options: Options = Options {}) -> Driver {
   claim every line in 0..line_count { result.settings(line) is none and result.is_silent(line) }
   claim result.is_on_schedule()
+  claim every listener in result.listeners {
+    listener.characters_to_adopt == options.characters_to_adopt
+      and listener.inbox.log == []
+      and listener.inbox.capacity() == options.receive_capacity
+  }
+
   claim every line in 0..line_count {
     result.sender(line) == Sender { capacity: options.send_capacity }
   }
@@ -118,7 +127,11 @@ pub fn Driver.run(edit self, samples: [u16], edit levels: [u16]) {
   require levels.size == samples.size
   claim Driver.tick.calls.size == samples.size
 
-  for i, sample in samples { levels[i] = @tick(sample) }
+  for i, sample in samples {
+    invariant only_takes_in(old @listeners, @listeners)
+
+    levels[i] = @tick(sample)
+  }
 }
 
 // Takes one sample of the input pins, and returns the levels for the output pins.
@@ -153,7 +166,14 @@ pub inline fn Driver.tick(edit self, sample: u16) -> u16 {
 }
 
 // Returns the line's next byte, error or notice.
-pub fn Driver.receive(edit self, line: Line) -> Event? { @listeners[line].next() }
+pub fn Driver.receive(edit self, line: Line) -> Event? {
+  claim @listeners[line].has_given((old @listeners)[line], result)
+  claim every other in 0..line_count {
+    other == line or identical(@listeners[other], (old @listeners)[other])
+  }
+
+  @listeners[line].next()
+}
 
 // Queues as many of the bytes as there's room for, and returns how many that was. They wait until
 // the line has settings. A format with seven data bits leaves out each byte's top bit.
@@ -208,6 +228,7 @@ fn Driver.hear(edit self, to_hear: u16, edges: u16) {
   var left = to_hear
   while left != 0 {
     decreases left
+    invariant only_takes_in(old @listeners, @listeners)
     invariant every line in 0..line_count {
       @wakes_if_adopted(old self, line)
         and if has_line(left, line) { identical(@listeners[line], (old @listeners)[line]) }
@@ -285,4 +306,8 @@ spec fn keeps_settings(before: [Listener; line_count], after: [Listener; line_co
   every line in 0..line_count {
     if before[line].has_settings() { after[line].has_settings() }
   }
+}
+
+spec fn only_takes_in(before: [Listener; line_count], after: [Listener; line_count]) -> Bool {
+  every line in 0..line_count { after[line].inbox.has_only_taken(before[line].inbox) }
 }

@@ -40,13 +40,18 @@ pub type Listener {
 }
   // A line has settings only if enough characters have framed correctly in them.
   claim if @lock is some(lock) { lock.verdict.witnesses.size >= @characters_to_adopt }
+  claim @inbox.capacity() <= @search.trial.capacity()
+  claim if @notice is some(notice) { notice.position <= @inbox.decoded }
+  claim every method { @characters_to_adopt == old @characters_to_adopt }
+  claim every method except [next] { @inbox.has_only_taken(old @inbox) }
 
 // `position` is the number of characters that were decoded before the adoption.
 type Notice { settings: Settings, position: Int }
 
 pub fn Listener.new(timer_rate: TimerRate, characters_to_adopt: Size, capacity: Size) -> Listener {
   require capacity > 0
-  claim result.settings() is none
+  claim result.settings() is none and result.characters_to_adopt == characters_to_adopt
+  claim result.inbox.log == [] and result.inbox.capacity() == capacity
 
   Listener {
     timer_rate,
@@ -113,7 +118,34 @@ pub fn Listener.ticks_to_wake(self) -> Ticks? {
   min(for_lock, for_search else for_lock)
 }
 
+// This event has been handed over since `before`, and nothing else has happened.
+pub spec fn Listener.has_given(self, before: Listener, event: Event?) -> Bool {
+  due = if before.notice is some(notice) and notice.position <= before.inbox.reported {
+    some(notice.settings)
+  } else {
+    none
+  }
+
+  identical(self, Listener {
+    ..before,
+    inbox: @inbox,
+    notice: if due is none { before.notice } else { none },
+  })
+    and (event is some(:adopted(_))) == (due is not none)
+    and match event {
+      some(:adopted(settings)) => due == settings and identical(@inbox, before.inbox)
+      some(:byte(byte)) => @inbox.has_given(before.inbox, :character(:byte(byte)))
+      some(:parity_error(byte)) => @inbox.has_given(before.inbox, :character(:parity_error(byte)))
+      some(:framing_error(byte)) => @inbox.has_given(before.inbox, :character(:framing_error(byte)))
+      some(:line_break) => @inbox.has_given(before.inbox, :character(:line_break))
+      some(:lost(count)) => @inbox.has_given(before.inbox, :lost(count))
+      none => @inbox.has_given(before.inbox, none) and @notice is none
+    }
+}
+
 pub fn Listener.next(edit self) -> Event? {
+  claim @has_given(old self, result)
+
   if @notice is some(notice) and notice.position <= @inbox.reported {
     @notice = none
     return :adopted(notice.settings)

@@ -55,10 +55,12 @@ pub fn Lock.new(verdict: Verdict, take receiver: Receiver) -> Lock {
 // Decodes some ticks at one level.
 pub fn Lock.hold(edit self, is_high: Bool, ticks: Ticks, edit inbox: Inbox) {
   claim identical(@verdict, old @verdict)
+  claim inbox.has_only_taken(old inbox)
 
   var left: Ticks = ticks
   while left > 0 {
     decreases left
+    invariant inbox.has_only_taken(old inbox)
 
     frame = @receiver.hold(is_high, edit left) else continue
     character = @verdict.format.decode(frame.levels)

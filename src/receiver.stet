@@ -7,12 +7,16 @@
 must only panic explicitly
 
 import ./clock { BitClock, Period, Ticks, longest_period, longest_pulse, tick }
-import ./format { Levels }
+import ./format { Character, Format, Levels }
 
 pub data Frame {
   levels: Levels,
   // Every edge came close to where the bit clock expected one.
   is_steady: Bool,
+}
+
+pub spec fn characters_in(frames: [Frame], format: Format) -> [Character] {
+  frames.map(frame => format.decode(frame.levels))
 }
 
 // The start bit, and the ten levels after it.

@@ -9,7 +9,7 @@ import ./evidence { Verdict }
 import ./format { Format }
 import ./history { History, Pulse }
 import ./inbox { Inbox }
-import ./receiver { Receiver }
+import ./receiver { Receiver, characters_in }
 import ./trial { Trial }
 
 // Old pulses are read a few at a time, so that no single tick takes long. This is more than can
@@ -39,6 +39,7 @@ pub type Search {
   pub readonly trial: Trial,
   credit: Credit = most_credit,
 }
+  claim every method { @trial.capacity() == (old @trial).capacity() }
 
 type Attempt {
   guess: Period,
@@ -66,7 +67,11 @@ type Beginning = mid_stream | after_gap | after_idle
 pub data Finding { verdict: Verdict, receiver: Receiver, early_period: Period }
 
 // `capacity` is that of the inbox which it will deliver to.
-pub fn Search.new(capacity: Size) -> Search { Search { trial: Trial(capacity) } }
+pub fn Search.new(capacity: Size) -> Search {
+  claim result.trial.capacity() >= capacity
+
+  Search { trial: Trial(capacity) }
+}
 
 pub fn Search.reset(edit self) {
   @attempt = none
@@ -178,6 +183,9 @@ pub fn Search.finding(self, enough: Size) -> Finding? {
 
 // Ends the search, and hands over the characters that it held.
 pub fn Search.deliver(edit self, format: Format, edit inbox: Inbox) {
+  proved require inbox.capacity() <= @trial.capacity()
+  claim inbox.has_taken(old inbox, characters_in(old @trial.run, format))
+
   @trial.deliver(format, edit inbox)
   @attempt = none
 }
