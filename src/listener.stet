@@ -10,6 +10,7 @@ import ./format { Format }
 import ./history { History }
 import ./inbox { Inbox }
 import ./lock { Lock }
+import ./receiver { characters_in }
 import ./search { Finding, Search }
 import ./settings { Settings, TimerRate, named_baud }
 
@@ -44,6 +45,7 @@ pub type Listener {
   claim if @notice is some(notice) { notice.position <= @inbox.decoded }
   claim every method { @characters_to_adopt == old @characters_to_adopt }
   claim every method except [next] { @inbox.has_only_taken(old @inbox) }
+  claim every method except [next, hold, adopt] { identical(@inbox, old @inbox) }
 
 // `position` is the number of characters that were decoded before the adoption.
 type Notice { settings: Settings, position: Int }
@@ -83,6 +85,14 @@ pub fn Listener.timing(self) -> Timing? {
 // Takes the news that the line has stayed at its level for some more ticks.
 pub fn Listener.hold(edit self, ticks: Ticks) {
   claim if (old self).has_settings() { @has_settings() }
+
+  // Apart from the run that a new speed is found from, the inbox gets just what the lock reads.
+  claim if Search.deliver never called {
+    match old @lock {
+      some(before) => @lock is some(after) and after.has_decoded(before, @inbox, old @inbox)
+      none => @lock is none and identical(@inbox, old @inbox)
+    }
+  }
 
   @history.hold(ticks)
   if edit @lock is some(lock) {
@@ -172,6 +182,14 @@ pub fn Listener.forget(edit self) {
 fn Listener.adopt(edit self, finding: Finding) {
   proved require finding.verdict.witnesses.size >= @characters_to_adopt
   claim @has_settings()
+
+  // The run is delivered if its speed is new, and else the lock has read it already.
+  claim @lock is some(after)
+    and if old @lock is some(before) and before.is_near(finding.receiver.clock.period) {
+      identical(@inbox, old @inbox) and after.receiver.log == before.receiver.log
+    } else {
+      @inbox.has_taken(old @inbox, characters_in(old @search.trial.run, after.verdict.format))
+    }
 
   before = @settings()
   period = finding.receiver.clock.period

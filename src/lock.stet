@@ -6,7 +6,7 @@ import ./clock { Period, Ticks, reach }
 import ./evidence { Evidence, Verdict, is_one_pulse }
 import ./inbox { Inbox }
 import ./pace { Pace, long_run }
-import ./receiver { Frame, Receiver }
+import ./receiver { Frame, Receiver, characters_in }
 
 // Signs of the wrong settings add to a score, and good characters take away from it. The settings
 // are in doubt from when it reaches `doubtful` until it's back to zero.
@@ -45,6 +45,7 @@ pub type Lock {
   seven_bit_frames: Evidence = Evidence(),
 }
   claim (@pace.period - @receiver.clock.nominal).abs() <= @receiver.clock.nominal / reach
+  claim every method except [hold] { @receiver.log == old @receiver.log }
 
 // The receiver's clock is centered on the speed that it measured, and not on the first guess.
 pub fn Lock.new(verdict: Verdict, take receiver: Receiver) -> Lock {
@@ -52,15 +53,22 @@ pub fn Lock.new(verdict: Verdict, take receiver: Receiver) -> Lock {
   Lock { verdict, pace: Pace(receiver.clock.period), receiver }
 }
 
+// Each frame that has been read since `before` has gone to the inbox, in the format it had then.
+pub spec fn Lock.has_decoded(self, before: Lock, inbox: Inbox, inbox_before: Inbox) -> Bool {
+  frames = @receiver.since(before.receiver)
+  @receiver.log == before.receiver.log + frames
+    and inbox.has_taken(inbox_before, characters_in(frames, before.verdict.format))
+}
+
 // Decodes some ticks at one level.
 pub fn Lock.hold(edit self, is_high: Bool, ticks: Ticks, edit inbox: Inbox) {
   claim identical(@verdict, old @verdict)
-  claim inbox.has_only_taken(old inbox)
+  claim @has_decoded(old self, inbox, old inbox)
 
   var left: Ticks = ticks
   while left > 0 {
     decreases left
-    invariant inbox.has_only_taken(old inbox)
+    invariant @has_decoded(old self, inbox, old inbox)
 
     frame = @receiver.hold(is_high, edit left) else continue
     character = @verdict.format.decode(frame.levels)

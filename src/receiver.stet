@@ -13,6 +13,8 @@ pub data Frame {
   levels: Levels,
   // Every edge came close to where the bit clock expected one.
   is_steady: Bool,
+  // The period of the clock that read it, once it had followed this frame.
+  period: Period,
 }
 
 pub spec fn characters_in(frames: [Frame], format: Format) -> [Character] {
@@ -49,6 +51,22 @@ pub type Receiver {
   // How far the other level is ahead in the ticks since it appeared.
   lead: Ticks = 0,
   reading: Reading? = none,
+  // Every frame that it has read.
+  pub readonly log: ProofOnly<List<Frame>> = proof_only([]),
+}
+  claim every method except [hold, pass, flip, finish] { @log == old @log }
+
+// Since `before`, it has read this frame and no other, and nothing else has moved its clock.
+pub spec fn Receiver.has_read(self, before: Receiver, frame: Frame?) -> Bool {
+  @clock.nominal == before.clock.nominal and match frame {
+    some(one) => @log == before.log + [one] and @clock.period == one.period
+    none => @log == before.log and @clock.period == before.clock.period
+  }
+}
+
+// The frames that it has read since `before`.
+pub spec fn Receiver.since(self, before: Receiver) -> [Frame] {
+  @log[min(before.log.size, @log.size)..]
 }
 
 // The line has to be between frames.
@@ -63,6 +81,7 @@ pub fn Receiver.steer(edit self, period: Period) { @clock.steer(period) }
 // the first frame, and leaves in `ticks` what it hasn't used.
 pub fn Receiver.hold(edit self, is_high: Bool, edit ticks: Ticks) -> Frame? {
   claim ticks < old ticks or old ticks == 0
+  claim @has_read(old self, result)
 
   if is_high != @is_high {
     // Each tick is a vote. The other level takes over once it leads by the margin, which delays
@@ -100,6 +119,8 @@ fn Receiver.margin(self) -> Ticks { @clock.nominal / (3 * tick) }
 
 // Lets time pass at the voted level, and samples the middle of each bit that goes by.
 fn Receiver.pass(edit self, ticks: Ticks) -> Frame? {
+  claim @has_read(old self, result) and (result is none or @reading is none)
+
   edit reading = @reading else return none
 
   end = reading.now + ticks * tick
@@ -167,5 +188,7 @@ fn Receiver.finish(edit self, last_is_high: Bool) -> Frame? {
     @clock.follow(reading.bits_to_last_fall, reading.last_fall)
   }
 
-  Frame { levels, is_steady: reading.is_steady }
+  frame = Frame { levels, is_steady: reading.is_steady, period: @clock.period }
+  @log = proof_only(@log + [frame])
+  frame
 }

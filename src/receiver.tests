@@ -90,6 +90,9 @@ test "a fast square wave can't hold a frame open" {
   expect frames.size > 0 and not frames[0].is_steady
 }
 
+// All but the log, which only proofs have.
+fn Receiver.state(self) -> (BitClock, Bool, Ticks, Reading?) { (@clock, @is_high, @lead, @reading) }
+
 type Length = Int where 1 <= it <= 150
 
 test "whole pulses give the same frames as single ticks" (lengths: List<Length>) {
@@ -98,5 +101,5 @@ test "whole pulses give the same frames as single ticks" (lengths: List<Length>)
 
   var by_pulse = Receiver(period_of(9.3)), by_tick = Receiver(period_of(9.3))
   expect by_pulse.frames(pulses) == by_tick.frames(ticks)
-  expect by_pulse == by_tick
+  expect by_pulse.state() == by_tick.state()
 }

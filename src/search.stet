@@ -102,7 +102,7 @@ fn Attempt.read(edit self, pulse: Pulse, edit trial: Trial) {
     edit receiver = @receiver else return
     frame = receiver.hold(pulse.is_high, edit ticks) else continue
     @pulses_since_frame = 0
-    if trial.evidence.count < promising_frames { @early_period = receiver.clock.period }
+    if trial.evidence.count < promising_frames { @early_period = frame.period }
     if not trial.observe(frame) {
       @receiver = none
       @has_seen_bad_frame = true
