@@ -55,7 +55,10 @@ pub fn Evidence.admits(self, levels: Levels) -> Bool {
 }
 
 pub fn Evidence.add(edit self, levels: Levels) {
-  claim @witnesses == old @witnesses or @witnesses == old @witnesses + [levels]
+  claim @witnesses == if is_telling(levels) { old @witnesses + [levels] } else { old @witnesses }
+  claim every format: Format {
+    @allows(format) == ((old self).allows(format) and (format.fits(levels) or is_one_pulse(levels)))
+  }
 
   // Plugging in a cable can make such a frame, so it mustn't rule out the real format.
   if is_one_pulse(levels) { return }
@@ -82,7 +85,7 @@ fn Evidence.misfits_with(self, levels: Levels, format: Format) -> Misfits {
 // Returns the format, once there have been enough telling frames and they leave no real doubt.
 pub fn Evidence.verdict(self, enough: Size) -> Verdict? {
   claim if result is some(verdict) {
-    verdict.witnesses == @witnesses and @witnesses.size >= enough
+    verdict.witnesses == @witnesses and @witnesses.size >= enough and @allows(verdict.format)
   }
 
   if @count < enough { return none }
@@ -111,6 +114,10 @@ pub fn Evidence.seven_bit_format(self) -> Format? {
 
 // A frame is telling if it has more than one low pulse, and some pulse of a single bit. A spike
 // fails the first test, and a character that's read at a multiple of its speed fails the second.
+pub spec fn is_telling(levels: Levels) -> Bool {
+  not is_one_pulse(levels) and has_single_bit(levels)
+}
+
 pub fn is_one_pulse(levels: Levels) -> Bool { levels & ~(levels >> 1) & 0xff == 0 }
 
 fn has_single_bit(levels: Levels) -> Bool {

@@ -181,18 +181,21 @@ pub fn Listener.forget(edit self) {
 
 fn Listener.adopt(edit self, finding: Finding) {
   proved require finding.verdict.witnesses.size >= @characters_to_adopt
+  proved require finding.run == @search.trial.run
   claim @has_settings()
 
   // The run is delivered if its speed is new, and else the lock has read it already.
   claim @lock is some(after)
-    and if old @lock is some(before) and before.is_near(finding.receiver.clock.period) {
+    and if old @lock is some(before) and before.is_near(finding.period()) {
       identical(@inbox, old @inbox) and after.receiver.log == before.receiver.log
     } else {
-      @inbox.has_taken(old @inbox, characters_in(old @search.trial.run, after.verdict.format))
+      after.is_set_to(finding.period())
+        and identical(after.verdict, finding.verdict)
+        and @inbox.has_taken(old @inbox, characters_in(finding.run, finding.verdict.format))
     }
 
   before = @settings()
-  period = finding.receiver.clock.period
+  period = finding.period()
   if edit @lock is some(lock) and lock.is_near(period) {
     if @search.trial.evidence.allows(lock.verdict.format) {
       // The doubt came from noise, or a jump of the clock.
@@ -209,7 +212,7 @@ fn Listener.adopt(edit self, finding: Finding) {
     @search.reset()
     if @settings() != before { @announce() }
   } else {
-    @lock = Lock(finding.verdict, finding.receiver)
+    @lock = Lock(finding)
     @announce()
     @search.deliver(finding.verdict.format, edit @inbox)
   }

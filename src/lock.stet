@@ -7,6 +7,7 @@ import ./evidence { Evidence, Verdict, is_one_pulse }
 import ./inbox { Inbox }
 import ./pace { Pace, long_run }
 import ./receiver { Frame, Receiver, characters_in }
+import ./search { Finding }
 
 // Signs of the wrong settings add to a score, and good characters take away from it. The settings
 // are in doubt from when it reaches `doubtful` until it's back to zero.
@@ -47,10 +48,18 @@ pub type Lock {
   claim (@pace.period - @receiver.clock.nominal).abs() <= @receiver.clock.nominal / reach
   claim every method except [hold] { @receiver.log == old @receiver.log }
 
+// Whether the line reads at this speed, sends at it, and is named for it.
+pub spec fn Lock.is_set_to(self, period: Period) -> Bool {
+  @receiver.clock.period == period and @pace.period == period and @receiver.clock.nominal == period
+}
+
 // The receiver's clock is centered on the speed that it measured, and not on the first guess.
-pub fn Lock.new(verdict: Verdict, take receiver: Receiver) -> Lock {
-  receiver.retune(receiver.clock.period)
-  Lock { verdict, pace: Pace(receiver.clock.period), receiver }
+pub fn Lock.new(finding: Finding) -> Lock {
+  claim result.is_set_to(finding.period()) and identical(result.verdict, finding.verdict)
+
+  var receiver = finding.receiver
+  receiver.retune(finding.period())
+  Lock { verdict: finding.verdict, pace: Pace(finding.period()), receiver }
 }
 
 // Each frame that has been read since `before` has gone to the inbox, in the format it had then.

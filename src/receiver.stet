@@ -69,6 +69,11 @@ pub spec fn Receiver.since(self, before: Receiver) -> [Frame] {
   @log[min(before.log.size, @log.size)..]
 }
 
+// Whether these are the last frames that it read, with none left out.
+pub spec fn Receiver.has_just_read(self, frames: [Frame]) -> Bool {
+  frames.size <= @log.size and @log[@log.size - frames.size..] == frames
+}
+
 // The line has to be between frames.
 pub fn Receiver.new(period: Period) -> Receiver { Receiver { clock: BitClock(period) } }
 

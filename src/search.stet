@@ -9,8 +9,8 @@ import ./evidence { Verdict }
 import ./format { Format }
 import ./history { History, Pulse }
 import ./inbox { Inbox }
-import ./receiver { Receiver, characters_in }
-import ./trial { Trial }
+import ./receiver { Frame, Receiver, characters_in }
+import ./trial { Trial, is_run_of, witnesses_in }
 
 // Old pulses are read a few at a time, so that no single tick takes long. This is more than can
 // arrive in a tick, so the search catches up before the history drops one that it needs.
@@ -39,6 +39,7 @@ pub type Search {
   pub readonly trial: Trial,
   credit: Credit = most_credit,
 }
+  claim if @attempt is some(attempt) { attempt.is_reading(@trial.run) } else { @trial.run == [] }
   claim every method { @trial.capacity() == (old @trial).capacity() }
 
 type Attempt {
@@ -58,13 +59,37 @@ type Attempt {
   pulses_since_frame: Size = 0,
 }
 
+// A trial's frames all come from the attempt's present receiver.
+spec fn Attempt.is_reading(self, run: [Frame]) -> Bool {
+  if @receiver is some(receiver) { has_measured(receiver, run) } else { run == [] }
+}
+
+// These are the last frames that the receiver read, with none left out. Its clock stayed within a
+// twelfth of one speed for all of them, and is still where the last one left it.
+spec fn has_measured(receiver: Receiver, run: [Frame]) -> Bool {
+  guess = receiver.clock.nominal
+  receiver.has_just_read(run)
+    and (every frame in run { (frame.period - guess).abs() <= guess / 12 })
+    and if run.last() is some(last) { last.period == receiver.clock.period }
+}
+
 // What came before a trial's first frame. A gap is a whole frame of high, but too little to be sure
 // that noise has ended.
 type Beginning = mid_stream | after_gap | after_idle
 
 // What a search found. The receiver is up to date with the line, and may be partway through a
 // frame. `early_period` is what it measured before the run's last frames, which may be noise.
-pub data Finding { verdict: Verdict, receiver: Receiver, early_period: Period }
+pub type Finding {
+  pub readonly verdict: Verdict,
+  pub readonly receiver: Receiver,
+  pub readonly early_period: Period,
+  pub readonly run: ProofOnly<List<Frame>>,
+}
+  // The speed and the format come from the same frames, in a row.
+  claim has_measured(@receiver, @run) and is_run_of(@run, @verdict.format)
+  claim @verdict.witnesses == witnesses_in(@run)
+
+pub fn Finding.period(self) -> Period { @receiver.clock.period }
 
 // `capacity` is that of the inbox which it will deliver to.
 pub fn Search.new(capacity: Size) -> Search {
@@ -82,6 +107,8 @@ pub fn Search.reset(edit self) {
 pub fn Search.step(edit self, history: History) {
   edit attempt = @attempt else return
   for _ in 0..min(attempt.backlog, pulses_per_step) {
+    invariant attempt.is_reading(@trial.run)
+
     if not (0 < attempt.backlog <= history.size()) { panic("the search keeps up with the history") }
     pulse = history.back(attempt.backlog)
     attempt.read(pulse, edit @trial)
@@ -94,10 +121,14 @@ pub fn Search.step(edit self, history: History) {
 
 // Reads the part of a pulse that hasn't been read yet.
 fn Attempt.read(edit self, pulse: Pulse, edit trial: Trial) {
+  proved require @is_reading(trial.run)
+  claim @is_reading(trial.run)
+
   var ticks: Ticks = Ticks.of(pulse.ticks - @ticks_read) else panic("a pulse never gets shorter")
   @ticks_read = pulse.ticks
   while ticks > 0 {
     decreases ticks
+    invariant @is_reading(trial.run)
 
     edit receiver = @receiver else return
     frame = receiver.hold(pulse.is_high, edit ticks) else continue
@@ -111,6 +142,9 @@ fn Attempt.read(edit self, pulse: Pulse, edit trial: Trial) {
 }
 
 fn Attempt.end_pulse(edit self, pulse: Pulse, edit trial: Trial) {
+  proved require @is_reading(trial.run)
+  claim @is_reading(trial.run)
+
   @ticks_read = 0
   @alignment.observe(pulse, @guess)
   if not pulse.is_high {
@@ -169,7 +203,9 @@ pub fn Search.note_edge(edit self, history: History) {
 // Returns the speed and the format, once enough characters have framed correctly.
 pub fn Search.finding(self, enough: Size) -> Finding? {
   claim if result is some(found) {
-    found.verdict.witnesses == @trial.evidence.witnesses and found.verdict.witnesses.size >= enough
+    found.verdict.witnesses == @trial.evidence.witnesses
+      and found.verdict.witnesses.size >= enough
+      and found.run == @trial.run
   }
 
   attempt = try @attempt
@@ -178,6 +214,7 @@ pub fn Search.finding(self, enough: Size) -> Finding? {
     verdict: try @trial.evidence.verdict(enough),
     receiver: try attempt.receiver,
     early_period: attempt.early_period,
+    run: @trial.run,
   }
 }
 

@@ -3,7 +3,7 @@
 
 must only panic explicitly
 
-import ./evidence { Evidence }
+import ./evidence { Evidence, is_one_pulse, is_telling }
 import ./format { Format, Levels }
 import ./inbox { Inbox }
 import ./receiver { Frame, characters_in }
@@ -22,7 +22,22 @@ pub type Trial {
 }
   claim @run.size == @dropped + @held.size and (@dropped == 0 or @held.is_full())
   claim every i in 0..@held.size { @held.at(i) == @run[@dropped + i].levels }
+  claim @evidence.witnesses == witnesses_in(@run)
+  claim every format: Format {
+    if @evidence.allows(format) { is_run_of(@run, format) }
+  }
   claim every method { @capacity() == (old self).capacity() }
+
+pub spec fn witnesses_in(run: [Frame]) -> [Levels] {
+  run.map(frame => frame.levels).filter(levels => is_telling(levels))
+}
+
+// Every frame is well timed, and a valid character unless it's only one pulse.
+pub spec fn is_run_of(run: [Frame], format: Format) -> Bool {
+  every frame in run {
+    frame.is_steady and (format.fits(frame.levels) or is_one_pulse(frame.levels))
+  }
+}
 
 pub spec fn Trial.capacity(self) -> Int { @held.capacity() }
 
