@@ -9,10 +9,11 @@ import ./clock { Period, Ticks }
 import ./format { Format }
 import ./history { History }
 import ./inbox { Inbox }
-import ./lock { Lock }
+import ./lock { Lock, can_read }
 import ./receiver { characters_in }
 import ./search { Finding, Search }
 import ./settings { Settings, TimerRate, named_baud }
+import ./trial { is_run_of }
 
 pub type Event =
   | byte(u8)
@@ -46,6 +47,9 @@ pub type Listener {
   claim every method { @characters_to_adopt == old @characters_to_adopt }
   claim every method except [next] { @inbox.has_only_taken(old @inbox) }
   claim every method except [next, hold, adopt] { identical(@inbox, old @inbox) }
+  claim every method except [hold, adopt, forget] {
+    @timing() == (old self).timing() and @settings() == (old self).settings()
+  }
 
 // `position` is the number of characters that were decoded before the adoption.
 type Notice { settings: Settings, position: Int }
@@ -93,6 +97,12 @@ pub fn Listener.hold(edit self, ticks: Ticks) {
       none => @lock is none and identical(@inbox, old @inbox)
     }
   }
+
+  claim if Listener.adopt never called and old @lock is some(before) {
+    @lock is some(after) and after.has_kept_pace(before)
+  }
+
+  claim @has_announced(old self)
 
   @history.hold(ticks)
   if edit @lock is some(lock) {
@@ -194,15 +204,30 @@ fn Listener.adopt(edit self, finding: Finding) {
         and @inbox.has_taken(old @inbox, characters_in(finding.run, finding.verdict.format))
     }
 
+  // A line that had settings gets a new speed only from a run that's valid in the format it's left
+  // with. If that format is the old one, and the speed is near, a console that could read it still
+  // can.
+  claim if old @lock is some(before)
+      and @lock is some(after)
+      and not identical(after.pace, before.pace) {
+    after.is_set_to(finding.period())
+      and is_run_of(finding.run, after.verdict.format)
+      and if before.is_near(finding.period()) and after.verdict.format == before.verdict.format {
+        not can_read(finding.period(), before.pace.period)
+          and not can_read(finding.early_period, before.pace.period)
+      }
+  }
+
+  claim @has_announced(old self)
+
   before = @settings()
-  period = finding.period()
-  if edit @lock is some(lock) and lock.is_near(period) {
+  if edit @lock is some(lock) and lock.is_near(finding.period()) {
     if @search.trial.evidence.allows(lock.verdict.format) {
       // The doubt came from noise, or a jump of the clock.
-      lock.renew(lock.verdict, period, finding.early_period)
+      lock.renew(lock.verdict, finding)
     } else if lock.is_rechecking {
       if not @search.trial.evidence.refutes(lock.verdict.format) { return }  // The run goes on.
-      lock.renew(finding.verdict, period, finding.early_period)
+      lock.renew(finding.verdict, finding)
     } else {
       // The run may span the change of format, and 7E1 followed by 7O1 looks like 8N1.
       lock.is_rechecking = true
@@ -219,6 +244,12 @@ fn Listener.adopt(edit self, finding: Finding) {
 
   // No later search may decode these pulses again.
   @history.forget()
+}
+
+// If the settings have changed since `before`, a notice of them is waiting.
+spec fn Listener.has_announced(self, before: Listener) -> Bool {
+  @notice?.settings == @settings()
+    or (@settings() == before.settings() and @notice == before.notice)
 }
 
 fn Listener.announce(edit self) {

@@ -5,9 +5,10 @@ must only panic explicitly
 import ./clock { Period, Ticks, reach }
 import ./evidence { Evidence, Verdict, is_one_pulse }
 import ./inbox { Inbox }
-import ./pace { Pace, long_run }
+import ./pace { Pace, is_between, long_run }
 import ./receiver { Frame, Receiver, characters_in }
 import ./search { Finding }
+import ./trial { is_run_of }
 
 // Signs of the wrong settings add to a score, and good characters take away from it. The settings
 // are in doubt from when it reaches `doubtful` until it's back to zero.
@@ -47,6 +48,7 @@ pub type Lock {
 }
   claim (@pace.period - @receiver.clock.nominal).abs() <= @receiver.clock.nominal / reach
   claim every method except [hold] { @receiver.log == old @receiver.log }
+  claim every method except [hold, keep_pace, renew] { identical(@pace, old @pace) }
 
 // Whether the line reads at this speed, sends at it, and is named for it.
 pub spec fn Lock.is_set_to(self, period: Period) -> Bool {
@@ -69,15 +71,24 @@ pub spec fn Lock.has_decoded(self, before: Lock, inbox: Inbox, inbox_before: Inb
     and inbox.has_taken(inbox_before, characters_in(frames, before.verdict.format))
 }
 
+// The speed that's sent at is as it was `before`, unless good frames have made up a run of sixteen.
+pub spec fn Lock.has_kept_pace(self, before: Lock) -> Bool {
+  format = before.verdict.format
+  good =
+    @receiver.since(before.receiver).count(frame => frame.is_steady and format.fits(frame.levels))
+  @pace.length <= before.pace.length + good
+    and (@pace.period == before.pace.period or (good > 0 and before.pace.length + good >= 16))
+}
+
 // Decodes some ticks at one level.
 pub fn Lock.hold(edit self, is_high: Bool, ticks: Ticks, edit inbox: Inbox) {
   claim identical(@verdict, old @verdict)
-  claim @has_decoded(old self, inbox, old inbox)
+  claim @has_decoded(old self, inbox, old inbox) and @has_kept_pace(old self)
 
   var left: Ticks = ticks
   while left > 0 {
     decreases left
-    invariant @has_decoded(old self, inbox, old inbox)
+    invariant @has_decoded(old self, inbox, old inbox) and @has_kept_pace(old self)
 
     frame = @receiver.hold(is_high, edit left) else continue
     character = @verdict.format.decode(frame.levels)
@@ -99,6 +110,7 @@ fn Lock.keep_pace(edit self, frame: Frame) {
 
   claim identical(@verdict, old @verdict)
   claim @pace.period == old @pace.period or @pace.length == long_run
+  claim is_between(old @pace.period, @pace.period, old @receiver.clock.period)
   claim if is_valid and frame.is_steady {
     old @pace.length <= @pace.length <= old @pace.length + 1
   } else {
@@ -156,10 +168,23 @@ pub fn Lock.is_near(self, period: Period) -> Bool {
 }
 
 // Takes new settings of nearly the same speed, without disturbing the frame that's being read.
-pub fn Lock.renew(edit self, verdict: Verdict, period: Period, early_period: Period) {
+pub fn Lock.renew(edit self, verdict: Verdict, finding: Finding) {
+  proved require is_run_of(finding.run, verdict.format)
+  spec was_understood = verdict.format == (old @verdict).format
+    and (can_read(finding.period(), old @pace.period)
+      or can_read(finding.early_period, old @pace.period))
+
+  claim identical(@verdict, verdict)
+  claim if was_understood { identical(@pace, old @pace) } else { @is_set_to(finding.period()) }
+
+  // The console that was found is never left unable to read the line.
+  claim can_read(finding.period(), @pace.period) or can_read(finding.early_period, @pace.period)
+
+  period = finding.period()
+
   // Either end of the search's run may be noise. So its speed is sent at only if what it measured,
   // both early on and at the end, shows that this one won't do.
-  has_jumped = not @is_understood_at(period) and not @is_understood_at(early_period)
+  has_jumped = not @is_understood_at(period) and not @is_understood_at(finding.early_period)
   if has_jumped or verdict.format != @verdict.format { @pace = Pace(period) }
 
   @verdict = verdict
@@ -169,6 +194,9 @@ pub fn Lock.renew(edit self, verdict: Verdict, period: Period, early_period: Per
   @is_in_doubt = false
   @is_rechecking = false
 }
+
+// A console reads what's sent within about 4% of its own speed.
+pub spec fn can_read(console: Period, sent: Period) -> Bool { (console - sent).abs() * 24 <= sent }
 
 // Whether a console at this speed can read what the line sends.
 fn Lock.is_understood_at(self, period: Period) -> Bool {

@@ -70,6 +70,6 @@ pub fn Pace.end_run(edit self) {
   @length = 0
 }
 
-spec fn is_between(from: Period, period: Period, to: Period) -> Bool {
+pub spec fn is_between(from: Period, period: Period, to: Period) -> Bool {
   from <= period <= to or to <= period <= from
 }
