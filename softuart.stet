@@ -7,9 +7,12 @@ pub module
 
 must only panic explicitly
 
+part proofs/independence
+
 import ./src/alarms { Alarms }
 import ./src/clock { longest_pulse }
 import ./src/format
+import ./src/hearer { Hearer }
 import ./src/inputs { Inputs }
 import ./src/lines { has_line, take_line }
 import ./src/listener { Listener }
@@ -92,6 +95,15 @@ spec fn Driver.is_on_schedule(self) -> Bool {
 
 spec fn Driver.sender(self, line: Line) -> Sender { @outputs.sender(line, @now) }
 
+spec fn Driver.hearer(self, line: Line) -> Hearer {
+  Hearer {
+    vote: @inputs.vote(line),
+    listener: @listeners[line],
+    heard_until: @heard_until[line],
+    alarm: @alarms.time_of(line),
+  }
+}
+
 spec fn Driver.is_silent(self, line: Line) -> Bool { @outputs.sending(line) is none }
 
 // This is the only call that allocates.
@@ -142,6 +154,11 @@ pub inline fn Driver.tick(edit self, sample: u16) -> u16 {
   claim keeps_settings(old @listeners, @listeners)
   claim every line in 0..line_count {
     if (old self).is_silent(line) and @settings(line) is none { has_line(result, line) }
+  }
+
+  claim @now == old @now +% 1
+  claim every line in 0..line_count {
+    identical(@hearer(line), (old self).hearer(line).after_tick(has_line(sample, line), @now))
   }
 
   // A line that's idle when it adopts settings begins in the next tick.
@@ -224,11 +241,14 @@ fn Driver.hear(edit self, to_hear: u16, edges: u16) {
   claim every line in 0..line_count { @outputs.sending(line) == (old @outputs).sending(line) }
   claim @now == old @now
   claim every line in 0..line_count { @wakes_if_adopted(old self, line) }
+  claim every line in 0..line_count { @has_heard(old self, line, to_hear, edges) }
 
   var left = to_hear
   while left != 0 {
     decreases left
     invariant only_takes_in(old @listeners, @listeners)
+    invariant every line in 0..line_count { @has_heard(old self, line, to_hear & ~left, edges) }
+    invariant left & ~to_hear == 0
     invariant every line in 0..line_count {
       @wakes_if_adopted(old self, line)
         and if has_line(left, line) { identical(@listeners[line], (old @listeners)[line]) }
@@ -291,6 +311,14 @@ fn Driver.step_outputs(edit self, to_step: u16) {
     line = take_line(edit left)
     @outputs.step(line, @listeners[line].timing(), @now)
   }
+}
+
+spec fn Driver.has_heard(self, before: Driver, line: Line, heard: u16, edges: u16) -> Bool {
+  was = before.hearer(line)
+  identical(
+    @hearer(line),
+    if has_line(heard, line) { was.after_hearing(has_line(edges, line), @now) } else { was },
+  )
 }
 
 spec fn Driver.wakes_if_adopted(self, before: Driver, line: Line) -> Bool {

@@ -1,0 +1,52 @@
+// What happens on one line never changes what another receives or sends.
+//
+// Take two drivers that agree about one line, and may differ in any way on the other fifteen. They
+// go on agreeing, and give the same answers and levels for that line, whatever is called.
+
+part of softuart
+
+spec fn agree(a: Driver, b: Driver, line: Line) -> Bool {
+  a.is_on_schedule()
+    and b.is_on_schedule()
+    and a.now == b.now
+    and identical(a.hearer(line), b.hearer(line))
+    and a.sender(line) == b.sender(line)
+}
+
+// Returns whether the line's pin is given the same level.
+fn tick_both(edit a: Driver, edit b: Driver, line: Line, sample_a: u16, sample_b: u16) -> Bool {
+  proved require agree(a, b, line) and has_line(sample_a, line) == has_line(sample_b, line)
+  claim result and agree(a, b, line)
+
+  has_line(a.tick(sample_a), line) == has_line(b.tick(sample_b), line)
+}
+
+type Call = send(List<u8>) | discard_unsent | receive | forget
+type Answer = count(Size) | event(Event?) | nothing
+
+fn answer(edit driver: Driver, line: Line, call: Call) -> Answer {
+  match call {
+    :send(bytes) => :count(driver.send(line, bytes))
+    :discard_unsent => :count(driver.discard_unsent(line))
+    :receive => :event(driver.receive(line))
+    :forget => {
+      driver.forget(line)
+      :nothing
+    }
+  }
+}
+
+// Returns whether the call has the same answer.
+fn call_both(edit a: Driver, edit b: Driver, line: Line, call: Call) -> Bool {
+  proved require agree(a, b, line)
+  claim result and agree(a, b, line)
+
+  answer(edit a, line, call) == answer(edit b, line, call)
+}
+
+fn call_on_another_line(edit a: Driver, b: Driver, line: Line, other: Line, call: Call) {
+  proved require agree(a, b, line) and other != line
+  claim agree(a, b, line)
+
+  _ = answer(edit a, other, call)
+}
