@@ -105,6 +105,18 @@ test "forgetting keeps what was decoded, and doesn't decode it again" {
   expect line.transcript() == "{banner}<9600 8N1>Password: "
 }
 
+test "a line that's forgotten again and again is found each time, from its first character" {
+  var line = listener()
+  speed = each(8.92, 10.39, 11.98)
+  format = each(Format.all)
+  text = banner.trim_start()
+  for _ in 0..10 {
+    line.hear(spoken(text, speed, format))
+    expect line.transcript().ends_with(" {format.label}>{text}")
+    line.forget()
+  }
+}
+
 fn locked_at(ticks_per_bit: F64, format: Format = :eight_none) -> Listener {
   var line = listener()
   line.hear(spoken(banner, ticks_per_bit, format))

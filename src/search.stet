@@ -225,6 +225,9 @@ pub fn Search.deliver(edit self, format: Format, edit inbox: Inbox) {
 
   @trial.deliver(format, edit inbox)
   @attempt = none
+
+  // The ration is for floating pins, and a line earns nothing while it has no need to search.
+  @credit = most_credit
 }
 
 // How soon the search needs another step, if the line stays at this level.
