@@ -9,6 +9,7 @@ must only panic explicitly
 
 part proofs/independence
 
+import cost
 import ./src/alarms { Alarms }
 import ./src/clock { longest_pulse }
 import ./src/format
@@ -104,6 +105,15 @@ spec fn Driver.hearer(self, line: Line) -> Hearer {
   }
 }
 
+// No pin has left its level, and no line has an alarm.
+spec fn Driver.is_idle(self, sample: u16) -> Bool {
+  every line in 0..line_count {
+    has_line(sample, line) == @inputs.vote(line).is_high
+      and @alarms.time_of(line) is none
+      and @outputs.alarm(line) is none
+  }
+}
+
 spec fn Driver.is_silent(self, line: Line) -> Bool { @outputs.sending(line) is none }
 
 // This is the only call that allocates.
@@ -150,6 +160,15 @@ pub fn Driver.run(edit self, samples: [u16], edit levels: [u16]) {
 pub inline fn Driver.tick(edit self, sample: u16) -> u16 {
   claim never allocates
   claim terminates
+
+  // A tick in which every line is idle does no work for any of them.
+  claim if (old self).is_idle(sample) {
+    Driver.hear never called and Driver.step_outputs never called
+  }
+
+  claim if (old self).is_idle(sample) { cost.steps() <= 0 }
+  claim if has_small_buffers(old @listeners) { cost.steps() <= 14_000 }
+
   claim result == @outputs.levels
   claim keeps_settings(old @listeners, @listeners)
   claim every line in 0..line_count {
@@ -240,15 +259,20 @@ fn Driver.hear(edit self, to_hear: u16, edges: u16) {
   claim keeps_settings(old @listeners, @listeners)
   claim every line in 0..line_count { @outputs.sending(line) == (old @outputs).sending(line) }
   claim @now == old @now
+  claim if has_small_buffers(old @listeners) { cost.steps() <= 850 * line_count }
   claim every line in 0..line_count { @wakes_if_adopted(old self, line) }
   claim every line in 0..line_count { @has_heard(old self, line, to_hear, edges) }
 
   var left = to_hear
   while left != 0 {
-    decreases left
+    decreases left.count_ones()
     invariant only_takes_in(old @listeners, @listeners)
     invariant every line in 0..line_count { @has_heard(old self, line, to_hear & ~left, edges) }
     invariant left & ~to_hear == 0
+    invariant if has_small_buffers(old @listeners) {
+      cost.steps() <= 850 * (line_count - left.count_ones())
+    }
+
     invariant every line in 0..line_count {
       @wakes_if_adopted(old self, line)
         and if has_line(left, line) { identical(@listeners[line], (old @listeners)[line]) }
@@ -284,9 +308,12 @@ fn Driver.step_outputs(edit self, to_step: u16) {
     }
   }
 
+  claim cost.steps() <= line_count
+
   var left = to_step
   while left != 0 {
-    decreases left
+    decreases left.count_ones()
+    invariant cost.steps() + left.count_ones() <= line_count
     invariant every line in 0..line_count {
       if has_line(to_step, line) and not has_line(left, line) {
         @outputs.has_stepped(old @outputs, line, @listeners[line].timing(), @now)
@@ -338,4 +365,9 @@ spec fn keeps_settings(before: [Listener; line_count], after: [Listener; line_co
 
 spec fn only_takes_in(before: [Listener; line_count], after: [Listener; line_count]) -> Bool {
   every line in 0..line_count { after[line].inbox.has_only_taken(before[line].inbox) }
+}
+
+// No receive buffer is larger than the default. An adoption may fill one in a single tick.
+spec fn has_small_buffers(listeners: [Listener; line_count]) -> Bool {
+  every listener in listeners { listener.inbox.capacity() <= 256 }
 }
