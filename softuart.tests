@@ -248,3 +248,50 @@ test "a new speed that's adopted while sending takes effect between two characte
   lengths.dedup()
   expect lengths == [900, 90]
 }
+
+type PulseLength = Int where 1 <= it <= 120
+
+test "whatever a line has heard, it's left alone once its pin is still" (
+  lengths: List<PulseLength>,
+) {
+  var driver = Driver(timer_rate), device = device_at(96_000.0)
+  if each(true, false) {
+    device.say(banner)
+    driver.converse(0, edit device)
+  }
+
+  for i, ticks in lengths { driver.replay(List.filled(ticks, i % 2 == 1)) }
+
+  // A pin that's stuck low is still too. This is longer than a frame at any speed in those pulses.
+  still = List.filled(3000, each(true, false))
+  driver.replay(still)
+  last_heard = driver.heard_until
+  driver.replay(still)
+  expect driver.heard_until == last_heard and driver.listeners[0].ticks_to_wake() is none
+}
+
+test "a slow line is looked at only a few times a character, and its neighbors never" {
+  var driver = Driver(timer_rate), device = device_at(2400.0, each(Format.all)), looks = 0
+  device.say(banner)
+  driver.converse(0, edit device)
+  device.say(banner, gap: each(0, 5))
+  samples = device.record()
+  for is_high in samples {
+    driver.replay([is_high])
+    looks += Int(driver.heard_until[0] == driver.now)
+  }
+
+  expect looks <= pulses_of(samples).size + 2 * banner.size
+  expect driver.heard_until[1..].all(time => time == 0)
+}
+
+test "a byte can be received within two bits of its stop bit, with no edge after it" (byte: u8) {
+  format = each(Format.eight_none, Format.eight_even)
+  var driver = Driver(timer_rate), device = device_at(each(115_200.0, 38_400.0), format)
+  device.say(banner)
+  driver.converse(0, edit device)
+  _ = driver.transcript(0)
+  device.say([byte], gap: 2)
+  driver.replay(device.record())
+  expect driver.receive(0) == :byte(byte)
+}
