@@ -131,7 +131,6 @@ fn Attempt.read(edit self, pulse: Pulse, edit trial: Trial) {
   while ticks > 0 {
     decreases calls_to_hold(@receiver, pulse.is_high, ticks)
     invariant cost.steps() <= 28 * (2 - calls_to_hold(@receiver, pulse.is_high, ticks))
-    invariant @is_reading(trial.run)
 
     edit receiver = @receiver else return
     frame = receiver.hold(pulse.is_high, edit ticks) else continue

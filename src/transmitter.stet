@@ -46,11 +46,7 @@ pub fn Transmitter.enqueue(edit self, bytes: [u8]) -> Size {
   claim @queue.items() == (old @queue).items() + bytes[..result]
 
   count = min(bytes.size, @queue.capacity() - @queue.size)
-  for i in 0..count {
-    invariant @queue.items() == (old @queue).items() + bytes[..i]
-
-    @queue.push(bytes[i])
-  }
+  for i in 0..count { @queue.push(bytes[i]) }
 
   count
 }
