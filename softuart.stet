@@ -83,6 +83,9 @@ pub type Driver {
     every line in 0..line_count { @sender(line) == (old self).sender(line) }
   }
 
+  // Only `forget` takes a line's settings away.
+  claim every pub method except [forget] { keeps_settings(old @listeners, @listeners) }
+
   // Only `receive` takes a character out, and none is lost that a buffer has room for.
   claim every method except [receive] { only_takes_in(old @listeners, @listeners) }
 
@@ -151,6 +154,7 @@ pub fn Driver.run(edit self, samples: [u16], edit levels: [u16]) {
 
   for i, sample in samples {
     invariant only_takes_in(old @listeners, @listeners)
+    invariant keeps_settings(old @listeners, @listeners)
 
     levels[i] = @tick(sample)
   }
@@ -170,7 +174,6 @@ pub inline fn Driver.tick(edit self, sample: u16) -> u16 {
   claim if has_small_buffers(old @listeners) { cost.steps() <= 14_000 }
 
   claim result == @outputs.levels
-  claim keeps_settings(old @listeners, @listeners)
   claim every line in 0..line_count {
     if (old self).is_silent(line) and @settings(line) is none { has_line(result, line) }
   }
@@ -253,7 +256,11 @@ pub fn Driver.lost(self, line: Line) -> Int { @listeners[line].inbox.lost }
 
 // Drops the line's settings, as when its cable is moved. No more characters begin to go out until
 // it has adopted new ones.
-pub fn Driver.forget(edit self, line: Line) { @listeners[line].forget() }
+pub fn Driver.forget(edit self, line: Line) {
+  claim @settings(line) is none
+
+  @listeners[line].forget()
+}
 
 fn Driver.hear(edit self, to_hear: u16, edges: u16) {
   claim keeps_settings(old @listeners, @listeners)

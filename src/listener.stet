@@ -81,7 +81,7 @@ pub fn Listener.settings(self) -> Settings? {
 
 pub fn Listener.timing(self) -> Timing? {
   claim (result is none) == (@settings() is none)
-  claim result?.period == @lock?.pace.period
+  claim result?.period == @lock?.pace.period and result?.format == @settings()?.format
 
   lock = try @lock
   Timing { period: lock.pace.period, format: lock.verdict.format }
