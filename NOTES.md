@@ -7,11 +7,12 @@ None.
 1. A speed is adopted only after enough characters in a row have framed correctly at it. Noise or hum isn't taken for a console.
 2. Nothing is sent on a line before its speed is adopted.
 3. A character that has begun to go out finishes at the speed and in the format that it began with.
-4. Every decoded byte is delivered once and in order, or is counted as lost to a full buffer.
+4. Every decoded byte is delivered once and in order, or is counted as lost to a full buffer. None is lost that the buffer has room for.
 5. A console whose clock is a few percent off, or drifts, is still read and written correctly.
 6. What happens on one line never changes what another receives or sends.
 7. A floating input never changes the speed at which a line sends by enough for its console to misread it. However long it floats, what's sent during and after it is understood, and the measured speed stays within 2% of what it was. README.md gives the one limit.
 8. Errors never take a line's settings away, since a line without any can't send.
+9. The bytes that `send` takes go out once each and in order, unless they're discarded, and each bit is held for its time.
 
 ## Other rules
 - "Enough" characters is 8 by default, and an option.
