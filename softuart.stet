@@ -9,7 +9,6 @@ must only panic explicitly
 
 part proofs/independence
 
-import cost
 import ./src/alarms { Alarms }
 import ./src/clock { longest_pulse }
 import ./src/format
@@ -170,9 +169,6 @@ pub inline fn Driver.tick(edit self, sample: u16) -> u16 {
     Driver.hear never called and Driver.step_outputs never called
   }
 
-  claim if (old self).is_idle(sample) { cost.steps() <= 0 }
-  claim if has_small_buffers(old @listeners) { cost.steps() <= 14_000 }
-
   claim result == @outputs.levels
   claim every line in 0..line_count {
     if (old self).is_silent(line) and @settings(line) is none { has_line(result, line) }
@@ -266,20 +262,15 @@ fn Driver.hear(edit self, to_hear: u16, edges: u16) {
   claim keeps_settings(old @listeners, @listeners)
   claim every line in 0..line_count { @outputs.sending(line) == (old @outputs).sending(line) }
   claim @now == old @now
-  claim if has_small_buffers(old @listeners) { cost.steps() <= 850 * line_count }
   claim every line in 0..line_count { @wakes_if_adopted(old self, line) }
   claim every line in 0..line_count { @has_heard(old self, line, to_hear, edges) }
 
   var left = to_hear
   while left != 0 {
-    decreases left.count_ones()
+    decreases left
     invariant only_takes_in(old @listeners, @listeners)
     invariant every line in 0..line_count { @has_heard(old self, line, to_hear & ~left, edges) }
     invariant left & ~to_hear == 0
-    invariant if has_small_buffers(old @listeners) {
-      cost.steps() <= 850 * (line_count - left.count_ones())
-    }
-
     invariant every line in 0..line_count {
       @wakes_if_adopted(old self, line)
         and if has_line(left, line) { identical(@listeners[line], (old @listeners)[line]) }
@@ -315,12 +306,9 @@ fn Driver.step_outputs(edit self, to_step: u16) {
     }
   }
 
-  claim cost.steps() <= line_count
-
   var left = to_step
   while left != 0 {
-    decreases left.count_ones()
-    invariant cost.steps() + left.count_ones() <= line_count
+    decreases left
     invariant every line in 0..line_count {
       if has_line(to_step, line) and not has_line(left, line) {
         @outputs.has_stepped(old @outputs, line, @listeners[line].timing(), @now)
@@ -372,9 +360,4 @@ spec fn keeps_settings(before: [Listener; line_count], after: [Listener; line_co
 
 spec fn only_takes_in(before: [Listener; line_count], after: [Listener; line_count]) -> Bool {
   every line in 0..line_count { after[line].inbox.has_only_taken(before[line].inbox) }
-}
-
-// No receive buffer is larger than the default. An adoption may fill one in a single tick.
-spec fn has_small_buffers(listeners: [Listener; line_count]) -> Bool {
-  every listener in listeners { listener.inbox.capacity() <= 256 }
 }

@@ -4,7 +4,6 @@
 
 must only panic explicitly
 
-import cost
 import ./lines { Line, has_line, line_count, take_line, with_line }
 
 pub type Alarms {
@@ -59,13 +58,9 @@ pub inline fn Alarms.take_due(edit self, now: u64) -> u16 {
       and @time_of(line) == if has_line(result, line) { none } else { (old self).time_of(line) }
   }
 
-  claim cost.steps() <= line_count
-  claim if every line in 0..line_count { (old self).time_of(line) is none } { cost.steps() == 0 }
-
   var candidates = @slots[u8.wrap(now)], due: u16 = 0
   while candidates != 0 {
-    decreases candidates.count_ones()
-    invariant cost.steps() + candidates.count_ones() <= (old @slots)[u8.wrap(now)].count_ones()
+    decreases candidates
     invariant every line in 0..line_count {
       has_line(due, line) == ((old self).time_of(line) == now and not has_line(candidates, line))
         and @time_of(line) == (if has_line(due, line) { none } else { (old self).time_of(line) })

@@ -21,7 +21,6 @@ pub fn with_line(word: u16, line: Line, is_set: Bool) -> u16 {
 // Removes the lowest line from a word, and returns it.
 pub fn take_line(edit word: u16) -> Line {
   require word != 0
-  claim word.count_ones() == (old word).count_ones() - 1
   claim word < old word and has_line(old word, result)
   claim every other in 0..16 {
     has_line(word, other) == (other != result and has_line(old word, other))

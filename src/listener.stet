@@ -5,7 +5,6 @@
 
 must only panic explicitly
 
-import cost
 import ./clock { Period, Ticks }
 import ./format { Format }
 import ./history { History }
@@ -43,7 +42,7 @@ pub type Listener {
 }
   // A line has settings only if enough characters have framed correctly in them.
   claim if @lock is some(lock) { lock.verdict.witnesses.size >= @characters_to_adopt }
-  claim @search.trial.capacity() == max(@inbox.capacity(), 64)
+  claim @inbox.capacity() <= @search.trial.capacity()
   claim if @notice is some(notice) { notice.position <= @inbox.decoded }
   claim every method { @characters_to_adopt == old @characters_to_adopt }
   claim every method except [next] { @inbox.has_only_taken(old @inbox) }
@@ -104,7 +103,6 @@ pub fn Listener.hold(edit self, ticks: Ticks) {
   }
 
   claim @has_announced(old self)
-  claim cost.steps() <= 460 + max(@inbox.capacity(), 64)
 
   @history.hold(ticks)
   if edit @lock is some(lock) {

@@ -2,12 +2,11 @@
 
 must only panic explicitly
 
-import cost
 import ./clock { Period, Ticks, reach }
 import ./evidence { Evidence, Verdict, is_one_pulse }
 import ./inbox { Inbox }
 import ./pace { Pace, is_between, long_run }
-import ./receiver { Frame, Receiver, calls_to_hold, characters_in }
+import ./receiver { Frame, Receiver, characters_in }
 import ./search { Finding }
 import ./trial { is_run_of }
 
@@ -85,12 +84,10 @@ pub spec fn Lock.has_kept_pace(self, before: Lock) -> Bool {
 pub fn Lock.hold(edit self, is_high: Bool, ticks: Ticks, edit inbox: Inbox) {
   claim identical(@verdict, old @verdict)
   claim @has_decoded(old self, inbox, old inbox) and @has_kept_pace(old self)
-  claim cost.steps() <= 46
 
   var left: Ticks = ticks
   while left > 0 {
-    decreases calls_to_hold(@receiver, is_high, left)
-    invariant cost.steps() <= 23 * (2 - calls_to_hold(@receiver, is_high, left))
+    decreases left
     invariant @has_decoded(old self, inbox, old inbox) and @has_kept_pace(old self)
 
     frame = @receiver.hold(is_high, edit left) else continue

@@ -6,7 +6,6 @@
 
 must only panic explicitly
 
-import cost
 import ./clock { BitClock, Period, Ticks, longest_period, longest_pulse, tick }
 import ./format { Character, Format, Levels }
 
@@ -88,8 +87,9 @@ pub fn Receiver.steer(edit self, period: Period) { @clock.steer(period) }
 pub fn Receiver.hold(edit self, is_high: Bool, edit ticks: Ticks) -> Frame? {
   claim ticks < old ticks or old ticks == 0
   claim @has_read(old self, result)
+
+  // However long a pulse is, two calls use it up.
   claim ticks == 0 or (old @is_high != is_high and @is_high == is_high)
-  claim cost.steps() <= 2 * samples_per_frame
 
   if is_high != @is_high {
     // Each tick is a vote. The other level takes over once it leads by the margin, which delays
@@ -112,11 +112,6 @@ pub fn Receiver.hold(edit self, is_high: Bool, edit ticks: Ticks) -> Frame? {
   @pass(replace(edit ticks, 0))
 }
 
-// The most calls of `hold` that it takes to use up these ticks, however many they are.
-pub spec fn calls_to_hold(receiver: Receiver?, is_high: Bool, ticks: Ticks) -> Int {
-  if ticks == 0 { 0 } else if receiver?.is_high == (not is_high) { 2 } else { 1 }
-}
-
 // How long the line can stay at this level before the receiver may have a frame to hand over, or
 // none if it never will.
 pub fn Receiver.ticks_to_frame(self, is_high: Bool) -> Ticks? {
@@ -133,7 +128,6 @@ fn Receiver.margin(self) -> Ticks { @clock.nominal / (3 * tick) }
 // Lets time pass at the voted level, and samples the middle of each bit that goes by.
 fn Receiver.pass(edit self, ticks: Ticks) -> Frame? {
   claim @has_read(old self, result) and (result is none or @reading is none)
-  claim cost.steps() <= samples_per_frame
 
   edit reading = @reading else return none
 

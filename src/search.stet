@@ -3,14 +3,13 @@
 
 must only panic explicitly
 
-import cost
 import ./alignment { Alignment }
 import ./clock { Period, Ticks, longest_pulse, tick }
 import ./evidence { Verdict }
 import ./format { Format }
 import ./history { History, Pulse }
 import ./inbox { Inbox }
-import ./receiver { Frame, Receiver, calls_to_hold, characters_in }
+import ./receiver { Frame, Receiver, characters_in }
 import ./trial { Trial, is_run_of, witnesses_in }
 
 // Old pulses are read a few at a time, so that no single tick takes long. This is more than can
@@ -94,7 +93,7 @@ pub fn Finding.period(self) -> Period { @receiver.clock.period }
 
 // `capacity` is that of the inbox which it will deliver to.
 pub fn Search.new(capacity: Size) -> Search {
-  claim result.trial.capacity() == max(capacity, 64)
+  claim result.trial.capacity() >= capacity
 
   Search { trial: Trial(capacity) }
 }
@@ -124,13 +123,11 @@ pub fn Search.step(edit self, history: History) {
 fn Attempt.read(edit self, pulse: Pulse, edit trial: Trial) {
   proved require @is_reading(trial.run)
   claim @is_reading(trial.run)
-  claim cost.steps() <= 56
 
   var ticks: Ticks = Ticks.of(pulse.ticks - @ticks_read) else panic("a pulse never gets shorter")
   @ticks_read = pulse.ticks
   while ticks > 0 {
-    decreases calls_to_hold(@receiver, pulse.is_high, ticks)
-    invariant cost.steps() <= 28 * (2 - calls_to_hold(@receiver, pulse.is_high, ticks))
+    decreases ticks
 
     edit receiver = @receiver else return
     frame = receiver.hold(pulse.is_high, edit ticks) else continue

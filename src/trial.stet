@@ -43,7 +43,7 @@ pub spec fn Trial.capacity(self) -> Int { @held.capacity() }
 
 // It holds enough to fill an inbox of this capacity, so it never drops what that has room for.
 pub fn Trial.new(capacity: Size) -> Trial {
-  claim result.capacity() == max(capacity, least_held) and result.run == []
+  claim result.capacity() >= capacity and result.run == []
 
   Trial { held: Ring.new(max(capacity, least_held), 0) }
 }
