@@ -90,6 +90,12 @@ pub fn Listener.timing(self) -> Timing? {
 pub fn Listener.hold(edit self, ticks: Ticks) {
   claim if (old self).has_settings() { @has_settings() }
 
+  // A line with settings reads all of its ticks, at the level that it has.
+  claim Lock.hold.calls.size == Int((old self).has_settings())
+  claim before Lock.hold(_, is_high, held) {
+    is_high == (old @history).current.is_high and held == ticks
+  }
+
   // Apart from the run that a new speed is found from, the inbox gets just what the lock reads.
   claim if Search.deliver never called {
     match old @lock {
