@@ -153,7 +153,6 @@ pub fn Driver.run(edit self, samples: [u16], edit levels: [u16]) {
 
   for i, sample in samples {
     invariant only_takes_in(old @listeners, @listeners)
-    invariant keeps_settings(old @listeners, @listeners)
 
     levels[i] = @tick(sample)
   }

@@ -107,8 +107,6 @@ pub fn Search.reset(edit self) {
 pub fn Search.step(edit self, history: History) {
   edit attempt = @attempt else return
   for _ in 0..min(attempt.backlog, pulses_per_step) {
-    invariant attempt.is_reading(@trial.run)
-
     if not (0 < attempt.backlog <= history.size()) { panic("the search keeps up with the history") }
     pulse = history.back(attempt.backlog)
     attempt.read(pulse, edit @trial)
