@@ -319,6 +319,23 @@ test "badly timed noise after a row of dots isn't a change to seven bits" {
   cable.expect_answer_is_heard()
 }
 
+// A square wave, such as a floating pin picks up from a clock beside it.
+fn Cable.hum(edit self, low_ticks: Size, high_ticks: Size, cycles: Size = 200) {
+  for _ in 0..cycles {
+    for _ in 0..low_ticks { @tick(false) }
+    for _ in 0..high_ticks { @tick(true) }
+  }
+
+  @idle(50)
+}
+
+test "a console is answered after hum whose pulses are nearly a bit long" {
+  var cable = Cable(9600)
+  ticks = each(97, 112)
+  cable.hum(ticks, ticks)
+  cable.expect_answer_is_heard()
+}
+
 type Baud = Int where 4800 <= it <= 115_200
 type Percent = Int where -8 <= it <= 8
 type Strays = List<u8> where it.size <= 3
