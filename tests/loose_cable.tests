@@ -336,6 +336,23 @@ test "a console is answered after hum whose pulses are nearly a bit long" {
   cable.expect_answer_is_heard()
 }
 
+test "no square wave changes how a line sends, or how it reads its console afterward" {
+  set_time_limit(120s)
+  greeted = Cable(57_600, each(Format.all))
+
+  // Each pulse lasts from half a bit to five bits.
+  for low_ticks in 9..90 by 2 {
+    for high_ticks in 9..90 by 7 {
+      var cable = copy greeted
+      cable.hum(low_ticks, high_ticks, cycles: 100)
+      expect is_within(2, cable.measured(), of: greeted.measured())
+      cable.expect_answer_is_heard()
+      cable.greet()
+      expect cable.transcript.ends_with(greeting)
+    }
+  }
+}
+
 type Baud = Int where 4800 <= it <= 115_200
 type Percent = Int where -8 <= it <= 8
 type Strays = List<u8> where it.size <= 3
