@@ -4,6 +4,7 @@ must only panic explicitly
 
 import ./clock { Period, Ticks, reach }
 import ./evidence { Evidence, Verdict, is_one_pulse }
+import ./format { Character }
 import ./inbox { Inbox }
 import ./pace { Pace, is_between, long_run }
 import ./receiver { Frame, Receiver, characters_in }
@@ -37,6 +38,8 @@ pub type Lock {
   pub readonly verdict: Verdict,
   pub readonly receiver: Receiver,
   pub readonly pace: Pace,
+  // The last character that counted toward the pace's run.
+  last_counted: Character? = none,
   trouble: Trouble = 0,
   pub readonly is_in_doubt: Bool = false,
   // The search found another format and has begun again, so it has nothing from before the doubt
@@ -106,7 +109,8 @@ pub fn Lock.hold(edit self, is_high: Bool, ticks: Ticks, edit inbox: Inbox) {
 
 // Believes what the receiver's clock has measured, or takes it back, by how a frame turned out.
 fn Lock.keep_pace(edit self, frame: Frame) {
-  spec is_valid = (old @verdict).format.decode(frame.levels) is :byte(_)
+  spec decoded = (old @verdict).format.decode(frame.levels)
+  spec is_valid = decoded is :byte(_)
 
   claim identical(@verdict, old @verdict)
   claim @pace.period == old @pace.period or @pace.length == long_run
@@ -117,14 +121,26 @@ fn Lock.keep_pace(edit self, frame: Frame) {
     @pace.length == if is_valid { max(old @pace.length - 1, 0) } else { 0 }
   }
 
-  fits = @verdict.format.fits(frame.levels)
-  if fits and frame.is_steady {
-    // One pulse measures nothing, and noise makes such frames easily.
-    if not is_one_pulse(frame.levels) { @pace.extend_run(@receiver.clock.period) }
-    return
+  // One character over and over moves the speed no more than it would once.
+  claim if @pace.period != old @pace.period or @pace.length > old @pace.length {
+    old @last_counted != decoded and @last_counted == decoded
+  } else {
+    @last_counted == old @last_counted or @last_counted == decoded
   }
 
-  if fits { @pace.shorten_run() } else { @pace.end_run() }
+  character = @verdict.format.decode(frame.levels)
+  if character is not :byte(_) {
+    @pace.end_run()
+  } else if not frame.is_steady {
+    @pace.shorten_run()
+  } else if is_one_pulse(frame.levels) {
+    return  // One pulse measures nothing, and noise makes such frames easily.
+  } else if @last_counted != character {
+    // Hum looks the same from each of its falling edges, so a repeat is never believed.
+    @last_counted = character
+    return @pace.extend_run(@receiver.clock.period)
+  }
+
   @receiver.steer(@pace.latest())
 }
 
