@@ -177,6 +177,19 @@ test "a console at another speed is found after noise" {
   cable.expect_answer_is_heard()
 }
 
+test "noise that ended long ago doesn't cost a new console its first words" {
+  var cable = Cable(57_600, each(Format.all))
+  cable.float(seed: each(1..=8), longest: 60, ticks: 5000)
+  for _ in 0..2 {
+    cable.greet()
+    cable.idle(5000)
+  }
+
+  cable.console = console_at(115_200, cable.console.format)
+  cable.greet()
+  expect cable.transcript.ends_with("<115200 {cable.console.format.label}>{greeting}")
+}
+
 test "a console is answered after noise at each usual speed, in each format" {
   set_time_limit(120s)
   baud = each(300, 1200, 19_200, 57_600, 115_200)
