@@ -11,7 +11,7 @@ import ./history { History }
 import ./inbox { Inbox }
 import ./lock { Lock, can_read }
 import ./receiver { characters_in }
-import ./search { Finding, Search }
+import ./search { Finding, Search, most_credit, ticks_per_review }
 import ./settings { Settings, TimerRate, named_baud }
 import ./trial { is_run_of }
 
@@ -47,6 +47,7 @@ pub type Listener {
   claim every method { @characters_to_adopt == old @characters_to_adopt }
   claim every method except [next] { @inbox.has_only_taken(old @inbox) }
   claim every method except [next, hold, adopt] { identical(@inbox, old @inbox) }
+  claim every method except [flip] { @search.credit >= old @search.credit }
   claim every method except [hold, adopt, forget] {
     @timing() == (old self).timing() and @settings() == (old self).settings()
   }
@@ -129,6 +130,11 @@ pub fn Listener.hold(edit self, ticks: Ticks) {
 // Takes the news that the line has changed its level. A call of `hold` has to come between two.
 pub fn Listener.flip(edit self) {
   claim @has_settings() == (old self).has_settings()
+
+  // Every pulse adds to the search's ration, and only a line that's searching spends any.
+  spec earned = min(old @search.credit + (old @history).current.ticks, most_credit)
+  claim @search.credit == earned
+    or ((@lock?.is_in_doubt else true) and @search.credit == earned - ticks_per_review)
 
   if edit @lock is some(lock) { lock.end_pulse(was_high: @history.current.is_high) }
   @history.flip()

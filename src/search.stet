@@ -29,15 +29,15 @@ const idle_bits_after_noise = 50
 
 // Reconsidering the guess is the costly part, and a pin that's left floating would ask for it at
 // every edge. So a line earns one review for each so many ticks, and can save up for a burst.
-const ticks_per_review = 512
-const most_credit = 64 * ticks_per_review
+pub const ticks_per_review = 512
+pub const most_credit = 64 * ticks_per_review
 
-type Credit = Int where 0 <= it <= most_credit
+pub type Credit = Int where 0 <= it <= most_credit
 
 pub type Search {
   attempt: Attempt? = none,
   pub readonly trial: Trial,
-  credit: Credit = most_credit,
+  pub readonly credit: Credit = most_credit,
 }
   claim if @attempt is some(attempt) { attempt.is_reading(@trial.run) } else { @trial.run == [] }
   claim every method { @trial.capacity() == (old @trial).capacity() }
