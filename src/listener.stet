@@ -137,6 +137,7 @@ pub fn Listener.flip(edit self) {
     or ((@lock?.is_in_doubt else true) and @search.credit == earned - ticks_per_review)
 
   if edit @lock is some(lock) { lock.end_pulse(was_high: @history.current.is_high) }
+  @search.earn(@history.current.ticks)
   @history.flip()
   if @lock?.is_in_doubt else true { @search.note_edge(@history) }
 }

@@ -172,11 +172,11 @@ fn Attempt.end_pulse(edit self, pulse: Pulse, edit trial: Trial) {
   }
 }
 
+// Adds to the ration, which grows whether or not the line is searching.
+pub fn Search.earn(edit self, ticks: Ticks) { @credit = min(@credit + ticks, most_credit) }
+
 // Takes the news that the history's current pulse has just begun, and reconsiders the guess.
 pub fn Search.note_edge(edit self, history: History) {
-  require history.size() > 0
-
-  @credit = min(@credit + history.back(1).ticks, most_credit)
   if edit @attempt is some(attempt) {
     is_behind = attempt.backlog > 0
     attempt.backlog += 1
@@ -223,7 +223,7 @@ pub fn Search.deliver(edit self, format: Format, edit inbox: Inbox) {
   @trial.deliver(format, edit inbox)
   @attempt = none
 
-  // The ration is for floating pins, and a line earns nothing while it has no need to search.
+  // The ration is for floating pins, and this was a console.
   @credit = most_credit
 }
 

@@ -9,6 +9,7 @@ fn search_in(samples: [Bool]) -> Outcome {
   var history = History(), search = Search(100), inbox = Inbox(100)
   for is_high in samples {
     if is_high != history.current.is_high {
+      search.earn(history.current.ticks)
       history.flip()
       search.note_edge(history)
     }
