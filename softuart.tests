@@ -229,6 +229,20 @@ test "a console that speaks soon after noise may only have its first words misse
     and text.ends_with("Username: ")
 }
 
+// What comes out when a console prints its banner 50 to 150 bits after some noise.
+fn heard_soon_after_noise(format: Format, seed: Int) -> Text {
+  var driver = Driver(timer_rate), device = device_at(115_200.0, format)
+  driver.replay(floating(5000, mean_pulse: 15.0, seed))
+  device.pause(40 + seed % 100)
+  device.say(banner)
+  driver.converse(0, edit device)
+  driver.transcript(0)
+}
+
+test "a console is heard in full though noise has used up the search's ration" {
+  expect heard_soon_after_noise(:seven_even, seed: each(17, 22, 32, 90)) == "<115200 7E1>{banner}"
+}
+
 test "a new speed that's adopted while sending takes effect between two characters" {
   var driver = Driver(timer_rate), device = device_at(9600.0)
   device.say("Password: ")
