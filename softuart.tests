@@ -243,6 +243,20 @@ test "a console is heard in full though noise has used up the search's ration" {
   expect heard_soon_after_noise(:seven_even, seed: each(17, 22, 32, 90)) == "<115200 7E1>{banner}"
 }
 
+test "a console that speaks soon after noise is found, and nearly always heard in full" {
+  set_time_limit(120s)
+  format = each(Format.all)
+  var in_full = 0
+  for seed in 0..300 {
+    transcript = heard_soon_after_noise(format, seed)
+    expect transcript.starts_with("<115200 {format.label}>") and transcript.ends_with(banner[3..])
+    in_full += Int(transcript.ends_with(banner))
+  }
+
+  // Noise may leave a guess that's close enough to keep, but misreads up to three characters.
+  expect in_full >= 270
+}
+
 test "a new speed that's adopted while sending takes effect between two characters" {
   var driver = Driver(timer_rate), device = device_at(9600.0)
   device.say("Password: ")
