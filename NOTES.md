@@ -33,4 +33,4 @@ None.
 - A speed within 6% of a standard one is given that name. Sending uses the measured speed, and one stop bit.
 - A bit may last from 7 to 2^20 ticks. A console outside that range is never adopted.
 - After noise, up to three well-formed characters are dropped if a pause follows them, until the line has once been idle for fifty bits. Four or more, or one that comes after such a quiet, can't be told from a console's, and may come out as stray bytes ahead of its first words. If one is in another format, it breaks the run, and the first word is missed.
-- A search's work is rationed, and a floating pin uses the ration up. So a console that speaks within about 10,000 ticks of the noise may have its first words missed.
+- A search's work is rationed, and a floating pin uses the ration up. So a fast console that speaks soon after the noise may have its first few characters missed, which at 115,200 baud happens 1 to 6% of the time.

@@ -60,6 +60,15 @@ pub fn History.improve(self, guess: Period?) -> Period? {
   }
 }
 
+// Whether the pulse that just ended is about as short as any of the last few, as a single bit is.
+pub fn History.may_end_in_one_bit(self) -> Bool {
+  for age in 2..=min(@size(), pulses_judged / 2) {
+    if 3 * @back(age).ticks < 2 * @back(1).ticks { return false }
+  }
+
+  true
+}
+
 data Fit { period: Period, score: Int }
 
 // One pulse gives only a rough period, so it's averaged over the others before it's scored.

@@ -187,6 +187,9 @@ pub fn Search.note_edge(edit self, history: History) {
   }
 
   if @credit < ticks_per_review { return }
+
+  // The last review in hand waits for a pulse that could give the speed away.
+  if @credit < 2 * ticks_per_review and not history.may_end_in_one_bit() { return }
   @credit -= ticks_per_review
 
   current = @attempt?.guess
