@@ -257,6 +257,20 @@ test "a console that speaks soon after noise is found, and nearly always heard i
   expect in_full >= 270
 }
 
+test "a cable that's plugged in during a character doesn't turn 7E1 into 8N1" {
+  var driver = Driver(timer_rate), device = device_at(57_600.0, :seven_even)
+  _ = driver.send(0, "admin\r")
+  device.say(banner)
+
+  // The pin is idle until partway through a character, so a data bit looks like its start.
+  for _ in 0..472 { _ = device.tick(has_line(driver.tick(0xffff), 0)) }
+  driver.converse(0, edit device)
+  transcript = driver.transcript(0)
+  expect transcript.starts_with("<57600 7E1>")
+    and transcript.ends_with("Verification\r\n\r\nUsername: ")
+  expect device.heard == "admin\r".bytes and device.errors == 0
+}
+
 test "a new speed that's adopted while sending takes effect between two characters" {
   var driver = Driver(timer_rate), device = device_at(9600.0)
   device.say("Password: ")
