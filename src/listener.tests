@@ -60,6 +60,30 @@ test "nothing comes out until enough characters have framed, however slowly they
   expect line.transcript() == "<9600 8N1>{text}"
 }
 
+type Strays = List<u8> where it.size <= 3
+
+test "a few stray frames don't decide the format of a seven-bit console" (strays: Strays) {
+  format = each(Format.seven_even, Format.seven_odd)
+  gap = each(0, 2)
+  var line = listener(), source = Device(10.0, :eight_none)
+  source.pause(12)
+  source.say(strays, gap)
+  source.format = format
+  source.say(banner, gap)
+  source.pause(12)
+  line.hear(source.record())
+  transcript = line.transcript()
+  expect transcript.starts_with("<96000 {format.label}>") and transcript.ends_with(banner)
+}
+
+test "text with a few top bits is still 8N1, and is heard in full" (strays: Strays) {
+  bytes = strays + banner.bytes
+  var line = listener()
+  line.hear(spoken(bytes, 10.0, gap: each(0, 2)))
+  expect line.next() == :adopted(Settings { baud: 96_000, format: :eight_none })
+  for byte in bytes { expect line.next() == :byte(byte) }
+}
+
 test "line errors come out in their places" {
   var line = listener()
   line.hear(spoken(banner, 100.0, :eight_even))
