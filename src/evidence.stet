@@ -11,8 +11,11 @@ const least_variety = 4
 // bits have the same parity is 1 in 2,048.
 const seven_bit_variety = 12
 
+// It takes more to say that a run's first frames were strays, which rules them out of it.
+const variety_against_strays = 14
+
 // A run may begin or end with a few frames of noise, so it takes this many to refute a format that
-// has been working.
+// has been working, or one of seven bits.
 const misfits_to_refute = 4
 
 type Misfits = Int where 0 <= it <= misfits_to_refute
@@ -93,12 +96,11 @@ pub fn Evidence.verdict(self, enough: Size) -> Verdict? {
 }
 
 fn Evidence.clear_format(self) -> Format? {
-  variety = @seen.count_ones()
-  if variety < least_variety { return none }
+  if @variety() < least_variety or @may_hide_seven_bits() { return none }
 
   if @seven_bit_format() is some(format) {
     // Without a top bit, this could as well be ASCII in 8N1 that has had one parity so far.
-    return if variety >= seven_bit_variety and @has_top_bit { format } else { none }
+    return if @variety() >= seven_bit_variety and @has_top_bit { format } else { none }
   }
 
   // A ten-bit format that's left with no seven-bit one has seen both parities, which rules out the
@@ -106,6 +108,21 @@ fn Evidence.clear_format(self) -> Format? {
   if @allows(:eight_none) { return :eight_none }
   if @allows(:eight_even) { return :eight_even }
   if @allows(:eight_odd) { :eight_odd } else { none }
+}
+
+fn Evidence.variety(self) -> Int { @seen.count_ones() }
+
+// Whether this looks like 8N1 with top bits, but would be seven bits without a few of its frames.
+pub fn Evidence.may_hide_seven_bits(self) -> Bool {
+  @allows(:eight_none)
+    and @has_top_bit
+    and @seven_bit_format() is none
+    and not (@refutes(:seven_even) and @refutes(:seven_odd))
+}
+
+// Whether these frames are so plainly seven bits that any others before them were strays.
+pub fn Evidence.outweighs_strays(self) -> Bool {
+  @seven_bit_format() is not none and @has_top_bit and @variety() >= variety_against_strays
 }
 
 pub fn Evidence.seven_bit_format(self) -> Format? {

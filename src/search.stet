@@ -131,7 +131,9 @@ fn Attempt.read(edit self, pulse: Pulse, edit trial: Trial) {
     frame = receiver.hold(pulse.is_high, edit ticks) else continue
     @pulses_since_frame = 0
     if trial.evidence.count < promising_frames { @early_period = frame.period }
-    if not trial.observe(frame) {
+    if trial.observe(frame) {
+      trial.drop_strays()
+    } else {
       @receiver = none
       @has_seen_bad_frame = true
     }

@@ -17,16 +17,23 @@ pub type Trial {
   held: Ring<Levels>,
   // How many older characters had to make room.
   dropped: Size = 0,
+  // The evidence of the latest frames that could all be seven bits, and how many those are.
+  tail: Evidence = Evidence(),
+  tail_size: Size = 0,
   // Every frame since the count last began, whether it's still held or not.
   pub readonly run: ProofOnly<List<Frame>> = proof_only([]),
 }
   claim @run.size == @dropped + @held.size and (@dropped == 0 or @held.is_full())
   claim every i in 0..@held.size { @held.at(i) == @run[@dropped + i].levels }
-  claim @evidence.witnesses == witnesses_in(@run)
-  claim every format: Format {
-    if @evidence.allows(format) { is_run_of(@run, format) }
-  }
+  claim is_evidence_of(@evidence, @run)
+  claim @tail_size <= @run.size and is_evidence_of(@tail, @run[@run.size - @tail_size..])
   claim every method { @capacity() == (old self).capacity() }
+
+spec fn is_evidence_of(evidence: Evidence, run: [Frame]) -> Bool {
+  evidence.witnesses == witnesses_in(run) and every format: Format {
+    if evidence.allows(format) { is_run_of(run, format) }
+  }
+}
 
 pub spec fn witnesses_in(run: [Frame]) -> [Levels] {
   run.map(frame => frame.levels).filter(levels => is_telling(levels))
@@ -54,6 +61,8 @@ pub fn Trial.restart(edit self) {
   @evidence = Evidence()
   @held.clear()
   @dropped = 0
+  @tail = Evidence()
+  @tail_size = 0
   @run = proof_only([])
 }
 
@@ -81,7 +90,34 @@ pub fn Trial.observe(edit self, frame: Frame) -> Bool {
 
   @held.push(frame.levels)
   @run = proof_only(@run + [frame])
+
+  @tail.add(frame.levels)
+  @tail_size += 1
+  if @tail.seven_bit_format() is none {
+    @tail = Evidence()
+    @tail.add(frame.levels)
+    @tail_size = 1
+  }
+
   true
+}
+
+// Seven bits with a parity error are still valid 8N1, so such a frame doesn't start the count
+// again when it comes. This does so afterward, once the frames that followed have shown it up.
+pub fn Trial.drop_strays(edit self) {
+  claim @run.size <= old @run.size and @run == (old @run)[old @run.size - @run.size..]
+  claim @run == old @run or (old @evidence).may_hide_seven_bits()
+
+  if not (@evidence.may_hide_seven_bits() and @tail.outweighs_strays()) { return }
+  while @held.size > @tail_size {
+    decreases @held.size
+
+    _ = @held.pop()
+  }
+
+  @evidence = @tail
+  @dropped = @tail_size - @held.size
+  @run = proof_only(@run[@run.size - @tail_size..])
 }
 
 // Hands over the characters that were held, now that their format is known.
