@@ -155,6 +155,12 @@ test "a console that changes speed is found again, and its first words are recov
   expect line.transcript().ends_with("<{960_000 / after} 8N1>{banner}")
 }
 
+test "a console that triples its speed is found from a short prompt" {
+  var line = locked_at(50.0)
+  line.hear(spoken("\r\nUsername: ", 50.0 / 3.0))
+  expect line.transcript().ends_with("<57600 8N1>\r\nUsername: ")
+}
+
 test "a console that changes to a format that causes errors is found again" {
   (before, after) = each(
     (Format.eight_none, Format.eight_even),
