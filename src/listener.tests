@@ -161,6 +161,19 @@ test "a console that triples its speed is found from a short prompt" {
   expect line.transcript().ends_with("<57600 8N1>\r\nUsername: ")
 }
 
+test "words that are enough for a line with no settings are enough after a change of speed" {
+  set_time_limit(120s)
+  locked = locked_at(each(8.0, 12.0, 24.0, 36.0, 48.0, 72.0, 96.0, 144.0, 192.0, 384.0, 1536.0))
+  text = "{banner}admin\r\nPassword: \r\ncore-1>show ip interface brief\r\nhost login: "
+  for start in 0..text.size - 12 {
+    samples = List.filled(2000, true) + spoken(text[start..start + 12], 16.0)
+    var fresh = listener(), changed = copy locked
+    fresh.hear(samples)
+    changed.hear(samples)
+    if fresh.has_settings() { expect changed.transcript().ends_with(fresh.transcript()) }
+  }
+}
+
 test "a console that changes to a format that causes errors is found again" {
   (before, after) = each(
     (Format.eight_none, Format.eight_even),
