@@ -12,12 +12,13 @@ import ./search { Finding }
 import ./trial { is_run_of }
 
 // Signs of the wrong settings add to a score, and good characters take away from it. The settings
-// are in doubt from when it reaches `doubtful` until it's back to zero.
+// are in doubt from when it reaches `doubtful` until it's back to zero. One error is enough, since
+// the whole prompt of a faster console may last only a few frames.
 const for_error = 8
 const for_unsteady_frame = 4
 const for_outvoted_pulse = 1
 const for_good_frame = -2
-const doubtful = 24
+const doubtful = for_error
 const most_trouble = 48
 
 type Trouble = Int where 0 <= it <= most_trouble
