@@ -211,6 +211,27 @@ test "going back to an earlier speed doesn't repeat what was said at it" {
   expect line.transcript().ends_with("<2400 8N1>Welcome back")
 }
 
+// A line at twenty ticks a bit, whose console's last words have been received and followed by
+// quiet.
+fn resting_after(words: Str, format: Format) -> Listener {
+  var line = locked_at(20.0, format)
+  line.hear(spoken(words, 20.0, format) + List.filled(1000, true))
+  expect line.transcript() == words
+  line
+}
+
+test "a console that slows by a tenth doesn't have its old words delivered again" {
+  var line = resting_after("show ip interf", :seven_odd)
+  line.hear(spoken("host ttyS0 host login: ", 22.0, :seven_odd))
+  expect line.transcript().ends_with(" 7O1>host ttyS0 host login: ")
+}
+
+test "a console's old words don't vouch for hum" {
+  var line = resting_after("core-1>show ip interf", :seven_odd)
+  line.hear(List.filled_by(4000, i => i % 45 >= 22))
+  expect line.settings() == Settings { baud: 48_000, format: :seven_odd }
+}
+
 test "a change to seven bits is noticed, though it causes no errors" {
   (before, after) = each(
     (Format.eight_none, Format.seven_even),
