@@ -1,7 +1,7 @@
 import random
 import ./clock { longest_pulse }
 import ./history { Pulse }
-import ./wire { banner, pulses_of, spoken }
+import ./wire { banner, is_near, pulses_of, spoken }
 import ../simulation { Device, add_spikes }
 
 fn listener(capacity: Size = 1000) -> Listener { Listener(960_000, 8, capacity) }
@@ -230,6 +230,39 @@ test "a console's old words don't vouch for hum" {
   var line = resting_after("core-1>show ip interf", :seven_odd)
   line.hear(List.filled_by(4000, i => i % 45 >= 22))
   expect line.settings() == Settings { baud: 48_000, format: :seven_odd }
+}
+
+test "whatever comes after a quiet is judged without the words that were received before it" {
+  set_time_limit(120s)
+  format = each(Format.all)
+  resting = resting_after(each("core-1>show ip interf", "Router#", "Username: "), format)
+  for percent in -15..=15 {
+    stretch = 1.0 + F64(percent) / 100.0
+    for words in ["hernet0/1, changed state to up", "host ttyS0 host login: "] {
+      var line = copy resting
+      line.hear(spoken(words, 20.0 * stretch, format))
+      (_, after_notice) = line.transcript().cut_bytes("{format.label}>")
+      expect after_notice is none or after_notice is some(text) and words.ends_with(text)
+    }
+
+    for bits in 1..=3 {
+      var line = copy resting
+      ticks = (F64(20 * bits) * stretch).to_int_clamped(1, 100)
+      line.hear(List.filled_by(4000, i => i / ticks % 2 == 1))
+      expect line.timing() is some(timing)
+        and timing.format == format
+        and is_near(timing.period, 20.0, percent: 2.0)
+    }
+  }
+}
+
+test "a short word at half the speed is recovered, though it caused no error" {
+  var line = resting_after("Router#", :eight_none)
+  quiet = List.filled(2000, true)
+  line.hear(quiet + spoken("oo", 40.0) + quiet)
+  expect not line.transcript().contains("<")
+  line.hear(spoken(banner, 40.0))
+  expect line.transcript().ends_with(" 8N1>oo{banner}")
 }
 
 test "a change to seven bits is noticed, though it causes no errors" {
