@@ -15,6 +15,9 @@ import ./search { Finding, Search, most_credit, ticks_per_review }
 import ./settings { Settings, TimerRate, named_baud }
 import ./trial { is_run_of }
 
+// Fewer pulses than this, from a console at another speed, can easily be read with no error.
+const pulses_to_trust = 16
+
 pub type Event =
   | byte(u8)
   // A damaged character, with its data bits as they were read.
@@ -136,7 +139,15 @@ pub fn Listener.flip(edit self) {
   claim @search.credit == earned
     or ((@lock?.is_in_doubt else true) and @search.credit == earned - ticks_per_review)
 
-  if edit @lock is some(lock) { lock.end_pulse(was_high: @history.current.is_high) }
+  if edit @lock is some(lock) {
+    // No search may decode words again that were read well and then followed by a quiet.
+    if @history.size() >= pulses_to_trust and lock.has_rested(@history.current) {
+      @history.forget()
+    }
+
+    lock.end_pulse(was_high: @history.current.is_high)
+  }
+
   @search.earn(@history.current.ticks)
   @history.flip()
   if @lock?.is_in_doubt else true { @search.note_edge(@history) }

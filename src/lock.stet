@@ -2,9 +2,10 @@
 
 must only panic explicitly
 
-import ./clock { Period, Ticks, reach }
+import ./clock { Period, Ticks, reach, tick }
 import ./evidence { Evidence, Verdict, is_one_pulse }
 import ./format { Character }
+import ./history { Pulse }
 import ./inbox { Inbox }
 import ./pace { Pace, is_between, long_run }
 import ./receiver { Frame, Receiver, characters_in }
@@ -31,6 +32,9 @@ const seven_bit_run = 64
 const floating_run = 3
 
 type UnsteadyRun = Int where 0 <= it <= floating_run
+
+// This is longer than any pulse of a console that's slower but might be read with no errors.
+const quiet_bits = 30
 
 // A console can't read what's off by much more than one part in this many.
 const tolerance = 24
@@ -177,6 +181,11 @@ pub fn Lock.correct_format(edit self, enough: Size) -> Bool {
 // A much faster console may cause no errors at all, because each of its pulses is outvoted.
 pub fn Lock.end_pulse(edit self, was_high: Bool) {
   if was_high != @receiver.is_high { @score(for_outvoted_pulse) }
+}
+
+// Whether this pulse is a quiet that followed characters with nothing wrong in them.
+pub fn Lock.has_rested(self, pulse: Pulse) -> Bool {
+  pulse.is_high and pulse.ticks * tick >= quiet_bits * @pace.period and @trouble == 0
 }
 
 // Whether a speed is so close to this one that characters at it were being read already.
