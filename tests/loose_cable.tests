@@ -153,6 +153,19 @@ test "noise leaves a line at the speed that its console had drifted to" {
   cable.expect_to_outlast(seed: each(1..=20))
 }
 
+test "noise doesn't give a console that has drifted a notice of new settings" {
+  var cable = Cable(9600)
+  for _ in 0..14 {
+    cable.console.ticks_per_bit /= 1.005
+    cable.print(digits)
+  }
+
+  cable.transcript.clear()
+  cable.float(seed: 1, ticks: second / 10)
+  cable.greet()
+  expect not cable.transcript.contains(" 8N1>")
+}
+
 test "a console that drifts after noise is followed" {
   var cable = Cable(9600)
   cable.float(seed: 1)
