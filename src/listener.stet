@@ -242,6 +242,11 @@ fn Listener.adopt(edit self, finding: Finding) {
       }
   }
 
+  // The settings change only along with the speed or the format that's sent in.
+  claim if @timing() == (old self).timing() and Lock.new never called {
+    @settings() == (old self).settings()
+  }
+
   claim @has_announced(old self)
 
   before = @settings()
