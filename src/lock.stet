@@ -211,10 +211,12 @@ pub fn Lock.renew(edit self, verdict: Verdict, finding: Finding) {
   // Either end of the search's run may be noise. So its speed is sent at only if what it measured,
   // both early on and at the end, shows that this one won't do.
   has_jumped = not @is_understood_at(period) and not @is_understood_at(finding.early_period)
-  if has_jumped or verdict.format != @verdict.format { @pace = Pace(period) }
+  if has_jumped or verdict.format != @verdict.format {
+    @pace = Pace(period)
+    @receiver.retune(period)
+  }
 
   @verdict = verdict
-  @receiver.retune(@pace.period)
   @receiver.steer(period)
   @trouble = 0
   @is_in_doubt = false
