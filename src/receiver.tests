@@ -77,6 +77,12 @@ test "a break is one frame however long it lasts, and may cut a character short"
   expect decoded(levels("1" + "011" + "0".repeat(30)), 16.0) == [:framing_error(3)]
 }
 
+test "a break that lasts just one frame is a break" {
+  format = each(Format.all)
+  expect decoded(levels("11" + "0".repeat(format.frame_bits) + "111"), 16.0, format)
+    == [:line_break]
+}
+
 test "a frame says whether its edges were on time" {
   expect frames_of(spoken("U", 16.0), 16.0)[0].is_steady
   expect not frames_of(spoken("U", 24.0), 16.0)[0].is_steady
