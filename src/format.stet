@@ -64,6 +64,9 @@ internal fn Format.decode(self, levels: Levels) -> Character {
     every i in 0..stop_bit(self) { ((levels >> i) & 1 == 1) == wire_level(self, byte, i + 1) }
   }
 
+  // A break is a frame that's low all through its stop bit.
+  claim (result is :line_break) == every i in 0..stop_bit(self) { (levels >> i) & 1 == 0 }
+
   data = u8.wrap(levels) & @data_mask()
   if levels == 0 { return :line_break }
   if not @has_stop_bit(levels) { return :framing_error(data) }
