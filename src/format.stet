@@ -68,8 +68,10 @@ internal fn Format.decode(self, levels: Levels) -> Character {
   claim (result is :line_break) == every i in 0..stop_bit(self) { (levels >> i) & 1 == 0 }
 
   data = u8.wrap(levels) & @data_mask()
-  if levels == 0 { return :line_break }
-  if not @has_stop_bit(levels) { return :framing_error(data) }
+  if not @has_stop_bit(levels) {
+    return if levels & 0x1ff == 0 { :line_break } else { :framing_error(data) }
+  }
+
   if @has_parity(levels) { :byte(data) } else { :parity_error(data) }
 }
 
