@@ -82,6 +82,11 @@ pub type Driver {
     every line in 0..line_count { @sender(line) == (old self).sender(line) }
   }
 
+  // Sending touches nothing that's received, including a notice.
+  claim every pub method except [on_timer, run, tick, receive, forget] {
+    identical(@listeners, old @listeners)
+  }
+
   // Only `forget` takes a line's settings away.
   claim every pub method except [forget] { keeps_settings(old @listeners, @listeners) }
 
@@ -150,6 +155,7 @@ pub fn Driver.on_timer(edit self) uses Pins {
 pub fn Driver.run(edit self, samples: [u16], edit levels: [u16]) {
   require levels.size == samples.size
   claim Driver.tick.calls.size == samples.size
+  claim before Driver.tick(_, sample) { samples.get(Driver.tick.calls.size) == sample }
 
   for i, sample in samples {
     invariant only_takes_in(old @listeners, @listeners)

@@ -75,6 +75,13 @@ internal fn Format.decode(self, levels: Levels) -> Character {
   if @has_parity(levels) { :byte(data) } else { :parity_error(data) }
 }
 
+// A frame of ten bits is read the same whether or not a start bit follows it at once.
+claim every format: Format {
+  every levels: Levels {
+    if stop_bit(format) == 9 { format.decode(levels) == format.decode(levels & 0x1ff) }
+  }
+}
+
 // Whether the levels are a correctly framed character in this format.
 internal fn Format.fits(self, levels: Levels) -> Bool {
   claim result == (@decode(levels) is :byte(_))

@@ -47,13 +47,22 @@ pub type Listener {
   claim if @lock is some(lock) { lock.verdict.witnesses.size >= @characters_to_adopt }
   claim @inbox.capacity() <= @search.trial.capacity()
   claim if @notice is some(notice) { notice.position <= @inbox.decoded }
+  claim every pub method {
+    if (old self).searches_only_in_doubt() { @searches_only_in_doubt() }
+  }
   claim every method { @characters_to_adopt == old @characters_to_adopt }
   claim every method except [next] { @inbox.has_only_taken(old @inbox) }
   claim every method except [next, hold, adopt] { identical(@inbox, old @inbox) }
+  claim every method except [next, hold, adopt, announce] { @notice == old @notice }
   claim every method except [flip] { @search.credit >= old @search.credit }
   claim every method except [hold, adopt, forget] {
     @timing() == (old self).timing() and @settings() == (old self).settings()
   }
+
+// The history may be forgotten while the settings are trusted, so no search can be reading it then.
+spec fn Listener.searches_only_in_doubt(self) -> Bool {
+  @search.is_idle() or (@lock?.is_in_doubt else true)
+}
 
 // `position` is the number of characters that were decoded before the adoption.
 type Notice { settings: Settings, position: Int }
@@ -61,6 +70,7 @@ type Notice { settings: Settings, position: Int }
 pub fn Listener.new(timer_rate: TimerRate, characters_to_adopt: Size, capacity: Size) -> Listener {
   require capacity > 0
   claim result.settings() is none and result.characters_to_adopt == characters_to_adopt
+  claim result.searches_only_in_doubt()
   claim result.inbox.log == [] and result.inbox.capacity() == capacity
 
   Listener {
@@ -155,6 +165,9 @@ pub fn Listener.flip(edit self) {
 
 // How soon `hold` has to be called if there's no edge, or none if the line is idle.
 pub fn Listener.ticks_to_wake(self) -> Ticks? {
+  // An alarm for the tick that's in progress would never go off.
+  claim result != 0
+
   is_high = @history.current.is_high
   for_search = @search.ticks_to_step(is_high)
   lock = @lock else return for_search
@@ -218,13 +231,14 @@ fn Listener.adopt(edit self, finding: Finding) {
   proved require finding.run == @search.trial.run
   claim @has_settings()
 
-  // The run is delivered if its speed is new, and else the lock has read it already.
+  // The run is delivered after a notice if its speed is new, and else the lock has read it already.
   claim @lock is some(after)
     and if old @lock is some(before) and before.is_near(finding.period()) {
       identical(@inbox, old @inbox) and after.receiver.log == before.receiver.log
     } else {
       after.is_set_to(finding.period())
         and identical(after.verdict, finding.verdict)
+        and @notice?.position == old @inbox.decoded
         and @inbox.has_taken(old @inbox, characters_in(finding.run, finding.verdict.format))
     }
 

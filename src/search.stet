@@ -98,6 +98,8 @@ pub fn Search.new(capacity: Size) -> Search {
   Search { trial: Trial(capacity) }
 }
 
+pub spec fn Search.is_idle(self) -> Bool { @attempt is none }
+
 pub fn Search.reset(edit self) {
   @attempt = none
   @trial.restart()
