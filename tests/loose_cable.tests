@@ -362,6 +362,19 @@ test "a console is answered after hum whose pulses are nearly a bit long" {
   cable.expect_answer_is_heard()
 }
 
+test "a console is answered after hum that keeps stopping and starting" {
+  var cable = Cable(9600)
+  for burst in 0..60 { cable.hum(97, 97, cycles: 2 + burst % 9) }
+  cable.expect_answer_is_heard()
+}
+
+test "a console is answered after hum that runs on from its words" {
+  var cable = Cable(9600, :seven_odd)
+  cable.print("core-1>show ip interf")
+  cable.hum(119, 119)
+  cable.expect_answer_is_heard()
+}
+
 test "no square wave changes how a line sends, or how it reads its console afterward" {
   set_time_limit(120s)
   greeted = Cable(57_600, each(Format.all))
