@@ -392,6 +392,24 @@ test "no square wave changes how a line sends, or how it reads its console after
   }
 }
 
+test "nor does one that starts and stops at any time, or that follows words at once" {
+  set_time_limit(120s)
+  var talking = Cable(38_400, each(Format.all))
+  talking.print(each("core-1>show ip interf", "Password: "))
+  is_in_bursts = each(false, true)
+  for ticks in 13..130 {
+    var cable = copy talking
+    if is_in_bursts {
+      for burst in 0..30 { cable.hum(ticks, ticks, cycles: 1 + burst * 7 % 11) }
+    } else {
+      cable.hum(ticks, ticks)
+    }
+
+    expect is_within(2, cable.measured(), of: talking.measured())
+    cable.expect_answer_is_heard()
+  }
+}
+
 type Baud = Int where 4800 <= it <= 115_200
 type Percent = Int where -8 <= it <= 8
 type Strays = List<u8> where it.size <= 3
