@@ -19,12 +19,12 @@ None.
 - A line stays silent until its console prints something. The driver can't press Enter for you, and there's no call that sets a speed by hand.
 - A byte that's queued before adoption is kept, and goes out once the line has settings.
 - A line whose console changes speed goes on sending at the old one until it has adopted the new. `forget` stops that at once.
-- The measured speed is eight characters behind the console. After a line error, it stays as it is until sixteen well-formed characters have come. A badly timed character takes one off that count, and a character of one low pulse doesn't count. Nor does one that repeats the last, since hum does that, so drift isn't followed during a row of dots. A speed that's more than 4% away is also taken as soon as a search finds it.
+- The measured speed is eight characters behind the console. After a line error, it stays as it is until sixteen well-formed characters have come. A badly timed character takes one off that count, and a character of one low pulse doesn't count. Nor does one that repeats any of the last four that counted, since hum does that, so drift isn't followed during a row of dots. A speed that's more than 4% away is also taken as soon as a search finds it.
 - Only telling characters count toward adoption: those with two or more low pulses, and some pulse of a single bit. Most text is. At least four of them have to differ, so a line of dots or of `U`s is never enough.
 - A format isn't guessed. 7E1 and 7O1 need twelve different characters, since they're also valid 8N1, and text that has had only one parity so far waits for more. 8N1 with a top bit waits for four characters of each parity. If fourteen different ones of a single parity come first, the format is seven bits, and what came before them is dropped.
 - The characters that led to an adoption are delivered after its notice. If the run is longer than both the receive buffer and 64 characters, it's the earliest that are counted as lost. Whatever came before the run was never decoded, and isn't counted.
 - A stream that's joined without a pause of ten bits is skipped until a start bit is certain, which usually takes a few words. If a cable comes back in the middle of such a stream, the misread words can now and then pass for another format, until the console's next words put that right.
-- When a console changes speed, its first characters come out as errors or wrong bytes, and then again correctly after the notice. If the speeds are within about 15%, some come out correctly both times. Words at the old speed aren't repeated once they've been followed by thirty bits of quiet, apart from a last character or two that came alone. A change of format alone repeats nothing.
+- When a console changes speed, its first characters come out as errors or wrong bytes, and then again correctly after the notice. If the speeds are within about 15%, some come out correctly both times. Words at the old speed aren't repeated, apart from up to three characters at their end. A change of format alone repeats nothing.
 - A change of format that causes errors is adopted after two runs of enough characters, with no floating input between them. Four characters of the second have to be invalid in the old format.
 - A change to seven data bits may cause no errors, and is then noticed after 64 telling characters that are well timed. Until then, top bits are wrong. A wrong 8N1 that noise or a misread stream led to is corrected in the same way.
 - If a line adopts settings twice before the first notice is received, only the later notice comes out.

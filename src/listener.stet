@@ -137,7 +137,17 @@ pub fn Listener.hold(edit self, ticks: Ticks) {
   }
 
   @search.step(@history)
-  if @search.finding(@characters_to_adopt) is some(finding) { @adopt(finding) }
+  finding = @search.finding(@characters_to_adopt) else return
+
+  // A run that began at this line's speed and ended far from it came from two sources.
+  if @lock is some(lock)
+      and lock.is_near(finding.early_period)
+      and not lock.is_near(finding.period()) {
+    @search.reset()
+    @history.forget()
+  } else {
+    @adopt(finding)
+  }
 }
 
 // Takes the news that the line has changed its level. A call of `hold` has to come between two.

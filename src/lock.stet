@@ -4,7 +4,6 @@ must only panic explicitly
 
 import ./clock { Period, Ticks, reach, tick }
 import ./evidence { Evidence, Verdict, is_one_pulse }
-import ./format { Character }
 import ./history { Pulse }
 import ./inbox { Inbox }
 import ./pace { Pace, is_between, long_run }
@@ -36,6 +35,10 @@ type UnsteadyRun = Int where 0 <= it <= floating_run
 // This is longer than any pulse of a console that's slower but might be read with no errors.
 const quiet_bits = 30
 
+// Hum looks the same from each of its falling edges. So its frames differ only in where a burst of
+// it stops, and make no more than this many characters.
+const hum_variety = 4
+
 // A console can't read what's off by much more than one part in this many.
 const tolerance = 24
 
@@ -43,8 +46,8 @@ pub type Lock {
   pub readonly verdict: Verdict,
   pub readonly receiver: Receiver,
   pub readonly pace: Pace,
-  // The last character that counted toward the pace's run.
-  last_counted: Character? = none,
+  // The last few bytes that counted toward the pace's run, newest first.
+  counted: [u8; hum_variety] = [0; hum_variety],
   trouble: Trouble = 0,
   pub readonly is_in_doubt: Bool = false,
   // The search found another format and has begun again, so it has nothing from before the doubt
@@ -126,24 +129,24 @@ fn Lock.keep_pace(edit self, frame: Frame) {
     @pace.length == if is_valid { max(old @pace.length - 1, 0) } else { 0 }
   }
 
-  // One character over and over moves the speed no more than it would once.
-  claim if @pace.period != old @pace.period or @pace.length > old @pace.length {
-    old @last_counted != decoded and @last_counted == decoded
-  } else {
-    @last_counted == old @last_counted or @last_counted == decoded
-  }
+  // A few characters over and over move the speed no more than they would once.
+  claim (@counted == old @counted
+      and @pace.period == old @pace.period
+      and @pace.length <= old @pace.length)
+    or (decoded is :byte(byte)
+      and not (old @counted).has(byte)
+      and @counted[..] == [byte] + (old @counted)[..hum_variety - 1])
 
-  character = @verdict.format.decode(frame.levels)
-  if character is not :byte(_) {
-    @pace.end_run()
-  } else if not frame.is_steady {
-    @pace.shorten_run()
-  } else if is_one_pulse(frame.levels) {
-    return  // One pulse measures nothing, and noise makes such frames easily.
-  } else if @last_counted != character {
-    // Hum looks the same from each of its falling edges, so a repeat is never believed.
-    @last_counted = character
-    return @pace.extend_run(@receiver.clock.period)
+  match @verdict.format.decode(frame.levels) {
+    :byte(_) if not frame.is_steady => @pace.shorten_run()
+    // One pulse measures nothing, and noise makes such frames easily.
+    :byte(_) if is_one_pulse(frame.levels) => return
+    :byte(byte) => if not @counted.has(byte) {
+      for i in reverse 1..hum_variety { @counted[i] = @counted[i - 1] }
+      @counted[0] = byte
+      return @pace.extend_run(@receiver.clock.period)
+    }
+    else => @pace.end_run()
   }
 
   @receiver.steer(@pace.latest())
