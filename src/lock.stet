@@ -107,7 +107,8 @@ pub fn Lock.hold(edit self, is_high: Bool, ticks: Ticks, edit inbox: Inbox) {
     @keep_pace(frame)
     @watch_format(frame)
 
-    if character is not :byte(_) {
+    // A search can confirm a jump of the console's clock sooner than the pace would believe it.
+    if character is not :byte(_) or not @is_understood_at(@pace.latest()) {
       @score(for_error)
     } else {
       @score(if frame.is_steady { for_good_frame } else { for_unsteady_frame })

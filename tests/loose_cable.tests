@@ -285,6 +285,13 @@ test "a console whose clock is 6% from the last one's is answered after a short 
   cable.expect_answer_is_heard()
 }
 
+test "a clock that jumps by 6 or 7% with no noise is answered after a short prompt" {
+  var cable = Cable(9600, each(Format.eight_none, Format.eight_even))
+  cable.console.ticks_per_bit *= each(0.93, 0.94, 1.06, 1.07)
+  cable.print("\r\nUsername: ")
+  cable.expect_answer_is_heard()
+}
+
 // Plays characters that didn't come from the console. These are valid 8N1 and 7O1, but not 7E1.
 fn Cable.stray_odd_bytes(edit self, count: Size) {
   var source = Device(@console.ticks_per_bit, :eight_none)
@@ -392,7 +399,7 @@ test "no square wave changes how a line sends, or how it reads its console after
   }
 }
 
-test "nor does one that starts and stops at any time, or that follows words at once" {
+test "no square wave changes how a line sends if it comes in bursts, or right after words" {
   set_time_limit(120s)
   var talking = Cable(38_400, each(Format.all))
   talking.print(each("core-1>show ip interf", "Password: "))
