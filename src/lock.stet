@@ -59,6 +59,7 @@ pub type Lock {
 }
   claim (@pace.period - @receiver.clock.nominal).abs() <= @receiver.clock.nominal / reach
   claim every method except [hold] { @receiver.log == old @receiver.log }
+  claim every method except [hold, keep_pace] { @counted == old @counted }
   claim every method except [hold, keep_pace, renew] { identical(@pace, old @pace) }
 
 // Whether the line reads at this speed, sends at it, and is named for it.
