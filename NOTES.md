@@ -1,7 +1,12 @@
 # Notes
 
 ## Open questions
-None.
+1. **Should a cable that's plugged in during a character be trusted at once?** A fall after an idle line is taken for a start bit, so whole words may be misread. About 1% of consoles that are plugged in while talking get a wrong format that way, and queued bytes go out in it. Errors put it right within a few words, but a wrong 8N1 on a seven-bit console lasts for 64 characters. Waiting for a pause before adopting would stop that, and would leave a console that never pauses unread.
+2. **Should a line be able to be given its settings by hand?** A seven-bit console that only ever prints `login: ` has too few different characters to be adopted, and a silent one has none. Neither can be sent anything. The spec says that nothing is sent before adoption, so there's no such call.
+3. **Is four different characters enough to tell a console from hum?** Hum that keeps stopping partway through a pulse makes valid, varied frames, and about 2% of such waves are adopted, against rules 1 and 7. Asking for more would leave short prompts unadopted.
+4. **Must each tick fit in the timer's period?** At 1 MHz it doesn't (README.md has the times), so that rate needs DMA and `run`. Spreading a search's work over more ticks would shorten the longest, and delay adoption.
+5. **Should every notice be kept?** If a line adopts settings twice before the first notice is received, only the later one comes out, so the characters between them come with none. Keeping both would take room in the receive buffer.
+6. **Should a break that begins during a character be reported?** It comes out as that character's framing error alone, however long the line stays low. Many UARTs report a break too.
 
 ## Rules that must always hold
 1. A speed is adopted only after enough characters in a row have framed correctly at it. Noise or hum isn't taken for a console.
@@ -19,18 +24,17 @@ None.
 - A line stays silent until its console prints something. The driver can't press Enter for you, and there's no call that sets a speed by hand.
 - A byte that's queued before adoption is kept, and goes out once the line has settings.
 - A line whose console changes speed goes on sending at the old one until it has adopted the new. `forget` stops that at once.
-- The measured speed is eight characters behind the console. After a line error, it stays as it is until sixteen well-formed characters have come. A badly timed character takes one off that count, and a character of one low pulse doesn't count. Nor does one that repeats any of the last four that counted, since hum does that, so drift isn't followed during a row of dots. A speed that's more than 4% away is also taken as soon as a search finds it.
+- The measured speed is eight counted characters behind the console. After a line error, it stays as it is until sixteen well-formed characters have come. A badly timed character takes one off that count, and a character of one low pulse doesn't count. Nor does one that repeats any of the last four that counted, since hum does that, so drift isn't followed during a row of dots. A speed that's more than 4% away is also taken as soon as a search finds it.
 - Only telling characters count toward adoption: those with two or more low pulses, and some pulse of a single bit. Most text is. At least four of them have to differ, so a line of dots or of `U`s is never enough.
 - A format isn't guessed. 7E1 and 7O1 need twelve different characters, since they're also valid 8N1, and text that has had only one parity so far waits for more. 8N1 with a top bit waits for four characters of each parity. If fourteen different ones of a single parity come first, the format is seven bits, and what came before them is dropped.
 - The characters that led to an adoption are delivered after its notice. If the run is longer than both the receive buffer and 64 characters, it's the earliest that are counted as lost. Whatever came before the run was never decoded, and isn't counted.
-- A stream that's joined without a pause of ten bits is skipped until a start bit is certain, which usually takes a few words. If a cable comes back in the middle of such a stream, the misread words can now and then pass for another format, until the console's next words put that right.
-- When a console changes speed, its first characters come out as errors or wrong bytes, and then again correctly after the notice. If the speeds are within about 15%, some come out correctly both times. Words at the old speed aren't repeated, apart from up to three characters at their end. A change of format alone repeats nothing.
+- A stream that's joined without a pause of ten bits is skipped until a start bit is certain, which usually takes a few words. That doesn't hold if the line was idle or floating until then, as question 1 says.
+- When a console changes speed, its first characters come out as errors or wrong bytes, and then again correctly after the notice. If the speeds are within about 15%, some come out correctly both times. The last two or three characters at the old speed may then be repeated too. A change of format alone repeats nothing.
 - A change of format that causes errors is adopted after two runs of enough characters, with no floating input between them. Four characters of the second have to be invalid in the old format.
 - A change to seven data bits may cause no errors, and is then noticed after 64 telling characters that are well timed. Until then, top bits are wrong. A wrong 8N1 that noise or a misread stream led to is corrected in the same way.
-- If a line adopts settings twice before the first notice is received, only the later notice comes out.
 - A full receive buffer keeps the oldest characters. Damaged characters and breaks take room in it, and are counted if they're lost. Notices take none.
-- A break is one event, however long it lasts.
+- A break is a line that's low for a whole frame from its start bit. It's one event, however long it lasts.
 - A speed within 6% of a standard one is given that name. Sending uses the measured speed, and one stop bit.
-- A bit may last from 7 to 2^20 ticks. A console outside that range is never adopted.
+- A bit may last from 7 to 2^20 ticks. A console that's more than a few percent outside that range is never adopted.
 - After noise, up to three well-formed characters are dropped if a pause follows them, until the line has once been idle for fifty bits. Four or more, or one that comes after such a quiet, can't be told from a console's, and may come out as stray bytes ahead of its first words. If one is in another format, the first word may be missed.
 - A search's work is rationed, and a floating pin uses the ration up. So a fast console that speaks soon after the noise may have its first few characters missed, which at 115,200 baud happens 1 to 6% of the time.

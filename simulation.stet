@@ -1,7 +1,7 @@
 // Simulated consoles, for trying the driver without a board.
 //
-// A device is an ordinary UART that knows its own settings. It shares no code with the driver, so
-// that each is a check on the other.
+// A device is an ordinary UART that knows its own settings. It shares only the table of formats
+// with the driver, so that each is a check on the other.
 
 pub module
 
