@@ -1,59 +1,10 @@
 // A line whose input floats, as when its cable is loose, after it has adopted settings.
-import softuart { Driver, Format, Settings }
+import softuart { Format, Settings }
 import softuart/simulation { Device, add_noise, add_spikes }
+import ./cable { Cable, answer, console_at, greeting, is_within, timer_rate }
 
-const timer_rate = 1_000_000
 const second = timer_rate
-const greeting = "User Access Verification\r\nUsername: "
 const digits = "0123456789 abcdef"
-const answer = "admin\r"
-
-// A console on line 0, whose events are received as they come.
-type Cable {
-  driver: Driver = Driver(timer_rate),
-  console: Device,
-  is_output_high: Bool = true,
-  // The events, with all but the bytes in angle brackets.
-  transcript: Text = "",
-}
-
-fn Cable.new(baud: Int, format: Format = :eight_none) -> Cable {
-  var cable = Cable { console: console_at(baud, format) }
-  cable.greet()
-  expect cable.transcript == "<{baud} {format.label}>{greeting}"
-  cable
-}
-
-fn console_at(baud: Int, format: Format) -> Device { Device(F64(timer_rate) / F64(baud), format) }
-
-// The driver hears the console, unless it's given some noise instead.
-fn Cable.tick(edit self, noise: Bool? = none) {
-  from_console = @console.tick(@is_output_high)
-  @is_output_high = @driver.tick(0xfffe | u16(noise else from_console)) & 1 == 1
-  while @driver.receive(0) is some(event) {
-    match event {
-      :byte(byte) => @transcript.push_char(Char(byte))
-      :adopted(settings) => @transcript.add("<{settings}>")
-      else => @transcript.add("<{event}>")
-    }
-  }
-}
-
-fn Cable.idle(edit self, bits: Size) {
-  @console.pause(bits)
-  while @console.is_talking() { @tick() }
-}
-
-fn Cable.print(edit self, text: Str) {
-  @console.say(text)
-  @idle(0)
-}
-
-fn Cable.greet(edit self) {
-  @idle(20)
-  @print(greeting)
-  @idle(50)
-}
 
 // Pulses of random lengths, low first.
 type Noise { state: Int, longest: Int, is_high: Bool = true, ticks_left: Int = 0 }
@@ -81,17 +32,6 @@ fn Cable.float(edit self, seed: Int, longest: Int = 300, ticks: Int = second) {
   var noise = Noise(seed, longest)
   @play(edit noise, ticks)
   @idle(50)
-}
-
-fn Cable.measured(self) -> Int { @driver.measured_baud(0) else panic("the line has settings") }
-
-fn is_within(percent: Int, baud: Int, of: Int) -> Bool { (baud - of).abs() * 100 <= percent * of }
-
-fn Cable.expect_answer_is_heard(edit self) {
-  expected = @console.heard + answer.bytes
-  expect @driver.send(0, answer) == answer.size
-  @idle(12 * answer.size)
-  expect @console.heard == expected and @console.errors == 0
 }
 
 fn Cable.expect_to_outlast(edit self, seed: Int, longest: Int = 300, ticks: Int = second) {

@@ -1,0 +1,69 @@
+// Helpers for tests of one console, through the public calls.
+import softuart { Driver, Format }
+import softuart/simulation { Device }
+
+pub const timer_rate = 1_000_000
+pub const greeting = "User Access Verification\r\nUsername: "
+pub const answer = "admin\r"
+
+// A console on line 0, whose events are received as they come.
+pub data Cable {
+  driver: Driver = Driver(timer_rate),
+  console: Device,
+  is_output_high: Bool = true,
+  // The events, with all but the bytes in angle brackets.
+  transcript: Text = "",
+}
+
+pub fn Cable.new(baud: Int, format: Format = :eight_none) -> Cable {
+  var cable = Cable { console: console_at(baud, format) }
+  cable.greet()
+  expect cable.transcript == "<{baud} {format.label}>{greeting}"
+  cable
+}
+
+pub fn console_at(baud: Int, format: Format) -> Device {
+  Device(F64(timer_rate) / F64(baud), format)
+}
+
+// The driver hears the console, unless it's given some noise instead.
+pub fn Cable.tick(edit self, noise: Bool? = none) {
+  from_console = @console.tick(@is_output_high)
+  @is_output_high = @driver.tick(0xfffe | u16(noise else from_console)) & 1 == 1
+  while @driver.receive(0) is some(event) {
+    match event {
+      :byte(byte) => @transcript.push_char(Char(byte))
+      :adopted(settings) => @transcript.add("<{settings}>")
+      else => @transcript.add("<{event}>")
+    }
+  }
+}
+
+pub fn Cable.idle(edit self, bits: Size) {
+  @console.pause(bits)
+  while @console.is_talking() { @tick() }
+}
+
+pub fn Cable.print(edit self, text: Str) {
+  @console.say(text)
+  @idle(0)
+}
+
+pub fn Cable.greet(edit self) {
+  @idle(20)
+  @print(greeting)
+  @idle(50)
+}
+
+pub fn Cable.measured(self) -> Int { @driver.measured_baud(0) else panic("the line has settings") }
+
+pub fn is_within(percent: Int, baud: Int, of: Int) -> Bool {
+  (baud - of).abs() * 100 <= percent * of
+}
+
+pub fn Cable.expect_answer_is_heard(edit self) {
+  expected = @console.heard + answer.bytes
+  expect @driver.send(0, answer) == answer.size
+  @idle(12 * answer.size)
+  expect @console.heard == expected and @console.errors == 0
+}
