@@ -1,23 +1,27 @@
 // A console whose clock drifts while it repeats itself.
 import softuart { Format }
+import softuart/simulation { Device }
 import ./cable { Cable, is_within, timer_rate }
 
 // Prints a pattern over and over with no pauses, while the bits grow longer by some percent in all.
 // Every byte has to be received once, with nothing else, and the console has to hear its answer.
-fn Cable.expect_to_follow(edit self, pattern: Str, percent: Int, prompt: Str = "") {
+fn Cable.expect_to_follow(edit self, pattern: [u8], percent: Int, prompt: Str = "") {
   count = 2000
   first_bit = @console.ticks_per_bit
-  text = pattern.repeat(count).first_bytes(count)
+  var printed = ""
   @transcript.clear()
   for i in 0..count {
+    byte = pattern[i % pattern.size]
     @console.ticks_per_bit = first_bit * (1.0 + F64(percent * (i + 1)) / F64(100 * count))
-    @print(text[i..i + 1])
+    @console.say([byte])
+    @idle(0)
+    printed.push_char(Char(byte))
   }
 
   @print(prompt)
   @idle(50)
   @expect_answer_is_heard()
-  expect @transcript == text + prompt
+  expect @transcript == printed + prompt
   baud = (F64(timer_rate) / @console.ticks_per_bit).to_int_clamped(0, timer_rate)
   expect is_within(1, @measured(), of: baud)
 }
@@ -39,4 +43,36 @@ test "a console is followed through a row of one character, or one short line ov
 test "a console is followed through a spinner" {
   var cable = Cable(9600, :seven_even)
   cable.expect_to_follow("-\u{8}\\\u{8}|\u{8}/\u{8}", percent: -7)
+}
+
+// Whether some whole cycles of a square wave, and then an idle line, are this byte's frame.
+fn is_made_by_hum(byte: u8, format: Format) -> Bool {
+  var console = Device(1.0, format)
+  console.say([byte])
+  frame = console.record()
+  for low in 1..=10 {
+    for cycle in low + 1..=11 {
+      for cycles in 1..=5 {
+        wave = List.filled_by(frame.size, bit => bit % cycle >= low or bit / cycle >= cycles)
+        if wave == frame { return true }
+      }
+    }
+  }
+
+  false
+}
+
+type Pattern = List<u8> where 1 <= it.size <= 6
+type Drift = Int where -7 <= it <= 7
+
+test "whatever a console repeats, it's followed unless hum could have said it all" (
+  pattern: Pattern,
+  format: Format,
+  percent: Drift,
+) {
+  set_time_limit(120s)
+  bytes = pattern.map(byte => if format is :seven_even | :seven_odd { byte & 0x7f } else { byte })
+  if bytes.all(byte => is_made_by_hum(byte, format)) { return }
+  var cable = Cable(57_600, format)
+  cable.expect_to_follow(bytes, percent)
 }
