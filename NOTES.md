@@ -13,18 +13,19 @@
 2. Nothing is sent on a line before its speed is adopted.
 3. A character that has begun to go out finishes at the speed and in the format that it began with.
 4. Every decoded byte is delivered once and in order, or is counted as lost to a full buffer. None is lost that the buffer has room for.
-5. A console whose clock is a few percent off, or drifts, is still read and written correctly.
+5. A console whose clock is a few percent off, or drifts, is still read and written correctly, also while it repeats itself. README.md says which repeated characters aren't followed.
 6. What happens on one line never changes what another receives or sends.
 7. A floating input never changes the speed at which a line sends by enough for its console to misread it. However long it floats, what's sent during and after it is understood, and the measured speed stays within 2% of what it was. README.md gives the one limit.
 8. Errors never take a line's settings away, since a line without any can't send.
 9. The bytes that `send` takes go out once each and in order, unless they're discarded, and each bit is held for its time.
+10. Steady hum never changes the speed at which a line sends by enough for its console to misread it.
 
 ## Other rules
 - "Enough" characters is 8 by default, and an option.
 - A line stays silent until its console prints something. The driver can't press Enter for you, and there's no call that sets a speed by hand.
 - A byte that's queued before adoption is kept, and goes out once the line has settings.
 - A line whose console changes speed goes on sending at the old one until it has adopted the new. `forget` stops that at once.
-- The measured speed is eight counted characters behind the console. After a line error, it stays as it is until sixteen well-formed characters have come. A badly timed character takes one off that count, and a character of one low pulse doesn't count. Nor does one that repeats any of the last four that counted, since hum does that, so drift isn't followed during a row of dots. A speed that's more than 4% away is also taken as soon as a search finds it.
+- The measured speed is eight counted characters behind the console. After a line error, it stays as it is until sixteen well-formed characters have come. A badly timed character takes one off that count, and a character of one low pulse doesn't count. Nor does one that could be a square wave, if it repeats any of the last four that counted. A speed that's more than 4% away is also taken as soon as a search finds it.
 - Only telling characters count toward adoption: those with two or more low pulses, and some pulse of a single bit. Most text is. At least four of them have to differ, so a line of dots or of `U`s is never enough.
 - A format isn't guessed. 7E1 and 7O1 need twelve different characters, since they're also valid 8N1, and text that has had only one parity so far waits for more. 8N1 with a top bit waits for four characters of each parity. If fourteen different ones of a single parity come first, the format is seven bits, and what came before them is dropped.
 - The characters that led to an adoption are delivered after its notice. If the run is longer than both the receive buffer and 64 characters, it's the earliest that are counted as lost. Whatever came before the run was never decoded, and isn't counted.

@@ -6,7 +6,7 @@ import ./clock { Period, Ticks, reach, tick }
 import ./evidence { Evidence, Verdict, is_one_pulse }
 import ./history { Pulse }
 import ./inbox { Inbox }
-import ./pace { Pace, is_between, long_run }
+import ./pace { Pace, could_be_hum, is_between, is_square_wave, long_run }
 import ./receiver { Frame, Receiver, characters_in }
 import ./search { Finding }
 import ./trial { is_run_of }
@@ -131,19 +131,26 @@ fn Lock.keep_pace(edit self, frame: Frame) {
     @pace.length == if is_valid { max(old @pace.length - 1, 0) } else { 0 }
   }
 
-  // A few characters over and over move the speed no more than they would once.
+  // A good character that hum can't have made always counts, however often it has come before.
+  claim if is_valid and frame.is_steady and not is_square_wave(frame.levels) {
+    @pace.length == min(old @pace.length + 1, long_run)
+      and @pace.latest() == old @receiver.clock.period
+      and @receiver.clock.period == old @receiver.clock.period
+  }
+
+  // Hum's few characters over and over move the speed no more than they would once.
   claim (@counted == old @counted
       and @pace.period == old @pace.period
       and @pace.length <= old @pace.length)
     or (decoded is :byte(byte)
-      and not (old @counted).has(byte)
+      and not (is_square_wave(frame.levels) and (old @counted).has(byte))
       and @counted[..] == [byte] + (old @counted)[..hum_variety - 1])
 
   match @verdict.format.decode(frame.levels) {
     :byte(_) if not frame.is_steady => @pace.shorten_run()
     // One pulse measures nothing, and noise makes such frames easily.
     :byte(_) if is_one_pulse(frame.levels) => return
-    :byte(byte) => if not @counted.has(byte) {
+    :byte(byte) => if not (could_be_hum(frame.levels) and @counted.has(byte)) {
       for i in reverse 1..hum_variety { @counted[i] = @counted[i - 1] }
       @counted[0] = byte
       return @pace.extend_run(@receiver.clock.period)

@@ -304,8 +304,28 @@ fn Cable.hum(edit self, low_ticks: Size, high_ticks: Size, cycles: Size = 200) {
 
 test "a console is answered after hum whose pulses are nearly a bit long" {
   var cable = Cable(9600)
-  ticks = each(97, 112)
-  cable.hum(ticks, ticks)
+  (low_ticks, high_ticks) = each((97, 97), (112, 112), (194, 97), (112, 224))
+  cable.hum(low_ticks, high_ticks)
+  cable.expect_answer_is_heard()
+  expect is_within(2, cable.measured(), of: 9600)
+}
+
+type HundredthsOfBit = Int where 30 <= it <= 900
+
+// At so few ticks a bit, rounding to ticks makes a steady wave's pulses differ the most.
+test "steady hum that's out of step with the timer doesn't move the speed" (
+  low: HundredthsOfBit,
+  high: HundredthsOfBit,
+  format: Format,
+) {
+  var cable = Cable(115_200, format)
+  before = cable.measured()
+  for tick in 0..10_000 {
+    cable.tick(tick * 115_200 * 100 / timer_rate % (low + high) >= low)
+    expect is_within(2, cable.measured(), of: before)
+  }
+
+  cable.idle(50)
   cable.expect_answer_is_heard()
 }
 
