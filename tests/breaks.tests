@@ -1,0 +1,68 @@
+// A line that goes low and stays there, as when its console loses power.
+import softuart { Event, Format }
+import ./cable { Cable }
+
+// The frame for `e` in 8N1. Its first two bits are the same in every format.
+const frame_of_e = "0101001101"
+
+// Returns a line whose console is about to send some bits of `e`, and then a low.
+fn cut_after(bits: Size, low_bits: Size, format: Format = :eight_none) -> Cable {
+  var cable = Cable(9600, format)
+  cable.transcript.clear()
+  cable.console.say_levels(frame_of_e.first_bytes(bits) + "0".repeat(low_bits))
+  cable
+}
+
+// Returns the events, once the console has come back and printed "ok".
+fn Cable.recover(edit self) -> Text {
+  @idle(30)
+  @print("ok")
+  @idle(2)
+  @transcript
+}
+
+test "a break comes after the character that it cut short, wherever it begins" {
+  (bits, first) = each(
+    (1, ""),
+    (2, "<framing_error(1)>"),
+    (3, "<framing_error(1)>"),
+    (4, "<framing_error(5)>"),
+    (5, "<framing_error(5)>"),
+    (6, "<framing_error(5)>"),
+    (7, "<framing_error(37)>"),
+    (8, "<framing_error(101)>"),
+    (9, "<framing_error(101)>"),
+    (10, "e"),
+  )
+
+  var cable = cut_after(bits, low_bits: 2400)
+  expect cable.recover() == "{first}<line_break>ok"
+}
+
+test "a break comes out while the line is still low" {
+  var cable = cut_after(4, low_bits: 20)
+  cable.idle(0)
+  expect cable.transcript == "<framing_error(5)><line_break>"
+}
+
+test "a low that cuts a character short is a break if it lasts a whole frame" {
+  format = each(Format.all)
+  var short = cut_after(2, format.frame_bits - 1, format)
+  var whole = cut_after(2, format.frame_bits, format)
+  expect short.recover() == "<framing_error(1)>ok"
+  expect whole.recover() == "<framing_error(1)><line_break>ok"
+}
+
+test "a break that there's no room for is counted as lost" {
+  var cable = Cable(9600)
+  cable.console.say("a".repeat(255))
+  cable.console.say_levels(frame_of_e.first_bytes(2) + "0".repeat(2400))
+  cable.console.pause(30)
+  for is_high in cable.console.record() { _ = cable.driver.tick(0xfffe | u16(is_high)) }
+
+  for event in List.filled(255, Event.byte('a')) + [:framing_error(1), :lost(1)] {
+    expect cable.driver.receive(0) == event
+  }
+
+  expect cable.driver.receive(0) is none and cable.driver.lost(0) == 1
+}
