@@ -1,6 +1,6 @@
 // A line that goes low and stays there, as when its console loses power.
 import softuart { Event, Format }
-import ./cable { Cable }
+import ./cable { Cable, console_at }
 
 // The frame for `e` in 8N1. Its first two bits are the same in every format.
 const frame_of_e = "0101001101"
@@ -65,4 +65,46 @@ test "a break that there's no room for is counted as lost" {
   }
 
   expect cable.driver.receive(0) is none and cable.driver.lost(0) == 1
+}
+
+// Lengths are in tenths of a bit.
+type Low = Int where 1 <= it <= 250
+type High = Int where 10 <= it <= 40
+type Baud = Int where 19_200 <= it <= 115_200
+
+// These are too few for a search to take them for a console with other settings.
+type Pulses = List<(Low, High)> where it.size <= 12
+
+test "each low of a whole frame gives one break in time, and no shorter low gives any" (
+  pulses: Pulses,
+  baud: Baud,
+  format: Format,
+) {
+  var cable = Cable { console: console_at(baud, format) }
+  cable.greet()
+  frame = 10 * format.frame_bits
+
+  var samples = List<Bool>(), falls = List<Int>()
+  for (low, high) in pulses {
+    // A low that's within a bit of a whole frame may go either way, so it's played as a whole one.
+    is_break = low > frame - 10
+    if is_break { falls.push(samples.size) }
+    samples.grow_by(cable.ticks_in(if is_break { max(low, frame) } else { low }), false)
+    samples.grow_by(cable.ticks_in(high), true)
+  }
+
+  samples.grow_by(cable.ticks_in(3 * frame), true)
+  var breaks = List<Int>()
+  for now, is_high in samples {
+    cable.transcript.clear()
+    cable.tick(is_high)
+    breaks.grow_by(cable.transcript.count("<line_break>"), now)
+  }
+
+  expect breaks.size == falls.size
+  for i, fall in falls { expect fall < breaks[i] <= fall + cable.ticks_in(2 * frame) }
+}
+
+fn Cable.ticks_in(self, tenths_of_bit: Int) -> Size {
+  (@console.ticks_per_bit * F64(tenths_of_bit) / 10.0).round().to_int_clamped(1, 1_000_000)
 }
