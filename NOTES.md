@@ -6,7 +6,6 @@
 3. **Is four different characters enough to tell a console from hum?** Hum that keeps stopping partway through a pulse makes valid, varied frames, and about 2% of such waves are adopted, against rules 1 and 7. Asking for more would leave short prompts unadopted.
 4. **Must each tick fit in the timer's period?** At 1 MHz it doesn't (README.md has the times), so that rate needs DMA and `run`. Spreading a search's work over more ticks would shorten the longest, and delay adoption.
 5. **Should every notice be kept?** If a line adopts settings twice before the first notice is received, only the later one comes out, so the characters between them come with none. Keeping both would take room in the receive buffer.
-6. **Should a break that begins during a character be reported?** It comes out as that character's framing error alone, however long the line stays low. Many UARTs report a break too.
 
 ## Rules that must always hold
 1. A speed is adopted only after enough characters in a row have framed correctly at it. Noise or hum isn't taken for a console.
@@ -19,6 +18,7 @@
 8. Errors never take a line's settings away, since a line without any can't send.
 9. The bytes that `send` takes go out once each and in order, unless they're discarded, and each bit is held for its time.
 10. Steady hum never changes the speed at which a line sends by enough for its console to misread it.
+11. On a line with settings, each low of a whole frame or longer is reported as one break, or counted as lost.
 
 ## Other rules
 - "Enough" characters is 8 by default, and an option.
@@ -34,7 +34,7 @@
 - A change of format that causes errors is adopted after two runs of enough characters, with no floating input between them. Four characters of the second have to be invalid in the old format.
 - A change to seven data bits may cause no errors, and is then noticed after 64 telling characters that are well timed. Until then, top bits are wrong. A wrong 8N1 that noise or a misread stream led to is corrected in the same way.
 - A full receive buffer keeps the oldest characters. Damaged characters and breaks take room in it, and are counted if they're lost. Notices take none.
-- A break is a line that's low for a whole frame from its start bit. It's one event, however long it lasts.
+- A break is a low that lasts a whole frame of the line's format, counted from its fall, wherever that is. It comes after any character that it cut short, and within two frames of the fall, even if the line stays low. A low of a frame less one bit gives none, and the dividing line is halfway between.
 - A speed within 6% of a standard one is given that name. Sending uses the measured speed, and one stop bit.
 - A bit may last from 7 to 2^20 ticks. A console that's more than a few percent outside that range is never adopted.
 - After noise, up to three well-formed characters are dropped if a pause follows them, until the line has once been idle for fifty bits. Four or more, or one that comes after such a quiet, can't be told from a console's, and may come out as stray bytes ahead of its first words. If one is in another format, the first word may be missed.

@@ -181,7 +181,9 @@ pub fn Listener.ticks_to_wake(self) -> Ticks? {
   is_high = @history.current.is_high
   for_search = @search.ticks_to_step(is_high)
   lock = @lock else return for_search
-  for_lock = lock.receiver.ticks_to_frame(is_high) else return for_search
+  for_lock = lock.receiver.ticks_to_frame(is_high)
+    else lock.receiver.ticks_to_break(lock.verdict.format)
+    else return for_search
   min(for_lock, for_search else for_lock)
 }
 

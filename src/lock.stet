@@ -96,24 +96,31 @@ pub spec fn Lock.has_kept_pace(self, before: Lock) -> Bool {
 pub fn Lock.hold(edit self, is_high: Bool, ticks: Ticks, edit inbox: Inbox) {
   claim identical(@verdict, old @verdict)
   claim @has_decoded(old self, inbox, old inbox) and @has_kept_pace(old self)
+  claim ticks == 0 or not @receiver.owes_break(@verdict.format)
 
   var left: Ticks = ticks
   while left > 0 {
     decreases left
     invariant @has_decoded(old self, inbox, old inbox) and @has_kept_pace(old self)
 
-    frame = @receiver.hold(is_high, edit left) else continue
-    character = @verdict.format.decode(frame.levels)
-    inbox.offer(character)
-    @keep_pace(frame)
-    @watch_format(frame)
+    if @receiver.hold(is_high, edit left) is some(frame) {
+      character = @verdict.format.decode(frame.levels)
+      inbox.offer(character)
+      @keep_pace(frame)
+      @watch_format(frame)
 
-    // A search can confirm a jump of the console's clock sooner than the pace would believe it.
-    if character is not :byte(_) or not @is_understood_at(@pace.latest()) {
-      @score(for_error)
-    } else {
-      @score(if frame.is_steady { for_good_frame } else { for_unsteady_frame })
+      // A search can confirm a jump of the console's clock sooner than the pace would believe it.
+      if character is not :byte(_) or not @is_understood_at(@pace.latest()) {
+        @score(for_error)
+      } else {
+        @score(if frame.is_steady { for_good_frame } else { for_unsteady_frame })
+      }
     }
+
+    prove @has_decoded(old self, inbox, old inbox) and @has_kept_pace(old self)
+
+    // The frame that this low cut short has counted against the settings already.
+    if @receiver.take_break(@verdict.format) is not none { inbox.offer(:line_break) }
   }
 }
 

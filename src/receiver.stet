@@ -2,7 +2,8 @@
 //
 // It's told how long the line stayed at each level, and so works only at edges, and not at each
 // tick. It doesn't know the format: it reads ten levels after each start bit, which is enough for
-// any of them.
+// any of them. A break that begins at a start bit is such a frame. One that begins later outlasts
+// its frame, and is timed until `take_break` finds it long enough for the caller's format.
 
 must only panic explicitly
 
@@ -39,10 +40,12 @@ type Reading {
   is_steady: Bool = true,
 } where 0 <= sample_count < samples_per_frame and 0 <= bits_to_last_fall <= 10
   // Each bit adds a period, and its edge at most a quarter more, so every frame comes to an end.
-  claim @now <= @next_sample
+  claim @last_fall <= @now <= @next_sample
   claim @next_sample <= (5 * @sample_count + 2 + Int(@has_edge_since_sample)) * (longest_period / 4)
 
-type Time = Int where 0 <= it <= longest_pulse * tick
+const longest_time = longest_pulse * tick
+
+type Time = Int where 0 <= it <= longest_time
 
 pub type Receiver {
   pub readonly clock: BitClock,
@@ -51,10 +54,14 @@ pub type Receiver {
   // How far the other level is ahead in the ticks since it appeared.
   lead: Ticks = 0,
   reading: Reading? = none,
+  // The length of a low that fell inside the last frame and outlasted it, until it's taken for a
+  // break or the next frame starts.
+  overrun: Time? = none,
   // Every frame that it has read.
   pub readonly log: ProofOnly<List<Frame>> = proof_only([]),
 }
-  claim every method except [hold, pass, flip, finish] { @log == old @log }
+  claim @reading is none or @overrun is none
+  claim every method except [hold, pass, flip, finish, take_break] { @log == old @log }
 
 // Since `before`, it has read this frame and no other, and nothing else has moved its clock.
 pub spec fn Receiver.has_read(self, before: Receiver, frame: Frame?) -> Bool {
@@ -74,6 +81,18 @@ pub spec fn Receiver.has_just_read(self, frames: [Frame]) -> Bool {
   frames.size <= @log.size and @log[@log.size - frames.size..] == frames
 }
 
+// How long the line has been low, if it fell partway through a frame and hasn't given its break.
+spec fn Receiver.cutting_low(self) -> Int? {
+  if @is_high { return none }
+  reading = @reading else return @overrun.map(low => Int(low))
+  if reading.bits_to_last_fall > 0 { reading.now - reading.last_fall } else { none }
+}
+
+// A low has outlasted the frame that it cut short, and is a whole frame long itself.
+pub spec fn Receiver.owes_break(self, format: Format) -> Bool {
+  @overrun is some(low) and low >= format.frame_bits * @clock.period
+}
+
 // The line has to be between frames.
 pub fn Receiver.new(period: Period) -> Receiver { Receiver { clock: BitClock(period) } }
 
@@ -87,6 +106,11 @@ pub fn Receiver.steer(edit self, period: Period) { @clock.steer(period) }
 pub fn Receiver.hold(edit self, is_high: Bool, edit ticks: Ticks) -> Frame? {
   claim ticks < old ticks or old ticks == 0
   claim @has_read(old self, result)
+
+  // The end of a frame doesn't stop the low that cut it short from being timed.
+  claim if not is_high and (old self).cutting_low() is some(low) {
+    @cutting_low() == min(low + old ticks * tick, longest_time)
+  }
 
   // However long a pulse is, two calls use it up.
   claim ticks == 0 or (old @is_high != is_high and @is_high == is_high)
@@ -122,14 +146,52 @@ pub fn Receiver.ticks_to_frame(self, is_high: Bool) -> Ticks? {
   ((last_sample - reading.now) / tick + 1).clamp(1, longest_pulse)
 }
 
+// Returns a frame that's all low, if a low that cut the last frame short has become a break.
+pub fn Receiver.take_break(edit self, format: Format) -> Frame? {
+  claim @has_read(old self, result)
+  claim if (old self).owes_break(format) { result is not none }
+
+  // A low gives no break while it's a bit short of a frame, and never gives a second.
+  claim match result {
+    some(frame) => format.decode(frame.levels) is :line_break
+      and old @overrun is some(low)
+      and low > (format.frame_bits - 1) * @clock.period
+      and @overrun is none
+    none => identical(self, old self)
+  }
+
+  if (try @overrun) <= @to_stop_bit(format) { return none }
+  @overrun = none
+  frame = Frame { levels: 0, is_steady: false, period: @clock.period }
+  @log = proof_only(@log + [frame])
+  frame
+}
+
+// How long the line can stay low before `take_break` has a frame, or none if it never will.
+pub fn Receiver.ticks_to_break(self, format: Format) -> Ticks? {
+  if @is_high { return none }
+  ((@to_stop_bit(format) - (try @overrun)) / tick + 1).clamp(1, longest_pulse)
+}
+
+// The time from a fall to the middle of a stop bit, where a frame that began there would be judged.
+fn Receiver.to_stop_bit(self, format: Format) -> Int {
+  (format.frame_bits - 1) * @clock.period + @clock.period / 2
+}
+
 // The lead that wins a vote, which is a third of a bit.
 fn Receiver.margin(self) -> Ticks { @clock.nominal / (3 * tick) }
 
 // Lets time pass at the voted level, and samples the middle of each bit that goes by.
 fn Receiver.pass(edit self, ticks: Ticks) -> Frame? {
   claim @has_read(old self, result) and (result is none or @reading is none)
+  claim if (old self).cutting_low() is some(low) {
+    @cutting_low() == min(low + ticks * tick, longest_time)
+  }
 
-  edit reading = @reading else return none
+  edit reading = @reading else {
+    if not @is_high and @overrun is some(low) { @overrun = min(low + ticks * tick, longest_time) }
+    return none
+  }
 
   end = reading.now + ticks * tick
   while reading.next_sample < end {
@@ -140,7 +202,14 @@ fn Receiver.pass(edit self, ticks: Ticks) -> Frame? {
       return none
     }
 
-    if reading.sample_count == samples_per_frame - 1 { return @finish(last_is_high: @is_high) }
+    if reading.sample_count == samples_per_frame - 1 {
+      is_cut_short = not @is_high and reading.bits_to_last_fall > 0
+      low = min(end - reading.last_fall, longest_time)
+      frame = @finish(last_is_high: @is_high)
+      if is_cut_short { @overrun = low }
+      return frame
+    }
+
     reading.levels = reading.levels >> 1 | u16(@is_high) << 9
     reading.sample_count += 1
     reading.has_edge_since_sample = false
@@ -153,6 +222,9 @@ fn Receiver.pass(edit self, ticks: Ticks) -> Frame? {
 
 // Handles an edge of the voted level.
 fn Receiver.flip(edit self) -> Frame? {
+  // Every fall either starts a frame, or is timed in case it's a break.
+  claim @is_high or @reading?.now == 0 or @cutting_low() == 0
+
   @is_high = not @is_high
   period = @clock.period
 
@@ -167,12 +239,18 @@ fn Receiver.flip(edit self) -> Frame? {
   if @is_high { return none }
   is_complete = @reading?.sample_count == samples_per_frame - 1
   finished = if is_complete { @finish(last_is_high: false) } else { none }
+  @overrun = none
   @reading = Reading { next_sample: period / 2 }
   finished
 }
 
 // Moves the sampling point halfway to where an edge says that it should be.
 fn Reading.align(edit self, period: Period, is_fall: Bool) {
+  if is_fall {
+    @bits_to_last_fall = @sample_count
+    @last_fall = @now
+  }
+
   // If each edge moved it, a fast square wave could put the next sample off forever.
   if replace(edit @has_edge_since_sample, true) {
     @is_steady = false
@@ -182,10 +260,6 @@ fn Reading.align(edit self, period: Period, is_fall: Bool) {
   lateness = @now - (@next_sample - period / 2)
   if lateness.abs() > period * 5 / 16 { @is_steady = false }
   @next_sample += lateness / 2
-  if is_fall {
-    @bits_to_last_fall = @sample_count
-    @last_fall = @now
-  }
 }
 
 fn Receiver.finish(edit self, last_is_high: Bool) -> Frame? {

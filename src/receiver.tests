@@ -3,25 +3,26 @@ import ./history { Pulse }
 import ./wire { banner, characters_of, is_near, period_of, pulses_of, spoken }
 import ../simulation { Device, add_noise, add_spikes }
 
-fn Receiver.frames(edit self, pulses: [Pulse]) -> List<Frame> {
+fn Receiver.frames(edit self, pulses: [Pulse], format: Format = :eight_none) -> List<Frame> {
   var frames = List<Frame>()
   for pulse in pulses {
     var ticks: Ticks = pulse.ticks
     while ticks > 0 {
       if @hold(pulse.is_high, edit ticks) is some(frame) { frames.push(frame) }
+      if @take_break(format) is some(frame) { frames.push(frame) }
     }
   }
 
   frames
 }
 
-fn frames_of(samples: [Bool], ticks_per_bit: F64) -> List<Frame> {
+fn frames_of(samples: [Bool], ticks_per_bit: F64, format: Format = :eight_none) -> List<Frame> {
   var receiver = Receiver(period_of(ticks_per_bit))
-  receiver.frames(pulses_of(samples))
+  receiver.frames(pulses_of(samples), format)
 }
 
 fn decoded(samples: [Bool], ticks_per_bit: F64, format: Format = :eight_none) -> List<Character> {
-  frames_of(samples, ticks_per_bit).map(frame => format.decode(frame.levels))
+  frames_of(samples, ticks_per_bit, format).map(frame => format.decode(frame.levels))
 }
 
 fn levels(pattern: Str) -> List<Bool> {
@@ -74,7 +75,7 @@ test "spikes on an idle line aren't characters" {
 test "a break is one frame however long it lasts, and may cut a character short" {
   expect decoded(levels("11" + "0".repeat(50) + "11"), 16.0) == [:line_break]
   expect decoded(levels("1" + "0100000101" + "0".repeat(30)), 16.0) == [:byte('A'), :line_break]
-  expect decoded(levels("1" + "011" + "0".repeat(30)), 16.0) == [:framing_error(3)]
+  expect decoded(levels("1" + "011" + "0".repeat(30)), 16.0) == [:framing_error(3), :line_break]
 }
 
 test "a break that lasts just one frame is a break" {
@@ -97,7 +98,9 @@ test "a fast square wave can't hold a frame open" {
 }
 
 // All but the log, which only proofs have.
-fn Receiver.state(self) -> (BitClock, Bool, Ticks, Reading?) { (@clock, @is_high, @lead, @reading) }
+fn Receiver.state(self) -> (BitClock, Bool, Ticks, Reading?, Time?) {
+  (@clock, @is_high, @lead, @reading, @overrun)
+}
 
 type Length = Int where 1 <= it <= 150
 
