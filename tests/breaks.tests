@@ -53,6 +53,23 @@ test "a low that cuts a character short is a break if it lasts a whole frame" {
   expect whole.recover() == "<framing_error(1)><line_break>ok"
 }
 
+// Plays a low, a high of two fifths of a bit, and another low. Lengths are in tenths of a bit.
+fn split_low(first: Int, second: Int, format: Format) -> Text {
+  var cable = Cable(9600, format)
+  cable.transcript.clear()
+  for (tenths, is_high) in [(first, false), (4, true), (second, false)] {
+    for _ in 0..cable.ticks_in(tenths) { cable.tick(is_high) }
+  }
+
+  cable.recover()
+}
+
+test "a high that comes between two samples still ends a low" {
+  format = each(Format.all)
+  expect split_low(10, 300, format) == "<framing_error(0)><line_break>ok"
+  expect split_low(50, 60, format) == "<framing_error(0)>ok"
+}
+
 test "a break that there's no room for is counted as lost" {
   var cable = Cable(9600)
   cable.console.say("a".repeat(255))
