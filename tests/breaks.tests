@@ -84,9 +84,9 @@ test "a break that there's no room for is counted as lost" {
   expect cable.driver.receive(0) is none and cable.driver.lost(0) == 1
 }
 
-// Lengths are in tenths of a bit.
+// Lengths are in tenths of a bit. A shorter high than these is outvoted as noise.
 type Low = Int where 1 <= it <= 250
-type High = Int where 10 <= it <= 40
+type High = Int where 4 <= it <= 40
 type Baud = Int where 19_200 <= it <= 115_200
 
 // These are too few for a search to take them for a console with other settings.
