@@ -35,6 +35,7 @@
 - A change to seven data bits may cause no errors, and is then noticed after 64 telling characters that are well timed. Until then, top bits are wrong. A wrong 8N1 that noise or a misread stream led to is corrected in the same way.
 - A full receive buffer keeps the oldest characters. Damaged characters and breaks take room in it, and are counted if they're lost. Notices take none.
 - A break is a low that lasts a whole frame of the line's format, counted from its fall, wherever that is. It comes after any character that it cut short, and within two frames of the fall, even if the line stays low. A low of a frame less one bit gives none, and the dividing line is halfway between.
+- A high of a third of a bit or more ends a low, and a shorter one is voted out as noise. A frame that such a high splits, though every bit of it reads as low, is a framing error with data 0.
 - A speed within 6% of a standard one is given that name. Sending uses the measured speed, and one stop bit.
 - A bit may last from 7 to 2^20 ticks. A console that's more than a few percent outside that range is never adopted.
 - After noise, up to three well-formed characters are dropped if a pause follows them, until the line has once been idle for fifty bits. Four or more, or one that comes after such a quiet, can't be told from a console's, and may come out as stray bytes ahead of its first words. If one is in another format, the first word may be missed.

@@ -7,7 +7,7 @@ import ./evidence { Evidence, Verdict, is_one_pulse }
 import ./history { Pulse }
 import ./inbox { Inbox }
 import ./pace { Pace, could_be_hum, is_between, is_square_wave, long_run }
-import ./receiver { Frame, Receiver, characters_in }
+import ./receiver { Frame, Receiver }
 import ./search { Finding }
 import ./trial { is_run_of }
 
@@ -80,7 +80,7 @@ pub fn Lock.new(finding: Finding) -> Lock {
 pub spec fn Lock.has_decoded(self, before: Lock, inbox: Inbox, inbox_before: Inbox) -> Bool {
   frames = @receiver.since(before.receiver)
   @receiver.log == before.receiver.log + frames
-    and inbox.has_taken(inbox_before, characters_in(frames, before.verdict.format))
+    and inbox.has_taken(inbox_before, frames.map(frame => frame.character(before.verdict.format)))
 }
 
 // The speed that's sent at is as it was `before`, unless good frames have made up a run of sixteen.
@@ -104,7 +104,7 @@ pub fn Lock.hold(edit self, is_high: Bool, ticks: Ticks, edit inbox: Inbox) {
     invariant @has_decoded(old self, inbox, old inbox) and @has_kept_pace(old self)
 
     if @receiver.hold(is_high, edit left) is some(frame) {
-      character = @verdict.format.decode(frame.levels)
+      character = frame.character(@verdict.format)
       inbox.offer(character)
       @keep_pace(frame)
       @watch_format(frame)

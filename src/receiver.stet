@@ -8,7 +8,7 @@
 must only panic explicitly
 
 import ./clock { BitClock, Period, Ticks, longest_period, longest_pulse, tick }
-import ./format { Character, Format, Levels }
+import ./format { Character, Format, Levels, stop_bit }
 
 pub data Frame {
   levels: Levels,
@@ -16,6 +16,21 @@ pub data Frame {
   is_steady: Bool,
   // The period of the clock that read it, once it had followed this frame.
   period: Period,
+  // How many of its samples, with the start bit's, were taken before the line first rose.
+  samples_before_rise: Int = samples_per_frame,
+}
+
+// A brief high can come between two samples, so a frame that reads as all low may not be a break.
+pub fn Frame.character(self, format: Format) -> Character {
+  spec decoded = format.decode(@levels)
+
+  claim result == decoded or (decoded is :line_break and result == :framing_error(0))
+  claim (result is :line_break)
+    == (decoded is :line_break and @samples_before_rise > stop_bit(format))
+
+  character = format.decode(@levels)
+  is_split = character is :line_break and @samples_before_rise < format.frame_bits
+  if is_split { :framing_error(0) } else { character }
 }
 
 pub spec fn characters_in(frames: [Frame], format: Format) -> [Character] {
@@ -36,6 +51,7 @@ type Reading {
   // difference between the wire's rise and fall times.
   bits_to_last_fall: Int = 0,
   last_fall: Time = 0,
+  samples_before_rise: Int = samples_per_frame,
   has_edge_since_sample: Bool = false,
   is_steady: Bool = true,
 } where 0 <= sample_count < samples_per_frame and 0 <= bits_to_last_fall <= 10
@@ -153,7 +169,7 @@ pub fn Receiver.take_break(edit self, format: Format) -> Frame? {
 
   // A low gives no break while it's a bit short of a frame, and never gives a second.
   claim match result {
-    some(frame) => format.decode(frame.levels) is :line_break
+    some(frame) => frame.character(format) is :line_break
       and old @overrun is some(low)
       and low > (format.frame_bits - 1) * @clock.period
       and @overrun is none
@@ -249,6 +265,8 @@ fn Reading.align(edit self, period: Period, is_fall: Bool) {
   if is_fall {
     @bits_to_last_fall = @sample_count
     @last_fall = @now
+  } else {
+    @samples_before_rise = min(@samples_before_rise, @sample_count)
   }
 
   // If each edge moved it, a fast square wave could put the next sample off forever.
@@ -270,7 +288,13 @@ fn Receiver.finish(edit self, last_is_high: Bool) -> Frame? {
     @clock.follow(reading.bits_to_last_fall, reading.last_fall)
   }
 
-  frame = Frame { levels, is_steady: reading.is_steady, period: @clock.period }
+  frame = Frame {
+    levels,
+    is_steady: reading.is_steady,
+    period: @clock.period,
+    samples_before_rise: reading.samples_before_rise,
+  }
+
   @log = proof_only(@log + [frame])
   frame
 }

@@ -22,7 +22,7 @@ fn frames_of(samples: [Bool], ticks_per_bit: F64, format: Format = :eight_none) 
 }
 
 fn decoded(samples: [Bool], ticks_per_bit: F64, format: Format = :eight_none) -> List<Character> {
-  frames_of(samples, ticks_per_bit, format).map(frame => format.decode(frame.levels))
+  frames_of(samples, ticks_per_bit, format).map(frame => frame.character(format))
 }
 
 fn levels(pattern: Str) -> List<Bool> {
