@@ -297,6 +297,15 @@ test "the slowest console is read, with the longest pause before it" {
   expect line.transcript() == "<1 8O1>{banner}"
 }
 
+test "the slowest console gives one break when it's cut short, however long it stays down" {
+  pulses = pulses_of(spoken(banner, 1.0, :eight_odd) + [false, true])
+  var line = Listener(1 << 20, 8, 100)
+  line.hear_pulses(pulses.map(pulse => Pulse { ..pulse, ticks: pulse.ticks << 20 }))
+  line.hear_pulses(List.filled(3, Pulse { is_high: false, ticks: longest_pulse }))
+  expect line.transcript() == "<1 8O1>{banner}<framing_error(1)><line_break>"
+  expect line.ticks_to_wake() is none
+}
+
 type ShortPulse = Int where 1 <= it <= 120
 
 test "a console is read again after any garbage" (short: List<ShortPulse>, long: List<Ticks>) {

@@ -1,5 +1,6 @@
 // A line that goes low and stays there, as when its console loses power.
 import softuart { Event, Format }
+import softuart/simulation { add_spikes }
 import ./cable { Cable, console_at }
 
 // The frame for `e` in 8N1. Its first two bits are the same in every format.
@@ -51,6 +52,14 @@ test "a low that cuts a character short is a break if it lasts a whole frame" {
   var whole = cut_after(2, format.frame_bits, format)
   expect short.recover() == "<framing_error(1)>ok"
   expect whole.recover() == "<framing_error(1)><line_break>ok"
+}
+
+test "noise that's voted out doesn't split a break" (seed: u16) {
+  var cable = cut_after(4, low_bits: 100)
+  var samples = cable.console.record()
+  add_spikes(edit samples, width: 20, spacing: 300, seed)
+  for is_high in samples { cable.tick(is_high) }
+  expect cable.recover() == "<framing_error(5)><line_break>ok"
 }
 
 // Plays a low, a high of two fifths of a bit, and another low. Lengths are in tenths of a bit.
