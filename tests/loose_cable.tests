@@ -329,6 +329,20 @@ test "steady hum that's out of step with the timer doesn't move the speed" (
   cable.expect_answer_is_heard()
 }
 
+// A wave that's far faster than the console's bits. Its cycle is in thousandths of a tick.
+fn Cable.expect_to_outlast_buzz(edit self, cycle: Int) {
+  before = @measured()
+  for tick in 0..20_000 { @tick(tick * 1000 % cycle >= cycle / 2) }
+  @idle(50)
+  @expect_answer_is_heard()
+  expect is_within(2, @measured(), of: before)
+}
+
+test "a console is answered after hum that's too fast to read" {
+  var cable = Cable(57_600)
+  cable.expect_to_outlast_buzz(cycle: each(7544, 7583, 8457, 8845))
+}
+
 test "a console is answered after hum that keeps stopping and starting" {
   var cable = Cable(9600)
   for burst in 0..60 { cable.hum(97, 97, cycles: 2 + burst % 9) }
