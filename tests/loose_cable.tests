@@ -343,6 +343,16 @@ test "a console is answered after hum that's too fast to read" {
   cable.expect_to_outlast_buzz(cycle: each(7544, 7583, 8457, 8845))
 }
 
+// README.md gives the limit for waves whose pulses are shorter than three ticks.
+test "no wave that's too fast to read changes how a line sends" {
+  set_time_limit(120s)
+  greeted = Cable(each(38_400, 57_600), each(Format.eight_none, Format.seven_even))
+  for cycle in 6000..13_000 by 23 {
+    var cable = copy greeted
+    cable.expect_to_outlast_buzz(cycle)
+  }
+}
+
 test "a console is answered after hum that keeps stopping and starting" {
   var cable = Cable(9600)
   for burst in 0..60 { cable.hum(97, 97, cycles: 2 + burst % 9) }
