@@ -25,7 +25,7 @@
 - A line stays silent until its console prints something. The driver can't press Enter for you, and there's no call that sets a speed by hand.
 - A byte that's queued before adoption is kept, and goes out once the line has settings.
 - A line whose console changes speed goes on sending at the old one until it has adopted the new. `forget` stops that at once.
-- The measured speed is eight counted characters behind the console. After a line error, it stays as it is until sixteen well-formed characters have come. A badly timed character takes one off that count, and a character of one low pulse doesn't count. Nor does one that could be a square wave, if it repeats any of the last four that counted. A speed that's more than 4% away is also taken as soon as a search finds it.
+- The measured speed is eight counted characters behind the console. After a line error, it stays as it is until sixteen well-formed characters have come. A badly timed character takes one off that count, and a character of one low pulse doesn't count. Nor does one that could be a square wave, if it repeats any of the last four that counted, or one that comes after three bits' worth of pulses were voted out since the one before. A speed that's more than 4% away is also taken as soon as a search finds it.
 - Only telling characters count toward adoption: those with two or more low pulses, and some pulse of a single bit. Most text is. At least four of them have to differ, so a line of dots or of `U`s is never enough.
 - A format isn't guessed. 7E1 and 7O1 need twelve different characters, since they're also valid 8N1, and text that has had only one parity so far waits for more. 8N1 with a top bit waits for four characters of each parity. If fourteen different ones of a single parity come first, the format is seven bits, and what came before them is dropped.
 - The characters that led to an adoption are delivered after its notice. If the run is longer than both the receive buffer and 64 characters, it's the earliest that are counted as lost. Whatever came before the run was never decoded, and isn't counted.

@@ -165,7 +165,7 @@ pub fn Listener.flip(edit self) {
       @history.forget()
     }
 
-    lock.end_pulse(was_high: @history.current.is_high)
+    lock.end_pulse(@history.current)
   }
 
   @search.earn(@history.current.ticks)

@@ -2,7 +2,7 @@
 
 must only panic explicitly
 
-import ./clock { Period, Ticks, reach, tick }
+import ./clock { Period, Ticks, longest_pulse, reach, tick }
 import ./evidence { Evidence, Verdict, is_one_pulse }
 import ./history { Pulse }
 import ./inbox { Inbox }
@@ -39,6 +39,10 @@ const quiet_bits = 30
 // it stops, and make no more than this many characters.
 const hum_variety = 4
 
+// Hum that's too fast to read beats against the timer, and the vote can make any character of that.
+// About half of such a frame is outvoted, which is far more than of a console's.
+const outvoted_bits_of_hum = 3
+
 // A console can't read what's off by much more than one part in this many.
 const tolerance = 24
 
@@ -48,6 +52,8 @@ pub type Lock {
   pub readonly pace: Pace,
   // The last few bytes that counted toward the pace's run, newest first.
   counted: [u8; hum_variety] = [0; hum_variety],
+  // The total length of the pulses that have lost the vote since the last frame.
+  outvoted: Ticks = 0,
   trouble: Trouble = 0,
   pub readonly is_in_doubt: Bool = false,
   // The search found another format and has begun again, so it has nothing from before the doubt
@@ -128,6 +134,7 @@ pub fn Lock.hold(edit self, is_high: Bool, ticks: Ticks, edit inbox: Inbox) {
 fn Lock.keep_pace(edit self, frame: Frame) {
   spec decoded = (old @verdict).format.decode(frame.levels)
   spec is_valid = decoded is :byte(_)
+  spec is_clear = not (old self).is_drowned()
 
   claim identical(@verdict, old @verdict)
   claim @pace.period == old @pace.period or @pace.length == long_run
@@ -139,7 +146,7 @@ fn Lock.keep_pace(edit self, frame: Frame) {
   }
 
   // A good character that hum can't have made always counts, however often it has come before.
-  claim if is_valid and frame.is_steady and not is_square_wave(frame.levels) {
+  claim if is_valid and frame.is_steady and is_clear and not is_square_wave(frame.levels) {
     @pace.length == min(old @pace.length + 1, long_run)
       and @pace.latest() == old @receiver.clock.period
       and @receiver.clock.period == old @receiver.clock.period
@@ -150,13 +157,17 @@ fn Lock.keep_pace(edit self, frame: Frame) {
       and @pace.period == old @pace.period
       and @pace.length <= old @pace.length)
     or (decoded is :byte(byte)
+      and is_clear
       and not (is_square_wave(frame.levels) and (old @counted).has(byte))
       and @counted[..] == [byte] + (old @counted)[..hum_variety - 1])
 
+  is_drowned = @is_drowned()
+  @outvoted = 0
   match @verdict.format.decode(frame.levels) {
     :byte(_) if not frame.is_steady => @pace.shorten_run()
     // One pulse measures nothing, and noise makes such frames easily.
     :byte(_) if is_one_pulse(frame.levels) => return
+    :byte(_) if is_drowned => {}
     :byte(byte) => if not (could_be_hum(frame.levels) and @counted.has(byte)) {
       for i in reverse 1..hum_variety { @counted[i] = @counted[i - 1] }
       @counted[0] = byte
@@ -167,6 +178,9 @@ fn Lock.keep_pace(edit self, frame: Frame) {
 
   @receiver.steer(@pace.latest())
 }
+
+// Whether so much has been outvoted that the frame may be the vote's own making.
+fn Lock.is_drowned(self) -> Bool { @outvoted * tick >= outvoted_bits_of_hum * @pace.period }
 
 // Keeps the evidence for another format, and drops what noise may have supplied.
 fn Lock.watch_format(edit self, frame: Frame) {
@@ -198,8 +212,10 @@ pub fn Lock.correct_format(edit self, enough: Size) -> Bool {
 }
 
 // A much faster console may cause no errors at all, because each of its pulses is outvoted.
-pub fn Lock.end_pulse(edit self, was_high: Bool) {
-  if was_high != @receiver.is_high { @score(for_outvoted_pulse) }
+pub fn Lock.end_pulse(edit self, pulse: Pulse) {
+  if pulse.is_high == @receiver.is_high { return }
+  @score(for_outvoted_pulse)
+  @outvoted = min(@outvoted + pulse.ticks, longest_pulse)
 }
 
 // Whether this pulse is a quiet that followed characters with nothing wrong in them.

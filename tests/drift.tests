@@ -1,6 +1,6 @@
 // A console whose clock drifts while it repeats itself.
 import softuart { Format }
-import softuart/simulation { Device }
+import softuart/simulation { Device, add_noise, add_spikes }
 import ./cable { Cable, is_within, timer_rate }
 
 // Prints a pattern over and over with no pauses, while the bits grow longer by some percent in all.
@@ -43,6 +43,28 @@ test "a console is followed through a row of one character, or one short line ov
 test "a console is followed through a spinner" {
   var cable = Cable(9600, :seven_even)
   cable.expect_to_follow("-\u{8}\\\u{8}|\u{8}/\u{8}", percent: -7)
+}
+
+test "a console that repeats itself is followed through light noise" {
+  var cable = Cable(9600)
+  drift = each(0.997, 1.003)
+  has_spikes = each(false, true)
+  cable.transcript.clear()
+  for seed in 0..20 {
+    cable.console.ticks_per_bit *= drift
+    cable.console.say("!".repeat(20))
+    var samples = cable.console.record()
+    if has_spikes {
+      add_spikes(edit samples, 20, 1040, seed)
+    } else {
+      add_noise(edit samples, 0.05, seed)
+    }
+
+    for is_high in samples { cable.tick(is_high) }
+  }
+
+  cable.expect_answer_is_heard()
+  expect cable.transcript == "!".repeat(400)
 }
 
 // Whether some whole cycles of a square wave, and then an idle line, are this byte's frame.
