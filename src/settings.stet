@@ -23,12 +23,15 @@ pub fn baud_of(period: Period, timer_rate: TimerRate) -> Int {
   (timer_rate * tick + period / 2) / period
 }
 
+// Whether a measured speed is within 6% of one that it could be named for.
+pub fn is_close_to(measured: Int, baud: Int) -> Bool { (measured - baud).abs() * 100 <= baud * 6 }
+
 // Returns the standard speed that's within 6% of this one, or else the speed itself. That's only a
 // name: the line is read and written at the speed that was measured.
 pub fn named_baud(period: Period, timer_rate: TimerRate) -> Int {
   measured = baud_of(period, timer_rate)
   for standard in standard_speeds {
-    if (measured - standard).abs() * 100 <= standard * 6 { return standard }
+    if is_close_to(measured, standard) { return standard }
   }
 
   measured

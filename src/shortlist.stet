@@ -1,0 +1,108 @@
+// The formats and speeds that a line may adopt.
+
+must only panic explicitly
+
+import ./clock { longest_period, shortest_period, tick }
+import ./format { Format }
+import ./settings { TimerRate, is_close_to }
+
+const most_speeds = 16
+
+pub type ListError = no_formats | no_speeds | too_many_speeds | speed_out_of_range(Int)
+
+pub ListError is Shown {
+  fn text(self) -> Text {
+    match self {
+      :no_formats => "a list needs at least one format"
+      :no_speeds => "a list needs at least one speed, unless it allows any"
+      :too_many_speeds => "a list can't have more than {most_speeds} different speeds"
+      :speed_out_of_range(baud) => "a bit at {baud} baud wouldn't last from 7 to 2^20 ticks"
+    }
+  }
+}
+
+type Baud = Int where 1 <= it <= 1_000_000_000
+
+// These are arrays, so that giving a line a list doesn't allocate.
+pub type Shortlist {
+  format_slots: [Format; 5] = Format.all,
+  format_count: Size = 5,
+  // With none of these, any speed is allowed.
+  speed_slots: [Baud; most_speeds] = [1; most_speeds],
+  speed_count: Size = 0,
+} where format_count <= 5 and speed_count <= most_speeds
+
+pub fn Shortlist.everything() -> Shortlist { Shortlist {} }
+
+// Order and repeats don't matter. If `speeds` is none, any speed is allowed.
+pub fn Shortlist.new(formats: [Format], speeds: [Int]?, timer_rate: TimerRate) -> Shortlist
+    fails ListError {
+  if formats.is_empty() { fail :no_formats }
+  var list = Shortlist { format_count: 0 }
+  for format in Format.all {
+    if formats.has(format) {
+      list.format_slots[list.format_count] = format
+      list.format_count += 1
+    }
+  }
+
+  bauds = speeds else return list
+  if bauds.is_empty() { fail :no_speeds }
+  for baud in bauds {
+    if not can_time(baud, timer_rate) { fail :speed_out_of_range(baud) }
+    list.add_speed(baud)
+  }
+
+  list
+}
+
+// Whether a bit at this speed lasts as long as a bit clock needs, and no longer than it can count.
+fn can_time(baud: Int, timer_rate: TimerRate) -> Bool {
+  1 <= baud <= timer_rate
+    and baud * (shortest_period / tick) <= timer_rate
+    and timer_rate <= baud * (longest_period / tick)
+}
+
+fn Shortlist.add_speed(edit self, baud: Baud) fails ListError {
+  if @speed_slots[..@speed_count].has(baud) { return }
+  if @speed_count == most_speeds { fail :too_many_speeds }
+
+  var slot = @speed_count
+  while slot > 0 and @speed_slots[slot - 1] > baud {
+    decreases slot
+
+    @speed_slots[slot] = @speed_slots[slot - 1]
+    slot -= 1
+  }
+
+  @speed_slots[slot] = baud
+  @speed_count += 1
+}
+
+// Each once, in the order of `Format.all`.
+pub fn Shortlist.formats(self) -> [Format] { @format_slots[..@format_count] }
+
+// Each once, lowest first, or none if any speed is allowed.
+pub fn Shortlist.speeds(self) -> [Int]? {
+  if @speed_count == 0 { none } else { @speed_slots[..@speed_count] }
+}
+
+pub fn Shortlist.allows(self, measured: Int, format: Format) -> Bool {
+  @formats().has(format) and (@speed_count == 0 or @nearest(measured) is not none)
+}
+
+// Returns the nearest of the listed speeds that this one is within 6% of, and the lower on a tie.
+pub fn Shortlist.nearest(self, measured: Int) -> Int? {
+  var best: Int? = none
+  for baud in @speed_slots[..@speed_count] {
+    is_nearer = if best is some(other) {
+      (measured - baud).abs() < (measured - other).abs()
+    } else {
+      true
+    }
+
+    if is_nearer and is_close_to(measured, baud) { best = baud }
+  }
+
+  best
+}
