@@ -19,12 +19,14 @@ import ./src/listener { Listener }
 import ./src/outputs { Outputs, carries_on }
 import ./src/sender { Sender }
 import ./src/settings { baud_of }
+import ./src/shortlist { Shortlist }
 
 pub const line_count = lines.line_count
 
 pub type Line = lines.Line
 pub type Event = listener.Event
 pub type Format = format.Format
+pub type ListError = shortlist.ListError
 pub type Settings = settings.Settings
 pub type TimerRate = settings.TimerRate
 
@@ -255,13 +257,31 @@ pub fn Driver.measured_baud(self, line: Line) -> Int? {
 // How many characters the line has ever lost to a full buffer.
 pub fn Driver.lost(self, line: Line) -> Int { @listeners[line].inbox.lost }
 
-// Drops the line's settings, as when its cable is moved. No more characters begin to go out until
-// it has adopted new ones.
+// Drops the line's settings, as when its cable is moved, and keeps its list. No more characters
+// begin to go out until it has adopted new ones.
 pub fn Driver.forget(edit self, line: Line) {
   claim @settings(line) is none
 
   @listeners[line].forget()
 }
+
+// Gives the line a list of the formats and speeds that it may adopt, in which order and repeats
+// don't matter. If `speeds` is none, any speed will do. Settings that the list doesn't allow are
+// dropped, as by `forget`. A list that's rejected changes nothing.
+pub fn Driver.set_list(edit self, line: Line, formats: [Format] = Format.all, speeds: [Int]? = none)
+    fails ListError {
+  @listeners[line].set_list(Shortlist(formats, speeds, @timer_rate))
+}
+
+// Each once, in the order of `Format.all`.
+pub fn Driver.listed_formats(self, line: Line) -> [Format] { @listeners[line].gate.list.formats() }
+
+// Each once, lowest first, or none if any speed will do.
+pub fn Driver.listed_speeds(self, line: Line) -> [Int]? { @listeners[line].gate.list.speeds() }
+
+// The settings that the line last would have adopted but for its list, named as they would be with
+// no list. This is none again once it adopts settings, forgets them or is given a list.
+pub fn Driver.refused(self, line: Line) -> Settings? { @listeners[line].gate.refused }
 
 fn Driver.hear(edit self, to_hear: u16, edges: u16) {
   claim keeps_settings(old @listeners, @listeners)

@@ -7,12 +7,14 @@ must only panic explicitly
 
 import ./clock { Period, Ticks }
 import ./format { Format }
+import ./gate { Gate }
 import ./history { History }
 import ./inbox { Inbox }
 import ./lock { Lock, can_read }
 import ./receiver { characters_in }
 import ./search { Finding, Search, most_credit, ticks_per_review }
-import ./settings { Settings, TimerRate, named_baud }
+import ./settings { Settings, TimerRate }
+import ./shortlist { Shortlist }
 import ./trial { is_run_of }
 
 // Fewer pulses than this, from a console at another speed, can easily be read with no error.
@@ -34,7 +36,7 @@ pub type Event =
 pub data Timing { period: Period, format: Format }
 
 pub type Listener {
-  timer_rate: TimerRate,
+  pub readonly gate: Gate,
   pub readonly characters_to_adopt: Size,
   history: History,
   search: Search,
@@ -74,7 +76,7 @@ pub fn Listener.new(timer_rate: TimerRate, characters_to_adopt: Size, capacity: 
   claim result.inbox.log == [] and result.inbox.capacity() == capacity
 
   Listener {
-    timer_rate,
+    gate: Gate(timer_rate, Shortlist.everything()),
     characters_to_adopt,
     history: History(),
     search: Search(capacity),
@@ -86,10 +88,7 @@ pub fn Listener.has_settings(self) -> Bool { @lock is not none }
 
 pub fn Listener.settings(self) -> Settings? {
   lock = try @lock
-  Settings {
-    baud: named_baud(lock.receiver.clock.nominal, @timer_rate),
-    format: lock.verdict.format,
-  }
+  Settings { baud: @gate.name_of(lock.receiver.clock.nominal), format: lock.verdict.format }
 }
 
 pub fn Listener.timing(self) -> Timing? {
@@ -129,7 +128,7 @@ pub fn Listener.hold(edit self, ticks: Ticks) {
     was_in_doubt = lock.is_in_doubt
     lock.hold(@history.current.is_high, ticks, edit @inbox)
     is_in_doubt = lock.is_in_doubt
-    if lock.correct_format(@characters_to_adopt) { @announce() }
+    if lock.correct_format(@characters_to_adopt, edit @gate) { @announce() }
     if not is_in_doubt {
       if was_in_doubt { @search.reset() }
       return
@@ -234,8 +233,24 @@ pub fn Listener.forget(edit self) {
   claim @settings() is none and identical(@inbox, old @inbox)
 
   @lock = none
+  @gate.clear_refusal()
   @search.reset()
   @history.forget()
+}
+
+// Keeps the settings if the new list allows them, and otherwise forgets them.
+pub fn Listener.set_list(edit self, list: Shortlist) {
+  gate = Gate(@gate.timer_rate, list)
+  if @lock is some(lock) and not gate.allows(lock.receiver.clock.nominal, lock.verdict.format) {
+    @forget()
+  }
+
+  before = @settings()
+  @gate = gate
+  if @settings() is some(settings) and settings != before {
+    // An adoption that hasn't been reported yet keeps its place ahead of its characters.
+    @notice = Notice { settings, position: @notice?.position else @inbox.decoded }
+  }
 }
 
 fn Listener.adopt(edit self, finding: Finding) {
@@ -279,9 +294,14 @@ fn Listener.adopt(edit self, finding: Finding) {
   if edit @lock is some(lock) and lock.is_near(finding.period()) {
     if @search.trial.evidence.allows(lock.verdict.format) {
       // The doubt came from noise, or a jump of the clock.
+      if lock.has_jumped_to(finding) and not @gate.admit(finding.period(), lock.verdict.format) {
+        return @refuse()
+      }
+
       lock.renew(lock.verdict, finding)
     } else if lock.is_rechecking {
       if not @search.trial.evidence.refutes(lock.verdict.format) { return }  // The run goes on.
+      if not @gate.admit(finding.period(), finding.verdict.format) { return @refuse() }
       lock.renew(finding.verdict, finding)
     } else {
       // The run may span the change of format, and 7E1 followed by 7O1 looks like 8N1.
@@ -292,12 +312,20 @@ fn Listener.adopt(edit self, finding: Finding) {
     @search.reset()
     if @settings() != before { @announce() }
   } else {
+    if not @gate.admit(finding.period(), finding.verdict.format) { return @refuse() }
     @lock = Lock(finding)
     @announce()
     @search.deliver(finding.verdict.format, edit @inbox)
   }
 
   // No later search may decode these pulses again.
+  @history.forget()
+}
+
+// Drops the run that the search has found, and goes on looking.
+fn Listener.refuse(edit self) {
+  if edit @lock is some(lock) { lock.is_rechecking = false }
+  @search.reset()
   @history.forget()
 }
 

@@ -4,6 +4,7 @@ must only panic explicitly
 
 import ./clock { Period, Ticks, longest_pulse, reach, tick }
 import ./evidence { Evidence, Verdict, is_one_pulse }
+import ./gate { Gate }
 import ./history { Pulse }
 import ./inbox { Inbox }
 import ./pace { Pace, could_be_hum, is_between, is_square_wave, long_run }
@@ -199,14 +200,15 @@ fn Lock.watch_format(edit self, frame: Frame) {
   if @unsteady_frames == floating_run { @is_rechecking = false }
 }
 
-// Changes to a format of seven bits if a long run of characters calls for one, and says whether it
-// did.
-pub fn Lock.correct_format(edit self, enough: Size) -> Bool {
+// Changes to a format of seven bits if a long run of characters calls for one and the gate admits
+// it, and says whether it did.
+pub fn Lock.correct_format(edit self, enough: Size, edit gate: Gate) -> Bool {
   claim identical(@verdict, old @verdict) or @verdict.witnesses.size >= enough
 
   verdict = @seven_bit_frames.verdict(max(enough, seven_bit_run)) else return false
   @seven_bit_frames = Evidence()
   if verdict.format == @verdict.format { return false }
+  if not gate.admit(@receiver.clock.nominal, verdict.format) { return false }
   @verdict = verdict
   true
 }
@@ -242,11 +244,7 @@ pub fn Lock.renew(edit self, verdict: Verdict, finding: Finding) {
   claim can_read(finding.period(), @pace.period) or can_read(finding.early_period, @pace.period)
 
   period = finding.period()
-
-  // Either end of the search's run may be noise. So its speed is sent at only if what it measured,
-  // both early on and at the end, shows that this one won't do.
-  has_jumped = not @is_understood_at(period) and not @is_understood_at(finding.early_period)
-  if has_jumped or verdict.format != @verdict.format {
+  if @has_jumped_to(finding) or verdict.format != @verdict.format {
     @pace = Pace(period)
     @receiver.retune(period)
   }
@@ -256,6 +254,12 @@ pub fn Lock.renew(edit self, verdict: Verdict, finding: Finding) {
   @trouble = 0
   @is_in_doubt = false
   @is_rechecking = false
+}
+
+// Either end of the search's run may be noise. So its speed is sent at only if what it measured,
+// both early on and at the end, shows that this one won't do.
+pub fn Lock.has_jumped_to(self, finding: Finding) -> Bool {
+  not @is_understood_at(finding.period()) and not @is_understood_at(finding.early_period)
 }
 
 // A console reads what's sent within about 4% of its own speed.

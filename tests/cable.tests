@@ -1,5 +1,5 @@
 // Helpers for tests of one console, through the public calls.
-import softuart { Driver, Format }
+import softuart { Driver, Format, Settings }
 import softuart/simulation { Device }
 
 pub const timer_rate = 1_000_000
@@ -19,6 +19,13 @@ pub fn Cable.new(baud: Int, format: Format = :eight_none) -> Cable {
   var cable = Cable { console: console_at(baud, format) }
   cable.greet()
   expect cable.transcript == "<{baud} {format.label}>{greeting}"
+  cable
+}
+
+// A console that hasn't spoken yet, on a line that has been given a list.
+pub fn Cable.listing(formats: [Format] = Format.all, speeds: [Int]? = none) -> Cable {
+  var cable = Cable { console: console_at(9600, :eight_none) }
+  cable.driver.set_list(0, formats, speeds)
   cable
 }
 
@@ -54,6 +61,24 @@ pub fn Cable.greet(edit self) {
   @print(greeting)
   @idle(50)
 }
+
+// Plugs in another console, which greets.
+pub fn Cable.greet_as(edit self, baud: Int, format: Format = :eight_none) {
+  @console = console_at(baud, format)
+  @greet()
+}
+
+pub fn Cable.queue_answer(edit self) { expect @driver.send(0, answer) == answer.size }
+
+pub fn Cable.has_sent_nothing(self) -> Bool {
+  @driver.unsent(0) == answer.size and @console.heard == [] and @console.errors == 0
+}
+
+pub fn Cable.settings(self) -> Text { label_of(@driver.settings(0)) }
+
+pub fn Cable.refused(self) -> Text { label_of(@driver.refused(0)) }
+
+fn label_of(settings: Settings?) -> Text { settings.map(known => "{known}") else "none" }
 
 pub fn Cable.measured(self) -> Int { @driver.measured_baud(0) else panic("the line has settings") }
 

@@ -1,0 +1,37 @@
+// Every change of a line's settings has to get past its list. This remembers the last that didn't,
+// so that a wrong list doesn't look like a silent console.
+
+must only panic explicitly
+
+import ./clock { Period }
+import ./format { Format }
+import ./settings { Settings, TimerRate, baud_of, named_baud }
+import ./shortlist { Shortlist }
+
+pub type Gate {
+  pub readonly timer_rate: TimerRate,
+  pub readonly list: Shortlist,
+  // Named as they would be with no list.
+  pub readonly refused: Settings? = none,
+}
+
+pub fn Gate.new(timer_rate: TimerRate, list: Shortlist) -> Gate { Gate { timer_rate, list } }
+
+pub fn Gate.allows(self, period: Period, format: Format) -> Bool {
+  @list.allows(baud_of(period, @timer_rate), format)
+}
+
+// Says whether to adopt these settings, and notes the refusal if not.
+pub fn Gate.admit(edit self, period: Period, format: Format) -> Bool {
+  is_allowed = @allows(period, format)
+  refusal = Settings { baud: named_baud(period, @timer_rate), format }
+  @refused = if is_allowed { none } else { refusal }
+  is_allowed
+}
+
+pub fn Gate.clear_refusal(edit self) { @refused = none }
+
+// The name of a speed that has been admitted.
+pub fn Gate.name_of(self, period: Period) -> Int {
+  @list.nearest(baud_of(period, @timer_rate)) else named_baud(period, @timer_rate)
+}

@@ -1,0 +1,119 @@
+// What a line with a list adopts, and what it refuses.
+import softuart { Format }
+import ./cable { Cable, answer, console_at, greeting, is_within }
+
+test "a speed that isn't listed is refused, and a listed one is then adopted" {
+  var cable = Cable.listing(speeds: [9600])
+  cable.queue_answer()
+  cable.greet_as(19_200)
+  expect cable.transcript == "" and cable.driver.lost(0) == 0 and cable.has_sent_nothing()
+  expect cable.refused() == "19200 8N1" and cable.settings() == "none"
+
+  cable.greet_as(9600)
+  expect cable.transcript == "<9600 8N1>{greeting}" and cable.refused() == "none"
+  expect cable.console.heard == answer.bytes and cable.console.errors == 0
+}
+
+test "a console within 6% of a listed speed is named for it, and answered at its own" {
+  baud = each(9100, 10_100)
+  var cable = Cable.listing(speeds: [9600])
+  cable.greet_as(baud)
+  expect cable.transcript == "<9600 8N1>{greeting}" and is_within(1, cable.measured(), of: baud)
+  cable.expect_answer_is_heard()
+}
+
+test "a console that's further off is refused" {
+  baud = each(8950, 10_250)
+  var cable = Cable.listing(speeds: [9600])
+  cable.greet_as(baud)
+  expect cable.transcript == "" and cable.settings() == "none"
+  expect cable.driver.refused(0) is some(refused) and is_within(1, refused.baud, of: baud)
+}
+
+test "8N1 is refused by a line that lists seven bits" {
+  var cable = Cable.listing([:seven_even, :seven_odd])
+  cable.queue_answer()
+  for _ in 0..5 { cable.greet() }
+  expect cable.transcript == "" and cable.has_sent_nothing() and cable.refused() == "9600 8N1"
+}
+
+test "a list of one speed and one format sets nothing" {
+  var cable = Cable.listing([:eight_none], [9600])
+  cable.queue_answer()
+  cable.idle(20)
+  cable.print("Router>")
+  cable.idle(1000)
+  expect cable.settings() == "none" and cable.transcript == "" and cable.has_sent_nothing()
+}
+
+test "a change to any format that isn't listed is refused" {
+  (before, after) = (each(Format.all), each(Format.all))
+  var cable = Cable.listing([before])
+  cable.greet_as(9600, before)
+  cable.console.format = after
+  for _ in 0..4 { cable.greet() }
+  expect cable.transcript.count("<9600") == 1 and cable.settings() == "9600 {before.label}"
+  expect cable.refused() == if after == before { "none" } else { "9600 {after.label}" }
+}
+
+test "a change to any format that's listed is adopted, and clears the refusal" {
+  (before, after) = (each(Format.all), each(Format.all))
+  var cable = Cable.listing([before, after], [9600])
+  cable.greet_as(9600, before)
+  cable.greet_as(38_400, before)
+  expect cable.refused() == "38400 {before.label}"
+  for _ in 0..4 { cable.greet_as(9600, after) }
+  expect cable.settings() == "9600 {after.label}"
+  expect cable.refused() == if after == before { "38400 {before.label}" } else { "none" }
+  cable.expect_answer_is_heard()
+}
+
+test "a line that refuses another speed goes on reading and sending at its own" {
+  baud = each(2400, 8950, 10_250, 19_200, 115_200)
+  var cable = Cable.listing(speeds: [9600])
+  cable.greet()
+  cable.console = console_at(baud, :eight_none)
+  cable.idle(20)
+  cable.print("Username: ")
+  cable.idle(50)
+  expect cable.driver.refused(0) is some(refused) and is_within(1, refused.baud, of: baud)
+  expect cable.settings() == "9600 8N1" and cable.driver.lost(0) == 0
+
+  cable.console = console_at(9600, :eight_none)
+  cable.expect_answer_is_heard()
+  cable.greet()
+  expect cable.transcript.ends_with(greeting) and cable.transcript.count(" 8N1>") == 1
+}
+
+test "a refusal leaves a notice that hasn't been received" {
+  var cable = Cable.listing(speeds: [9600])
+  for baud in [9600, 19_200] {
+    var console = console_at(baud, :eight_none)
+    console.pause(20)
+    console.say(greeting)
+    console.pause(50)
+    for is_high in console.record() { _ = cable.driver.tick(0xfffe | u16(is_high)) }
+  }
+
+  cable.idle(1)
+  expect cable.refused() == "19200 8N1" and cable.transcript.starts_with("<9600 8N1>{greeting}")
+}
+
+test "drift is followed beyond the list, and the same list then keeps the settings" {
+  var cable = Cable.listing(speeds: [9600])
+  cable.greet()
+  first_bit = cable.console.ticks_per_bit
+  for n in 1..=2000 {
+    cable.console.ticks_per_bit = first_bit * (1.0 + 0.07 * F64(n) / 2000.0)
+    cable.print("!")
+  }
+
+  cable.console.say_levels("0".repeat(30))
+  cable.greet()
+  expect cable.transcript == "<9600 8N1>{greeting}{"!".repeat(2000)}<line_break>{greeting}"
+  expect cable.refused() == "none" and is_within(1, cable.measured(), of: 8972)
+
+  cable.driver.set_list(0, speeds: [9600])
+  expect cable.settings() == "9600 8N1"
+  cable.expect_answer_is_heard()
+}
