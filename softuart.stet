@@ -271,6 +271,9 @@ pub fn Driver.forget(edit self, line: Line) {
 pub fn Driver.set_list(edit self, line: Line, formats: [Format] = Format.all, speeds: [Int]? = none)
     fails ListError {
   @listeners[line].set_list(Shortlist(formats, speeds, @timer_rate))
+
+  // What the line is holding may be enough now, and its console may say no more.
+  if not @listeners[line].has_settings() { @alarms.set(line, @now +% 1) }
 }
 
 // Each once, in the order of `Format.all`.

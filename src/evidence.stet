@@ -86,21 +86,23 @@ fn Evidence.misfits_with(self, levels: Levels, format: Format) -> Misfits {
 }
 
 // Returns the format, once there have been enough telling frames and they leave no real doubt.
-pub fn Evidence.verdict(self, enough: Size) -> Verdict? {
+// `expects_seven_bits` says that the console is known to have no more than that.
+pub fn Evidence.verdict(self, enough: Size, expects_seven_bits: Bool = false) -> Verdict? {
   claim if result is some(verdict) {
     verdict.witnesses == @witnesses and @witnesses.size >= enough and @allows(verdict.format)
   }
 
   if @count < enough { return none }
-  Verdict { format: try @clear_format(), witnesses: @witnesses }
+  Verdict { format: try @clear_format(expects_seven_bits), witnesses: @witnesses }
 }
 
-fn Evidence.clear_format(self) -> Format? {
+fn Evidence.clear_format(self, expects_seven_bits: Bool) -> Format? {
   if @variety() < least_variety or @may_hide_seven_bits() { return none }
 
   if @seven_bit_format() is some(format) {
     // Without a top bit, this could as well be ASCII in 8N1 that has had one parity so far.
-    return if @variety() >= seven_bit_variety and @has_top_bit { format } else { none }
+    is_varied = expects_seven_bits or @variety() >= seven_bit_variety
+    return if is_varied and @has_top_bit { format } else { none }
   }
 
   // A ten-bit format that's left with no seven-bit one has seen both parities, which rules out the

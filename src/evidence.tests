@@ -28,6 +28,13 @@ test "ASCII that happens to have one parity waits for a character that settles i
   expect evidence_of(odd + "c", :eight_even).verdict(8)?.format == :eight_even
 }
 
+test "four different characters are enough if seven bits are expected" {
+  format = each(Format.seven_even, Format.seven_odd)
+  expect evidence_of("abcdabcd", format).verdict(8) is none
+  expect evidence_of("abcdabcd", format).verdict(8, expects_seven_bits: true)?.format == format
+  expect evidence_of("abcabcabc", format).verdict(8, expects_seven_bits: true) is none
+}
+
 test "a spike that reads as a character neither counts nor changes the verdict" {
   format = each(Format.all)
   var evidence = evidence_of(banner, format)
@@ -48,7 +55,7 @@ type Ascii = u8 where it < 128
 
 test "ASCII is never given the wrong format" (text: List<Ascii>) {
   format = each(Format.all)
-  verdict = evidence_of(text.map(byte => u8(byte)), format).verdict(4)?.format
+  verdict = evidence_of(text.map(byte => u8(byte)), format).verdict(4, each(false, true))?.format
   expect verdict is none or verdict == format
 }
 

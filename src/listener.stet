@@ -136,7 +136,7 @@ pub fn Listener.hold(edit self, ticks: Ticks) {
   }
 
   @search.step(@history)
-  finding = @search.finding(@characters_to_adopt) else return
+  finding = @search.finding(@characters_to_adopt, @gate.list.has_only_seven_bits()) else return
 
   // A run that began at this line's speed and ended far from it came from two sources.
   if @lock is some(lock)

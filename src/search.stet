@@ -205,7 +205,7 @@ pub fn Search.note_edge(edit self, history: History) {
 }
 
 // Returns the speed and the format, once enough characters have framed correctly.
-pub fn Search.finding(self, enough: Size) -> Finding? {
+pub fn Search.finding(self, enough: Size, expects_seven_bits: Bool = false) -> Finding? {
   claim if result is some(found) {
     found.verdict.witnesses == @trial.evidence.witnesses
       and found.verdict.witnesses.size >= enough
@@ -215,7 +215,7 @@ pub fn Search.finding(self, enough: Size) -> Finding? {
   attempt = try @attempt
   if attempt.backlog > 0 { return none }
   Finding {
-    verdict: try @trial.evidence.verdict(enough),
+    verdict: try @trial.evidence.verdict(enough, expects_seven_bits),
     receiver: try attempt.receiver,
     early_period: attempt.early_period,
     run: @trial.run,

@@ -87,6 +87,10 @@ pub fn Shortlist.speeds(self) -> [Int]? {
   if @speed_count == 0 { none } else { @speed_slots[..@speed_count] }
 }
 
+pub fn Shortlist.has_only_seven_bits(self) -> Bool {
+  @formats().all(format => format is :seven_even | :seven_odd)
+}
+
 pub fn Shortlist.allows(self, measured: Int, format: Format) -> Bool {
   @formats().has(format) and (@speed_count == 0 or @nearest(measured) is not none)
 }
