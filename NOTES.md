@@ -41,3 +41,4 @@
 - A line that would have adopted settings but for its list refuses them. It keeps any that it has, and goes on looking. The refused run isn't delivered at those settings or counted as lost.
 - The last refusal is named as it would be with no list. It isn't an event, and is cleared when the line adopts settings, forgets them or is given a list.
 - A line that's given a list keeps its settings if the list allows their format and the speed that was measured at adoption, with a notice if their name changes. Otherwise it forgets them. On a line with no settings, the characters that it's holding count under the new list, and it adopts within a bit's time if they're enough.
+- What a refused console goes on to say, up to its next pause of ten bits, is dropped too, unless it's enough by itself for settings that the list allows.

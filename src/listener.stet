@@ -167,6 +167,12 @@ pub fn Listener.flip(edit self) {
     lock.end_pulse(@history.current)
   }
 
+  // The last words of a console that was refused mustn't be mixed with the first of the next.
+  if @search.ends_refused_run(@history.current) {
+    @search.reset()
+    @history.forget()
+  }
+
   @search.earn(@history.current.ticks)
   @history.flip()
   if @lock?.is_in_doubt else true { @search.note_edge(@history) }
@@ -325,7 +331,7 @@ fn Listener.adopt(edit self, finding: Finding) {
 // Drops the run that the search has found, and goes on looking.
 fn Listener.refuse(edit self) {
   if edit @lock is some(lock) { lock.is_rechecking = false }
-  @search.reset()
+  @search.refuse()
   @history.forget()
 }
 

@@ -53,6 +53,8 @@ type Attempt {
   high_ticks: Ticks = 0,
   has_seen_bad_frame: Bool = false,
   began: Beginning = :after_idle,
+  // The trial is the rest of a run that was refused.
+  is_refused: Bool = false,
   // The age of the pulse that's being read, and how much of it has been.
   backlog: Size,
   ticks_read: Ticks = 0,
@@ -138,6 +140,7 @@ fn Attempt.read(edit self, pulse: Pulse, edit trial: Trial) {
     } else {
       @receiver = none
       @has_seen_bad_frame = true
+      @is_refused = false
     }
   }
 }
@@ -185,7 +188,7 @@ pub fn Search.note_edge(edit self, history: History) {
     is_behind = attempt.backlog > 0
     attempt.backlog += 1
     attempt.pulses_since_frame += 1
-    is_promising = @trial.evidence.count >= promising_frames
+    is_promising = (attempt.is_refused or @trial.evidence.count >= promising_frames)
       and attempt.pulses_since_frame <= most_pulses_between_frames
     if is_behind or is_promising { return }
   }
@@ -232,6 +235,24 @@ pub fn Search.deliver(edit self, format: Format, edit inbox: Inbox) {
 
   // The ration is for floating pins, and this was a console.
   @credit = most_credit
+}
+
+// Drops the characters that it held, and reads on in step with their console. If that changes its
+// settings without a pause, the next run may be a better one.
+pub fn Search.refuse(edit self) {
+  @trial.restart()
+  if edit @attempt is some(attempt) { attempt.is_refused = true }
+
+  // This was a console too.
+  @credit = most_credit
+}
+
+// Whether this pulse is the pause that ends a refused run.
+pub fn Search.ends_refused_run(self, pulse: Pulse) -> Bool {
+  @attempt is some(attempt)
+    and attempt.is_refused
+    and pulse.is_high
+    and pulse.ticks * tick >= idle_bits * attempt.guess
 }
 
 // How soon the search needs another step, if the line stays at this level.

@@ -117,3 +117,41 @@ test "drift is followed beyond the list, and the same list then keeps the settin
   expect cable.settings() == "9600 8N1"
   cable.expect_answer_is_heard()
 }
+
+const chatter = "%LINK-3-UPDOWN: Interface GigabitEthernet0/1, changed state to up\r\ncore-1>"
+
+test "wherever a refused console stops, the next is heard from its first character and no sooner" {
+  set_time_limit(120s)
+  ((refused_baud, refused_format), (baud, format)) = each(
+    ((125_000, Format.eight_none), (115_200, Format.eight_none)),
+    ((57_600, Format.eight_none), (115_200, Format.eight_none)),
+    ((115_200, Format.seven_even), (115_200, Format.eight_none)),
+    ((115_200, Format.eight_even), (115_200, Format.eight_none)),
+    ((115_200, Format.eight_none), (115_200, Format.seven_even)),
+    ((115_200, Format.seven_odd), (115_200, Format.seven_even)),
+  )
+
+  for size in 20..chatter.size {
+    var cable = Cable.listing([format], [baud])
+    cable.console = console_at(refused_baud, refused_format)
+    for _ in 0..5 {
+      cable.idle(20)
+      cable.print(chatter[..size])
+    }
+
+    expect cable.driver.refused(0)?.format == refused_format
+    cable.greet_as(baud, format)
+    expect cable.transcript == "<{baud} {format.label}>{greeting}"
+  }
+}
+
+test "a refused console that's put right without a pause is found" {
+  var cable = Cable.listing([each(Format.seven_even, Format.eight_odd)], [9600])
+  cable.idle(20)
+  cable.print(chatter)
+  cable.console.format = cable.driver.listed_formats(0)[0]
+  cable.print(chatter)
+  cable.idle(50)
+  expect cable.settings() == "9600 {cable.console.format.label}"
+  expect cable.transcript.ends_with(chatter.last_bytes(40))
+}
