@@ -5,7 +5,7 @@ must only panic explicitly
 
 import ./clock { Period }
 import ./format { Format }
-import ./settings { Settings, TimerRate, baud_of, named_baud }
+import ./settings { Settings, TimerRate, baud_of, is_close_to, named_baud }
 import ./shortlist { Shortlist }
 
 pub type Gate {
@@ -27,6 +27,14 @@ pub fn Gate.admit(edit self, period: Period, format: Format) -> Bool {
   refusal = Settings { baud: named_baud(period, @timer_rate), format }
   @refused = if is_allowed { none } else { refusal }
   is_allowed
+}
+
+// Whether these are the settings that were last refused, and would be refused again.
+pub fn Gate.is_refusing(self, period: Period, format: Format) -> Bool {
+  @refused is some(refused)
+    and refused.format == format
+    and is_close_to(baud_of(period, @timer_rate), refused.baud)
+    and not @allows(period, format)
 }
 
 pub fn Gate.clear_refusal(edit self) { @refused = none }

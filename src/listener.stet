@@ -309,6 +309,9 @@ fn Listener.adopt(edit self, finding: Finding) {
       if not @search.trial.evidence.refutes(lock.verdict.format) { return }  // The run goes on.
       if not @gate.admit(finding.period(), finding.verdict.format) { return @refuse() }
       lock.renew(finding.verdict, finding)
+    } else if @gate.is_refusing(finding.period(), finding.verdict.format) {
+      // This can't be the first of the two runs for a change, or the second could span that change.
+      return @refuse()
     } else {
       // The run may span the change of format, and 7E1 followed by 7O1 looks like 8N1.
       lock.is_rechecking = true

@@ -155,3 +155,20 @@ test "a refused console that's put right without a pause is found" {
   expect cable.settings() == "9600 {cable.console.format.label}"
   expect cable.transcript.ends_with(chatter.last_bytes(40))
 }
+
+test "a console that comes back from a refused parity isn't taken for 8N1" {
+  set_time_limit(120s)
+  for size in 20..chatter.size {
+    var cable = Cable.listing([:seven_even, :eight_none])
+    cable.greet_as(57_600, :seven_even)
+    for _ in 0..2 { cable.greet_as(57_600, :seven_odd) }
+    cable.print(chatter[..size])
+    cable.idle(20)
+    cable.print("Router#")
+    expect cable.refused() == "57600 7O1"
+
+    cable.greet_as(57_600, :seven_even)
+    expect cable.settings() == "57600 7E1" and cable.transcript.count("<57600") == 1
+    cable.expect_answer_is_heard()
+  }
+}
