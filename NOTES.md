@@ -37,7 +37,7 @@
 - After noise, up to three well-formed characters are dropped if a pause follows them, until the line has once been idle for fifty bits. Four or more, or one that comes after such a quiet, can't be told from a console's, and may come out as stray bytes ahead of its first words. If one is in another format, the first word may be missed.
 - A search's work is rationed, and a floating pin uses the ration up. So a fast console that speaks soon after the noise may have its first few characters missed, which at 115,200 baud happens 1 to 6% of the time.
 - Every line starts with a list of all formats and any speed, and `forget` keeps its list. A list has one or more formats, and any speed or 1 to 16 different ones, at which a bit lasts from 7 to 2^20 ticks. Any other is rejected, and changes nothing.
-- A list limits what's adopted, including each later change of speed or format, and not the drift that's followed afterward.
+- A list limits what's adopted, including each later change of speed or format, and not the drift that's followed afterward. A jump isn't drift: a character that's more than 4% from the speed that's sent at, and not within 6% of a listed one, counts as badly timed.
 - A line that would have adopted settings but for its list refuses them. It keeps any that it has, and goes on looking. The refused run isn't delivered at those settings or counted as lost.
 - The last refusal is named as it would be with no list. It isn't an event, and is cleared when the line adopts settings, forgets them or is given a list.
 - A line that's given a list keeps its settings if the list allows their format and the speed that was measured at adoption, with a notice if their name changes. Otherwise it forgets them. On a line with no settings, the characters that it's holding count under the new list, and it adopts within a bit's time if they're enough.

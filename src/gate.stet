@@ -21,6 +21,10 @@ pub fn Gate.allows(self, period: Period, format: Format) -> Bool {
   @list.allows(baud_of(period, @timer_rate), format)
 }
 
+pub fn Gate.allows_speed(self, period: Period) -> Bool {
+  @list.allows_speed(baud_of(period, @timer_rate))
+}
+
 // Says whether to adopt these settings, and notes the refusal if not.
 pub fn Gate.admit(edit self, period: Period, format: Format) -> Bool {
   is_allowed = @allows(period, format)

@@ -126,7 +126,7 @@ pub fn Listener.hold(edit self, ticks: Ticks) {
   @history.hold(ticks)
   if edit @lock is some(lock) {
     was_in_doubt = lock.is_in_doubt
-    lock.hold(@history.current.is_high, ticks, edit @inbox)
+    lock.hold(@history.current.is_high, ticks, @gate, edit @inbox)
     is_in_doubt = lock.is_in_doubt
     if lock.correct_format(@characters_to_adopt, edit @gate) { @announce() }
     if not is_in_doubt {

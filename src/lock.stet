@@ -100,7 +100,7 @@ pub spec fn Lock.has_kept_pace(self, before: Lock) -> Bool {
 }
 
 // Decodes some ticks at one level.
-pub fn Lock.hold(edit self, is_high: Bool, ticks: Ticks, edit inbox: Inbox) {
+pub fn Lock.hold(edit self, is_high: Bool, ticks: Ticks, gate: Gate, edit inbox: Inbox) {
   claim identical(@verdict, old @verdict)
   claim @has_decoded(old self, inbox, old inbox) and @has_kept_pace(old self)
   claim ticks == 0 or not @receiver.owes_break(@verdict.format)
@@ -113,14 +113,15 @@ pub fn Lock.hold(edit self, is_high: Bool, ticks: Ticks, edit inbox: Inbox) {
     if @receiver.hold(is_high, edit left) is some(frame) {
       character = frame.character(@verdict.format)
       inbox.offer(character)
-      @keep_pace(frame)
-      @watch_format(frame)
+      is_on_time = frame.is_steady and not @is_unlisted_jump(frame, gate)
+      @keep_pace(Frame { ..frame, is_steady: is_on_time })
+      @watch_format(frame, is_on_time)
 
       // A search can confirm a jump of the console's clock sooner than the pace would believe it.
       if character is not :byte(_) or not @is_understood_at(@pace.latest()) {
         @score(for_error)
       } else {
-        @score(if frame.is_steady { for_good_frame } else { for_unsteady_frame })
+        @score(if is_on_time { for_good_frame } else { for_unsteady_frame })
       }
     }
 
@@ -129,6 +130,18 @@ pub fn Lock.hold(edit self, is_high: Bool, ticks: Ticks, edit inbox: Inbox) {
     // The frame that this low cut short has counted against the settings already.
     if @receiver.take_break(@verdict.format) is not none { inbox.offer(:line_break) }
   }
+}
+
+// Whether a frame came from a source that couldn't read the line, at a speed that isn't listed. The
+// clock would creep toward such a source, and the pace would take that for drift.
+fn Lock.is_unlisted_jump(self, frame: Frame, gate: Gate) -> Bool {
+  if gate.list.speeds() is none or frame.bits_to_last_fall == 0 { return false }
+
+  // An edge is only timed to a tick.
+  expected = frame.bits_to_last_fall * @pace.period
+  if (frame.last_fall - expected).abs() <= expected / tolerance + tick { return false }
+  period = Period.of(frame.last_fall / frame.bits_to_last_fall) else return true
+  not gate.allows_speed(period)
 }
 
 // Believes what the receiver's clock has measured, or takes it back, by how a frame turned out.
@@ -184,7 +197,7 @@ fn Lock.keep_pace(edit self, frame: Frame) {
 fn Lock.is_drowned(self) -> Bool { @outvoted * tick >= outvoted_bits_of_hum * @pace.period }
 
 // Keeps the evidence for another format, and drops what noise may have supplied.
-fn Lock.watch_format(edit self, frame: Frame) {
+fn Lock.watch_format(edit self, frame: Frame, is_on_time: Bool) {
   claim identical(@verdict, old @verdict)
 
   // An unsteady frame can count against seven bits, but not for them.
@@ -192,7 +205,7 @@ fn Lock.watch_format(edit self, frame: Frame) {
   extended.add(frame.levels)
   if extended.seven_bit_format() is none {
     @seven_bit_frames = Evidence()
-  } else if frame.is_steady {
+  } else if is_on_time {
     @seven_bit_frames = extended
   }
 

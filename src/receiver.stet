@@ -18,7 +18,12 @@ pub data Frame {
   period: Period,
   // How many of its samples, with the start bit's, were taken before the line first rose.
   samples_before_rise: Int = samples_per_frame,
+  // How far its last fall was from its start edge, which measures its source apart from any clock.
+  bits_to_last_fall: FrameBits = 0,
+  last_fall: Time = 0,
 }
+
+type FrameBits = Int where 0 <= it <= 10
 
 // A brief high can come between two samples, so a frame that reads as all low may not be a break.
 pub fn Frame.character(self, format: Format) -> Character {
@@ -293,6 +298,8 @@ fn Receiver.finish(edit self, last_is_high: Bool) -> Frame? {
     is_steady: reading.is_steady,
     period: @clock.period,
     samples_before_rise: reading.samples_before_rise,
+    bits_to_last_fall: reading.bits_to_last_fall,
+    last_fall: reading.last_fall,
   }
 
   @log = proof_only(@log + [frame])

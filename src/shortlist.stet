@@ -92,7 +92,11 @@ pub fn Shortlist.has_only_seven_bits(self) -> Bool {
 }
 
 pub fn Shortlist.allows(self, measured: Int, format: Format) -> Bool {
-  @formats().has(format) and (@speed_count == 0 or @nearest(measured) is not none)
+  @formats().has(format) and @allows_speed(measured)
+}
+
+pub fn Shortlist.allows_speed(self, measured: Int) -> Bool {
+  @speed_count == 0 or @nearest(measured) is not none
 }
 
 // Returns the nearest of the listed speeds that this one is within 6% of, and the lower on a tie.

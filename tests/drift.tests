@@ -37,6 +37,7 @@ test "a console is followed through a row of one character, or one short line ov
     each((9600, Format.eight_none), (115_200, Format.eight_none), (9600, Format.eight_even))
 
   var cable = Cable(baud, format)
+  if each(false, true) { cable.driver.set_list(0, [format], [baud]) }
   cable.expect_to_follow(each("!", ".", "#", "y\r\n"), percent: each(7, -7))
 }
 
@@ -47,6 +48,7 @@ test "a console is followed through a spinner" {
 
 test "a console that repeats itself is followed through light noise" {
   var cable = Cable(9600)
+  if each(false, true) { cable.driver.set_list(0, speeds: [9600]) }
   drift = each(0.997, 1.003)
   has_spikes = each(false, true)
   cable.transcript.clear()
@@ -91,10 +93,12 @@ test "whatever a console repeats, it's followed unless hum could have said it al
   pattern: Pattern,
   format: Format,
   percent: Drift,
+  is_listed: Bool,
 ) {
   set_time_limit(120s)
   bytes = pattern.map(byte => if format is :seven_even | :seven_odd { byte & 0x7f } else { byte })
   if bytes.all(byte => is_made_by_hum(byte, format)) { return }
   var cable = Cable(57_600, format)
+  if is_listed { cable.driver.set_list(0, [format], [57_600]) }
   cable.expect_to_follow(bytes, percent)
 }

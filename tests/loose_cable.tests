@@ -155,6 +155,7 @@ test "a console that drifts is followed through light noise" {
   drift = each(0.995, 1.005)
   has_spikes = each(false, true)
   var cable = Cable(9600, each(Format.all))
+  if each(false, true) { cable.driver.set_list(0, speeds: [9600]) }
   cable.transcript.clear()
   first_seed = each(0, 10, 20)
   for seed in first_seed..first_seed + 10 {

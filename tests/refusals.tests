@@ -72,10 +72,7 @@ test "a line that refuses another speed goes on reading and sending at its own" 
   baud = each(2400, 8950, 10_250, 19_200, 115_200)
   var cable = Cable.listing(speeds: [9600])
   cable.greet()
-  cable.console = console_at(baud, :eight_none)
-  cable.idle(20)
-  cable.print("Username: ")
-  cable.idle(50)
+  for _ in 0..4 { cable.greet_as(baud) }
   expect cable.driver.refused(0) is some(refused) and is_within(1, refused.baud, of: baud)
   expect cable.settings() == "9600 8N1" and cable.driver.lost(0) == 0
 
@@ -83,6 +80,16 @@ test "a line that refuses another speed goes on reading and sending at its own" 
   cable.expect_answer_is_heard()
   cable.greet()
   expect cable.transcript.ends_with(greeting) and cable.transcript.count(" 8N1>") == 1
+}
+
+test "a clock that jumps to a listed speed is followed" {
+  (speeds, baud) =
+    each(([9600].list(), 9150), ([9600].list(), 10_100), ([9600, 10_300].list(), 10_300))
+  var cable = Cable.listing(speeds: speeds)
+  cable.greet()
+  cable.greet_as(baud)
+  expect cable.driver.settings(0)?.baud == speeds.last() and cable.refused() == "none"
+  cable.expect_answer_is_heard()
 }
 
 test "a refusal leaves a notice that hasn't been received" {
