@@ -1,5 +1,8 @@
 # Notes
 
+## Open questions
+1. **May a console that has drifted more than 6% from every listed speed change to a listed format?** The list covers every change of format, but not drift. For now the change is refused, since the speed that's measured then isn't listed. If the change is to seven bits and causes no errors, the refusal has the name that the line's speed has with no list, so it can read as `9600 7E1` though both are listed.
+
 ## Rules that must always hold
 1. A speed is adopted only after enough characters in a row have framed correctly at it. Noise or hum isn't taken for a console, with one limit: four different characters are enough, so hum that stops and starts may pass for one. That guess isn't to be sharpened, and README.md gives the limit's size.
 2. Nothing is sent on a line before its speed is adopted, and settings are never set by hand, or by a list.

@@ -28,9 +28,12 @@ pub fn Gate.allows_speed(self, period: Period) -> Bool {
 // Says whether to adopt these settings, and notes the refusal if not.
 pub fn Gate.admit(edit self, period: Period, format: Format) -> Bool {
   is_allowed = @allows(period, format)
-  refusal = Settings { baud: named_baud(period, @timer_rate), format }
-  @refused = if is_allowed { none } else { refusal }
+  if is_allowed { @clear_refusal() } else { @refuse(period, format) }
   is_allowed
+}
+
+pub fn Gate.refuse(edit self, period: Period, format: Format) {
+  @refused = Settings { baud: named_baud(period, @timer_rate), format }
 }
 
 // Whether these are the settings that were last refused, and would be refused again.

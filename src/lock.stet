@@ -221,7 +221,14 @@ pub fn Lock.correct_format(edit self, enough: Size, edit gate: Gate) -> Bool {
   verdict = @seven_bit_frames.verdict(max(enough, seven_bit_run)) else return false
   @seven_bit_frames = Evidence()
   if verdict.format == @verdict.format { return false }
-  if not gate.admit(@receiver.clock.nominal, verdict.format) { return false }
+
+  // The settings would keep their name, but the list judges the speed that they've drifted to.
+  if not gate.allows(@pace.period, verdict.format) {
+    gate.refuse(@receiver.clock.nominal, verdict.format)
+    return false
+  }
+
+  gate.clear_refusal()
   @verdict = verdict
   true
 }

@@ -106,7 +106,8 @@ test "a refusal leaves a notice that hasn't been received" {
   expect cable.refused() == "19200 8N1" and cable.transcript.starts_with("<9600 8N1>{greeting}")
 }
 
-test "drift is followed beyond the list, and the same list then keeps the settings" {
+// A line that lists 9600, whose console has drifted to 8972.
+fn drifted() -> Cable {
   var cable = Cable.listing(speeds: [9600])
   cable.greet()
   first_bit = cable.console.ticks_per_bit
@@ -115,6 +116,11 @@ test "drift is followed beyond the list, and the same list then keeps the settin
     cable.print("!")
   }
 
+  cable
+}
+
+test "drift is followed beyond the list, and the same list then keeps the settings" {
+  var cable = drifted()
   cable.console.say_levels("0".repeat(30))
   cable.greet()
   expect cable.transcript == "<9600 8N1>{greeting}{"!".repeat(2000)}<line_break>{greeting}"
@@ -123,6 +129,13 @@ test "drift is followed beyond the list, and the same list then keeps the settin
   cable.driver.set_list(0, speeds: [9600])
   expect cable.settings() == "9600 8N1"
   cable.expect_answer_is_heard()
+}
+
+test "a change of format is refused while the console has drifted beyond the list" {
+  var cable = drifted()
+  cable.console.format = each(Format.seven_even, Format.eight_even)
+  for _ in 0..4 { cable.greet() }
+  expect cable.settings() == "9600 8N1" and cable.driver.refused(0)?.format == cable.console.format
 }
 
 const chatter = "%LINK-3-UPDOWN: Interface GigabitEthernet0/1, changed state to up\r\ncore-1>"
