@@ -85,12 +85,15 @@ pub type Driver {
   }
 
   // Sending touches nothing that's received, including a notice.
-  claim every pub method except [on_timer, run, tick, receive, forget] {
+  claim every pub method except [on_timer, run, tick, receive, forget, set_list] {
     identical(@listeners, old @listeners)
   }
 
-  // Only `forget` takes a line's settings away.
-  claim every pub method except [forget] { keeps_settings(old @listeners, @listeners) }
+  // Only `forget` and `set_list` take a line's settings away.
+  claim every pub method except [forget, set_list] { keeps_settings(old @listeners, @listeners) }
+
+  // Only `set_list` changes a list.
+  claim every method except [set_list] { keeps_lists(old @listeners, @listeners) }
 
   // Only `receive` takes a character out, and none is lost that a buffer has room for.
   claim every method except [receive] { only_takes_in(old @listeners, @listeners) }
@@ -160,7 +163,7 @@ pub fn Driver.run(edit self, samples: [u16], edit levels: [u16]) {
   claim before Driver.tick(_, sample) { samples.get(Driver.tick.calls.size) == sample }
 
   for i, sample in samples {
-    invariant only_takes_in(old @listeners, @listeners)
+    invariant only_takes_in(old @listeners, @listeners) and keeps_lists(old @listeners, @listeners)
 
     levels[i] = @tick(sample)
   }
@@ -246,7 +249,15 @@ pub fn Driver.discard_unsent(edit self, line: Line) -> Size {
 }
 
 // Returns none until a speed has been adopted.
-pub fn Driver.settings(self, line: Line) -> Settings? { @listeners[line].settings() }
+pub fn Driver.settings(self, line: Line) -> Settings? {
+  // Whatever a line has heard and whatever has been called, its list allows its settings.
+  claim if result is some(settings) {
+    @listed_formats(line).has(settings.format)
+      and if @listed_speeds(line) is some(speeds) { speeds.has(settings.baud) }
+  }
+
+  @listeners[line].settings()
+}
 
 // The speed that the console's clock is really running at, by this board's timer. The line sends at
 // this speed, and noise doesn't move it.
@@ -260,7 +271,7 @@ pub fn Driver.lost(self, line: Line) -> Int { @listeners[line].inbox.lost }
 // Drops the line's settings, as when its cable is moved, and keeps its list. No more characters
 // begin to go out until it has adopted new ones.
 pub fn Driver.forget(edit self, line: Line) {
-  claim @settings(line) is none
+  claim @settings(line) is none and @refused(line) is none
 
   @listeners[line].forget()
 }
@@ -270,6 +281,18 @@ pub fn Driver.forget(edit self, line: Line) {
 // dropped, as by `forget`. A list that's rejected changes nothing.
 pub fn Driver.set_list(edit self, line: Line, formats: [Format] = Format.all, speeds: [Int]? = none)
     fails ListError {
+  claim never allocates
+  claim if fails { identical(self, old self) }
+  claim if succeeds {
+    identical(@listeners[line].gate.list, Shortlist(formats, speeds, @timer_rate))
+      and @listeners[line].has_taken_list((old @listeners)[line])
+      and @refused(line) is none
+  }
+
+  claim every other in 0..line_count {
+    other == line or identical(@hearer(other), (old self).hearer(other))
+  }
+
   @listeners[line].set_list(Shortlist(formats, speeds, @timer_rate))
 
   // What the line is holding may be enough now, and its console may say no more.
@@ -284,7 +307,7 @@ pub fn Driver.listed_speeds(self, line: Line) -> [Int]? { @listeners[line].gate.
 
 // The settings that the line last would have adopted but for its list, named as they would be with
 // no list. This is none again once it adopts settings, forgets them or is given a list.
-pub fn Driver.refused(self, line: Line) -> Settings? { @listeners[line].gate.refused }
+pub fn Driver.refused(self, line: Line) -> Settings? { @listeners[line].gate.refused() }
 
 fn Driver.hear(edit self, to_hear: u16, edges: u16) {
   claim keeps_settings(old @listeners, @listeners)
@@ -296,7 +319,7 @@ fn Driver.hear(edit self, to_hear: u16, edges: u16) {
   var left = to_hear
   while left != 0 {
     decreases left
-    invariant only_takes_in(old @listeners, @listeners)
+    invariant only_takes_in(old @listeners, @listeners) and keeps_lists(old @listeners, @listeners)
     invariant every line in 0..line_count { @has_heard(old self, line, to_hear & ~left, edges) }
     invariant left & ~to_hear == 0
     invariant every line in 0..line_count {
@@ -384,6 +407,10 @@ spec fn keeps_settings(before: [Listener; line_count], after: [Listener; line_co
   every line in 0..line_count {
     if before[line].has_settings() { after[line].has_settings() }
   }
+}
+
+spec fn keeps_lists(before: [Listener; line_count], after: [Listener; line_count]) -> Bool {
+  every line in 0..line_count { identical(after[line].gate.list, before[line].gate.list) }
 }
 
 spec fn only_takes_in(before: [Listener; line_count], after: [Listener; line_count]) -> Bool {

@@ -9,6 +9,7 @@ spec fn agree(a: Driver, b: Driver, line: Line) -> Bool {
   a.is_on_schedule()
     and b.is_on_schedule()
     and a.now == b.now
+    and a.timer_rate == b.timer_rate
     and identical(a.hearer(line), b.hearer(line))
     and a.sender(line) == b.sender(line)
 }
@@ -21,8 +22,8 @@ fn tick_both(edit a: Driver, edit b: Driver, line: Line, sample_a: u16, sample_b
   has_line(a.tick(sample_a), line) == has_line(b.tick(sample_b), line)
 }
 
-type Call = send(List<u8>) | discard_unsent | receive | forget
-type Answer = count(Size) | event(Event?) | nothing
+type Call = send(List<u8>) | discard_unsent | receive | forget | set_list(List<Format>, List<Int>?)
+type Answer = count(Size) | event(Event?) | rejected(ListError) | nothing
 
 fn answer(edit driver: Driver, line: Line, call: Call) -> Answer {
   match call {
@@ -31,6 +32,10 @@ fn answer(edit driver: Driver, line: Line, call: Call) -> Answer {
     :receive => :event(driver.receive(line))
     :forget => {
       driver.forget(line)
+      :nothing
+    }
+    :set_list(formats, speeds) => {
+      driver.set_list(line, formats, speeds) catch error { return :rejected(error) }
       :nothing
     }
   }

@@ -11,9 +11,13 @@ import ./shortlist { Shortlist }
 pub type Gate {
   pub readonly timer_rate: TimerRate,
   pub readonly list: Shortlist,
-  // Named as they would be with no list.
-  pub readonly refused: Settings? = none,
+  refusal: Refusal? = none,
 }
+  claim every method {
+    @timer_rate == old @timer_rate and identical(@list, old @list)
+  }
+
+type Refusal { period: Period, format: Format }
 
 pub fn Gate.new(timer_rate: TimerRate, list: Shortlist) -> Gate { Gate { timer_rate, list } }
 
@@ -33,18 +37,24 @@ pub fn Gate.admit(edit self, period: Period, format: Format) -> Bool {
 }
 
 pub fn Gate.refuse(edit self, period: Period, format: Format) {
-  @refused = Settings { baud: named_baud(period, @timer_rate), format }
+  @refusal = Refusal { period, format }
+}
+
+// The settings that were last refused, named as they would be with no list.
+pub fn Gate.refused(self) -> Settings? {
+  refusal = try @refusal
+  Settings { baud: named_baud(refusal.period, @timer_rate), format: refusal.format }
 }
 
 // Whether these are the settings that were last refused, and would be refused again.
 pub fn Gate.is_refusing(self, period: Period, format: Format) -> Bool {
-  @refused is some(refused)
-    and refused.format == format
-    and is_close_to(baud_of(period, @timer_rate), refused.baud)
+  @refusal is some(refusal)
+    and refusal.format == format
+    and is_close_to(baud_of(period, @timer_rate), baud_of(refusal.period, @timer_rate))
     and not @allows(period, format)
 }
 
-pub fn Gate.clear_refusal(edit self) { @refused = none }
+pub fn Gate.clear_refusal(edit self) { @refusal = none }
 
 // The name of a speed that has been admitted.
 pub fn Gate.name_of(self, period: Period) -> Int {

@@ -13,7 +13,7 @@ import ./inbox { Inbox }
 import ./lock { Lock, can_read }
 import ./receiver { characters_in }
 import ./search { Finding, Search, most_credit, ticks_per_review }
-import ./settings { Settings, TimerRate }
+import ./settings { Settings, TimerRate, named_baud }
 import ./shortlist { Shortlist }
 import ./trial { is_run_of }
 
@@ -47,6 +47,12 @@ pub type Listener {
 }
   // A line has settings only if enough characters have framed correctly in them.
   claim if @lock is some(lock) { lock.verdict.witnesses.size >= @characters_to_adopt }
+  // Its settings are always ones that its list allows.
+  claim if @lock is some(lock) {
+    @gate.allows(lock.receiver.clock.nominal, lock.verdict.format)
+  }
+  claim every method except [set_list] { identical(@gate.list, old @gate.list) }
+  claim every method { @gate.timer_rate == old @gate.timer_rate }
   claim @inbox.capacity() <= @search.trial.capacity()
   claim if @notice is some(notice) { notice.position <= @inbox.decoded }
   claim every pub method {
@@ -55,9 +61,9 @@ pub type Listener {
   claim every method { @characters_to_adopt == old @characters_to_adopt }
   claim every method except [next] { @inbox.has_only_taken(old @inbox) }
   claim every method except [next, hold, adopt] { identical(@inbox, old @inbox) }
-  claim every method except [next, hold, adopt, announce] { @notice == old @notice }
+  claim every method except [next, hold, adopt, announce, set_list] { @notice == old @notice }
   claim every method except [flip] { @search.credit >= old @search.credit }
-  claim every method except [hold, adopt, forget] {
+  claim every method except [hold, adopt, forget, set_list] {
     @timing() == (old self).timing() and @settings() == (old self).settings()
   }
 
@@ -72,6 +78,7 @@ type Notice { settings: Settings, position: Int }
 pub fn Listener.new(timer_rate: TimerRate, characters_to_adopt: Size, capacity: Size) -> Listener {
   require capacity > 0
   claim result.settings() is none and result.characters_to_adopt == characters_to_adopt
+  claim identical(result.gate, Gate(timer_rate, Shortlist.everything()))
   claim result.searches_only_in_doubt()
   claim result.inbox.log == [] and result.inbox.capacity() == capacity
 
@@ -87,6 +94,11 @@ pub fn Listener.new(timer_rate: TimerRate, characters_to_adopt: Size, capacity: 
 pub fn Listener.has_settings(self) -> Bool { @lock is not none }
 
 pub fn Listener.settings(self) -> Settings? {
+  claim if result is some(settings) {
+    @gate.list.formats().has(settings.format)
+      and if @gate.list.speeds() is some(speeds) { speeds.has(settings.baud) }
+  }
+
   lock = try @lock
   Settings { baud: @gate.name_of(lock.receiver.clock.nominal), format: lock.verdict.format }
 }
@@ -236,7 +248,7 @@ pub fn Listener.next(edit self) -> Event? {
 
 // Drops the settings, and the pulses that led to them.
 pub fn Listener.forget(edit self) {
-  claim @settings() is none and identical(@inbox, old @inbox)
+  claim @settings() is none and identical(@inbox, old @inbox) and @gate.refused() is none
 
   @lock = none
   @gate.clear_refusal()
@@ -244,8 +256,25 @@ pub fn Listener.forget(edit self) {
   @history.forget()
 }
 
+// Since `before`, it has been given its list. If that allows its settings, or it had none, then
+// nothing that it reads or sends with has changed, and there's a notice just if they're renamed.
+pub spec fn Listener.has_taken_list(self, before: Listener) -> Bool {
+  is_dropped =
+    before.lock is some(lock) and not @gate.allows(lock.receiver.clock.nominal, lock.verdict.format)
+  if is_dropped { return @lock is none and @notice == before.notice }
+  identical(self, Listener { ..before, gate: @gate, notice: @notice })
+    and if @settings() == before.settings() {
+      @notice == before.notice
+    } else {
+      @notice?.settings == @settings()
+    }
+}
+
 // Keeps the settings if the new list allows them, and otherwise forgets them.
 pub fn Listener.set_list(edit self, list: Shortlist) {
+  claim identical(@gate.list, list) and @gate.refused() is none
+  claim @has_taken_list(old self)
+
   gate = Gate(@gate.timer_rate, list)
   if @lock is some(lock) and not gate.allows(lock.receiver.clock.nominal, lock.verdict.format) {
     @forget()
@@ -262,18 +291,37 @@ pub fn Listener.set_list(edit self, list: Shortlist) {
 fn Listener.adopt(edit self, finding: Finding) {
   proved require finding.verdict.witnesses.size >= @characters_to_adopt
   proved require finding.run == @search.trial.run
-  claim @has_settings()
+  spec is_allowed = (old @gate).allows(finding.period(), finding.verdict.format)
 
   // The run is delivered after a notice if its speed is new, and else the lock has read it already.
-  claim @lock is some(after)
-    and if old @lock is some(before) and before.is_near(finding.period()) {
-      identical(@inbox, old @inbox) and after.receiver.log == before.receiver.log
-    } else {
-      after.is_set_to(finding.period())
-        and identical(after.verdict, finding.verdict)
-        and @notice?.position == old @inbox.decoded
-        and @inbox.has_taken(old @inbox, characters_in(finding.run, finding.verdict.format))
-    }
+  claim if old @lock is some(before) and before.is_near(finding.period()) {
+    @lock is some(after)
+      and identical(@inbox, old @inbox)
+      and after.receiver.log == before.receiver.log
+  } else if is_allowed {
+    @lock is some(after)
+      and after.is_set_to(finding.period())
+      and identical(after.verdict, finding.verdict)
+      and @notice?.position == old @inbox.decoded
+      and @inbox.has_taken(old @inbox, characters_in(finding.run, finding.verdict.format))
+      and @gate.refused() is none
+  } else {
+    Listener.refuse called
+      and @gate.refused() == Settings {
+        baud: named_baud(finding.period(), @gate.timer_rate),
+        format: finding.verdict.format,
+      }
+  }
+
+  // A refusal can be asked for, and changes nothing else that a caller can see.
+  claim if Listener.refuse called {
+    @gate.refused() is not none
+      and not is_allowed
+      and @timing() == (old self).timing()
+      and @settings() == (old self).settings()
+      and @notice == old @notice
+      and identical(@inbox, old @inbox)
+  }
 
   // A line that had settings gets a new speed only from a run that's valid in the format it's left
   // with. If that format is the old one, and the speed is near, a console that could read it still

@@ -8,6 +8,9 @@ import ./format { Format }
 // How many times a second the timer ticks.
 pub type TimerRate = Int where 1 <= it <= 1_000_000_000
 
+// No bit is shorter than a tick.
+pub type Baud = Int where 0 <= it <= 1_000_000_000
+
 pub data Settings { baud: Int, format: Format }
 
 pub Settings is Shown {
@@ -19,12 +22,12 @@ const standard_speeds = [
   115_200, 230_400, 460_800, 921_600,
 ]
 
-pub fn baud_of(period: Period, timer_rate: TimerRate) -> Int {
+pub fn baud_of(period: Period, timer_rate: TimerRate) -> Baud {
   (timer_rate * tick + period / 2) / period
 }
 
 // Whether a measured speed is within 6% of one that it could be named for.
-pub fn is_close_to(measured: Int, baud: Int) -> Bool { (measured - baud).abs() * 100 <= baud * 6 }
+pub fn is_close_to(measured: Baud, baud: Baud) -> Bool { (measured - baud).abs() * 100 <= baud * 6 }
 
 // Returns the standard speed that's within 6% of this one, or else the speed itself. That's only a
 // name: the line is read and written at the speed that was measured.

@@ -4,7 +4,7 @@ must only panic explicitly
 
 import ./clock { longest_period, shortest_period, tick }
 import ./format { Format }
-import ./settings { TimerRate, is_close_to }
+import ./settings { Baud, TimerRate, is_close_to }
 
 const most_speeds = 16
 
@@ -21,22 +21,55 @@ pub ListError is Shown {
   }
 }
 
-type Baud = Int where 1 <= it <= 1_000_000_000
-
 // These are arrays, so that giving a line a list doesn't allocate.
 pub type Shortlist {
   format_slots: [Format; 5] = Format.all,
   format_count: Size = 5,
   // With none of these, any speed is allowed.
-  speed_slots: [Baud; most_speeds] = [1; most_speeds],
+  speed_slots: [Baud; most_speeds] = [0; most_speeds],
   speed_count: Size = 0,
 } where format_count <= 5 and speed_count <= most_speeds
+  claim every i in 0..@speed_count {
+    every j in 0..i { @speed_slots[j] < @speed_slots[i] }
+  }
 
-pub fn Shortlist.everything() -> Shortlist { Shortlist {} }
+pub spec fn is_within_six_percent(measured: Int, baud: Int) -> Bool {
+  94 * baud <= 100 * measured <= 106 * baud
+}
+
+pub fn Shortlist.everything() -> Shortlist {
+  claim result.speeds() is none and every format: Format { result.formats().has(format) }
+
+  Shortlist {}
+}
 
 // Order and repeats don't matter. If `speeds` is none, any speed is allowed.
 pub fn Shortlist.new(formats: [Format], speeds: [Int]?, timer_rate: TimerRate) -> Shortlist
     fails ListError {
+  claim if succeeds {
+    not formats.is_empty()
+      and every format: Format { result.formats().has(format) == formats.has(format) }
+  }
+
+  claim if succeeds {
+    match speeds {
+      some(given) => result.speeds() is some(listed)
+        and (every baud in given { listed.has(baud) })
+        and every baud in listed {
+          given.has(baud) and 7 * baud <= timer_rate <= baud * 1_048_576
+        }
+      none => result.speeds() is none
+    }
+  }
+
+  // Nothing is rejected without cause, though this doesn't count the speeds that differ.
+  claim if fails {
+    formats.is_empty()
+      or (speeds is some(given)
+        and (not (1 <= given.size <= 16)
+          or any baud in given { not (7 * baud <= timer_rate <= baud * 1_048_576) }))
+  }
+
   if formats.is_empty() { fail :no_formats }
   var list = Shortlist { format_count: 0 }
   for format in Format.all {
@@ -64,7 +97,15 @@ fn can_time(baud: Int, timer_rate: TimerRate) -> Bool {
 }
 
 fn Shortlist.add_speed(edit self, baud: Baud) fails ListError {
-  if @speed_slots[..@speed_count].has(baud) { return }
+  claim @format_slots == old @format_slots and @format_count == old @format_count
+  claim @speed_count <= old @speed_count + 1 and (succeeds or old @speed_count == most_speeds)
+  claim if succeeds {
+    every other: Baud {
+      @has_speed(other) == (other == baud or (old self).has_speed(other))
+    }
+  }
+
+  if @has_speed(baud) { return }
   if @speed_count == most_speeds { fail :too_many_speeds }
 
   var slot = @speed_count
@@ -79,6 +120,8 @@ fn Shortlist.add_speed(edit self, baud: Baud) fails ListError {
   @speed_count += 1
 }
 
+fn Shortlist.has_speed(self, baud: Baud) -> Bool { @speed_slots[..@speed_count].has(baud) }
+
 // Each once, in the order of `Format.all`.
 pub fn Shortlist.formats(self) -> [Format] { @format_slots[..@format_count] }
 
@@ -91,18 +134,27 @@ pub fn Shortlist.has_only_seven_bits(self) -> Bool {
   @formats().all(format => format is :seven_even | :seven_odd)
 }
 
-pub fn Shortlist.allows(self, measured: Int, format: Format) -> Bool {
+pub fn Shortlist.allows(self, measured: Baud, format: Format) -> Bool {
   @formats().has(format) and @allows_speed(measured)
 }
 
-pub fn Shortlist.allows_speed(self, measured: Int) -> Bool {
+pub fn Shortlist.allows_speed(self, measured: Baud) -> Bool {
+  claim result == match @speeds() {
+    some(speeds) => any baud in speeds { is_within_six_percent(measured, baud) }
+    none => true
+  }
+
   @speed_count == 0 or @nearest(measured) is not none
 }
 
 // Returns the nearest of the listed speeds that this one is within 6% of, and the lower on a tie.
-pub fn Shortlist.nearest(self, measured: Int) -> Int? {
-  var best: Int? = none
-  for baud in @speed_slots[..@speed_count] {
+pub fn Shortlist.nearest(self, measured: Baud) -> Baud? {
+  claim is_nearest(result, measured, @speed_slots[..@speed_count])
+
+  var best: Baud? = none
+  for i, baud in @speed_slots[..@speed_count] {
+    invariant is_nearest(best, measured, @speed_slots[..i])
+
     is_nearer = if best is some(other) {
       (measured - baud).abs() < (measured - other).abs()
     } else {
@@ -113,4 +165,14 @@ pub fn Shortlist.nearest(self, measured: Int) -> Int? {
   }
 
   best
+}
+
+spec fn is_nearest(choice: Baud?, measured: Int, speeds: [Baud]) -> Bool {
+  best = choice else return every baud in speeds { not is_within_six_percent(measured, baud) }
+  speeds.has(best) and is_within_six_percent(measured, best) and every baud in speeds {
+    if is_within_six_percent(measured, baud) {
+      (measured - best).abs() < (measured - baud).abs()
+        or ((measured - best).abs() == (measured - baud).abs() and best <= baud)
+    }
+  }
 }
