@@ -1,4 +1,4 @@
-// Traffic, sends, discards and `forget` on all sixteen lines at once.
+// Traffic, sends, discards, lists and `forget` on all sixteen lines at once.
 import random
 import softuart { Driver, Event, Format, Line, Options, Pins, line_count }
 import softuart/simulation { Device, Rack }
@@ -27,6 +27,12 @@ fn any_rack(edit rng: random.Rng) -> Rack {
 }
 
 fn any_text(edit rng: random.Rng) -> List<u8> { rng.bytes(rng.below(16)).map(byte => byte & 0x7f) }
+
+// Each of these speeds is near some of the consoles', and none is near them all.
+fn any_speeds(edit rng: random.Rng) -> List<Int>? {
+  if rng.below(3) == 0 { return none }
+  List.filled_by(1 + rng.below(16), _ => 66_000 + rng.below(54_000))
+}
 
 fn sample_of(edit rack: Rack) -> u16 {
   with Pins = edit rack { Pins.sample() }
@@ -59,6 +65,12 @@ test "each line of a busy rack does just what it would do alone" (seed: u16) {
       7 => console = any_console(edit rng)
       8 => console.say_levels("0".repeat(rng.below(30)) + "1")
       9..=12 => console.say(greeting.last_bytes(rng.below(greeting.size)), gap: rng.below(3))
+      13 => {
+        formats = List.filled_by(1 + rng.below(10), _ => Format.all[rng.below(Format.all.size)])
+        speeds = any_speeds(edit rng)
+        driver.set_list(line, formats, speeds)
+        alone.set_list(0, formats, speeds)
+      }
       else => for _ in 0..rng.below(12) {
         event = driver.receive(line)
         expect event == alone.receive(0)
@@ -81,7 +93,7 @@ test "each line of a busy rack does just what it would do alone" (seed: u16) {
   for line, edit alone in lone {
     expect driver.settings(line) == alone.settings(0) and driver.lost(line) == alone.lost(0)
     expect driver.measured_baud(line) == alone.measured_baud(0)
-    expect driver.unsent(line) == alone.unsent(0)
+    expect driver.unsent(line) == alone.unsent(0) and driver.refused(line) == alone.refused(0)
     while alone.receive(0) is some(event) { expect driver.receive(line) == event }
     expect driver.receive(line) is none
   }

@@ -1,6 +1,6 @@
 // A list of only 7E1 and 7O1, with which a short prompt is enough.
 import softuart { Format }
-import ./cable { Cable, answer }
+import ./cable { Cable, answer, console_at }
 
 const seven_bits = [Format.seven_even, Format.seven_odd]
 
@@ -46,6 +46,33 @@ test "a list with any format of eight bits still needs twelve different characte
   var cable = Cable.listing([:seven_even, :seven_odd, other])
   cable.prompt(each(seven_bits), "\r\nlogin: ")
   cable.idle(1000)
+  expect cable.transcript == "" and cable.has_sent_nothing()
+}
+
+type Ascii = u8 where it < 128
+type Baud = Int where 19_200 <= it <= 125_000
+type Gap = Int where 0 <= it <= 12
+
+test "plain ASCII in 8N1 never passes for seven bits" (
+  bursts: List<List<Ascii>>,
+  baud: Baud,
+  gap: Gap,
+) {
+  var cable = Cable.listing(seven_bits)
+  cable.console = console_at(baud, :eight_none)
+  for burst in bursts {
+    cable.idle(20)
+    cable.console.say(burst.map(byte => u8(byte)), gap)
+  }
+
+  cable.idle(50)
+  expect cable.transcript == ""
+}
+
+test "ASCII that has only one parity doesn't pass for seven bits either" {
+  var cable = Cable.listing(seven_bits)
+  cable.prompt(:eight_none, each("abdghkmnsuvy12478", "cefijloqrtwx03569").repeat(5))
+  cable.idle(50)
   expect cable.transcript == "" and cable.has_sent_nothing()
 }
 
