@@ -132,6 +132,11 @@ spec fn Driver.is_silent(self, line: Line) -> Bool { @outputs.sending(line) is n
 // This is the only call that allocates.
 pub fn Driver.new(timer_rate: TimerRate, options: Options = Options {}) -> Driver {
   claim every line in 0..line_count { result.settings(line) is none and result.is_silent(line) }
+  claim every line in 0..line_count {
+    result.listed_speeds(line) is none
+      and every format: Format { result.listed_formats(line).has(format) }
+  }
+
   claim result.is_on_schedule()
   claim every listener in result.listeners {
     listener.characters_to_adopt == options.characters_to_adopt
@@ -284,6 +289,7 @@ pub fn Driver.set_list(edit self, line: Line, formats: [Format] = Format.all, sp
     fails ListError {
   claim never allocates
   claim if fails { identical(self, old self) }
+  claim if Shortlist.new returned _ { succeeds }
   claim if succeeds {
     identical(@listeners[line].gate.list, Shortlist(formats, speeds, @timer_rate))
       and @listeners[line].has_taken_list((old @listeners)[line])

@@ -13,7 +13,7 @@ import ./inbox { Inbox }
 import ./lock { Lock, can_read }
 import ./receiver { characters_in }
 import ./search { Finding, Search, most_credit, ticks_per_review }
-import ./settings { Settings, TimerRate, named_baud }
+import ./settings { Settings, TimerRate, baud_of, named_baud }
 import ./shortlist { Shortlist }
 import ./trial { is_run_of }
 
@@ -97,6 +97,10 @@ pub fn Listener.settings(self) -> Settings? {
   claim if result is some(settings) {
     @gate.list.formats().has(settings.format)
       and if @gate.list.speeds() is some(speeds) { speeds.has(settings.baud) }
+  }
+
+  claim if @lock is some(lock) and @gate.list.speeds() is not none {
+    result?.baud == @gate.list.nearest(baud_of(lock.receiver.clock.nominal, @gate.timer_rate))
   }
 
   lock = try @lock
