@@ -16,7 +16,7 @@
 10. Steady hum never changes the speed at which a line sends by enough for its console to misread it. It has two limits, whose sizes README.md gives: hum that runs straight on from a console's words or into them, and hum with a cycle of under six ticks.
 11. On a line with settings, each low of a whole frame or longer is reported as one break, or counted as lost.
 12. Whatever a line hears and whatever is called, its settings are always ones that its list allows: a listed format, adopted at a measured speed within 6% of a listed one.
-13. Hum that can only pass for a speed that isn't listed never takes a line's console out of reach.
+13. Hum that can only pass for a speed that isn't listed never takes a line's console out of reach. Hum at a listed speed may still pass for a console, and README.md says how near that is.
 
 ## Other rules
 - "Enough" characters is 8 by default, and an option.
@@ -25,7 +25,7 @@
 - A line whose console changes speed goes on sending at the old one until it has adopted the new. `forget` stops that at once.
 - The measured speed is eight counted characters behind the console. After a line error, it stays as it is until sixteen well-formed characters have come. A badly timed character takes one off that count, and a character of one low pulse doesn't count. Nor does one that could be a square wave, if it repeats any of the last four that counted, or one that comes after three bits' worth of pulses were voted out since the one before. A speed that's more than 4% away is also taken as soon as a search finds it.
 - Only telling characters count toward adoption: those with two or more low pulses, and some pulse of a single bit. Most text is. At least four of them have to differ, so a line of dots or of `U`s is never enough.
-- A format isn't guessed. 7E1 and 7O1 need twelve different characters, since they're also valid 8N1, or four if no other format is listed. Either way, text that has had only one parity and no top bit so far waits for more. 8N1 with a top bit waits for four characters of each parity. If fourteen different ones of a single parity come first, the format is seven bits, and what came before them is dropped.
+- A format isn't guessed. 7E1 and 7O1 need twelve different characters, since they're also valid 8N1, or four if no format of eight bits is listed. Four are then enough for a refusal too. Either way, text that has had only one parity and no top bit so far waits for more. 8N1 with a top bit waits for four characters of each parity. If fourteen different ones of a single parity come first, the format is seven bits, and what came before them is dropped.
 - The characters that led to an adoption are delivered after its notice. If the run is longer than both the receive buffer and 64 characters, it's the earliest that are counted as lost. Whatever came before the run was never decoded, and isn't counted.
 - A stream that's joined without a pause of ten bits is skipped until a start bit is certain, which usually takes a few words. If the line was idle or floating until then, its first fall is trusted as a start bit, even if a cable was plugged in during a character.
 - When a console changes speed, its first characters come out as errors or wrong bytes, and then again correctly after the notice. If the speeds are within about 15%, some come out correctly both times. The last two or three characters at the old speed may then be repeated too. A change of format alone repeats nothing.
@@ -34,7 +34,7 @@
 - A full receive buffer keeps the oldest characters. Damaged characters and breaks take room in it, and are counted if they're lost. Notices take none, and only the latest unread one is kept.
 - A break is a low that lasts a whole frame of the line's format, counted from its fall, wherever that is. It comes after any character that it cut short, and within two frames of the fall, even if the line stays low. A low of a frame less one bit gives none, and the dividing line is halfway between.
 - A high of a third of a bit or more ends a low, and a shorter one is voted out as noise. A frame that such a high splits, though every bit of it reads as low, is a framing error with data 0.
-- A speed is named for the nearest listed one within 6%, and the lower on a tie. If any speed is allowed, one within 6% of a standard one is given that name. Sending uses the measured speed, and one stop bit.
+- A speed is named for the nearest listed one within 6%, and the lower on a tie. That goes by the speed in whole baud, as `measured_baud` rounds it. If any speed is allowed, one within 6% of a standard one is given that name. Sending uses the measured speed, and one stop bit.
 - A tick needn't fit in the timer's period.
 - A bit may last from 7 to 2^20 ticks. A console that's more than a few percent outside that range is never adopted.
 - After noise, up to three well-formed characters are dropped if a pause follows them, until the line has once been idle for fifty bits. Four or more, or one that comes after such a quiet, can't be told from a console's, and may come out as stray bytes ahead of its first words. If one is in another format, the first word may be missed.
@@ -42,6 +42,6 @@
 - Every line starts with a list of all formats and any speed, and `forget` keeps its list. A list has one or more formats, and any speed or 1 to 16 different ones, at which a bit lasts from 7 to 2^20 ticks. Any other is rejected, and changes nothing.
 - A list limits what's adopted, including each later change of speed or format, and not the drift that's followed afterward. A jump isn't drift: a character that's more than 4% from the speed that's sent at, and not within 6% of a listed one, counts as badly timed.
 - A line that would have adopted settings but for its list refuses them. It keeps any that it has, and goes on looking. The refused run isn't delivered at those settings or counted as lost.
-- The last refusal is named as it would be with no list. It isn't an event, and is cleared when the line adopts settings, forgets them or is given a list.
-- A line that's given a list keeps its settings if the list allows their format and the speed that was measured at adoption, with a notice if their name changes. Otherwise it forgets them. On a line with no settings, the characters that it's holding count under the new list, and it adopts within a bit's time if they're enough.
+- The last refusal is named as it would be with no list. It isn't an event, and is cleared when the line adopts settings, forgets them or is given a list. Hearing its own console again isn't an adoption.
+- A line that's given a list keeps its settings if the list allows their format and the speed that was measured at adoption, with a notice if their name changes, which takes the place of any that's unread. Otherwise it forgets them. On a line with no settings, the characters that it's holding count under the new list, and it adopts within a bit's time if they're enough.
 - What a refused console goes on to say, up to its next pause of ten bits, is dropped too, unless it's enough by itself for settings that the list allows.
