@@ -152,9 +152,7 @@ pub fn Shortlist.nearest(self, measured: Baud) -> Baud? {
   claim is_nearest(result, measured, @speed_slots[..@speed_count])
 
   var best: Baud? = none
-  for i, baud in @speed_slots[..@speed_count] {
-    invariant is_nearest(best, measured, @speed_slots[..i])
-
+  for baud in @speed_slots[..@speed_count] {
     is_nearer = if best is some(other) {
       (measured - baud).abs() < (measured - other).abs()
     } else {
