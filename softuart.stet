@@ -9,7 +9,6 @@ must only panic explicitly
 
 part proofs/independence
 
-import hint
 import ./src/alarms { Alarms }
 import ./src/clock { longest_pulse }
 import ./src/format
@@ -322,9 +321,6 @@ fn Driver.hear(edit self, to_hear: u16, edges: u16) {
   claim @now == old @now
   claim every line in 0..line_count { @wakes_if_adopted(old self, line) }
   claim every line in 0..line_count { @has_heard(old self, line, to_hear, edges) }
-
-  // Inlined, this would slow the loop that idle ticks run in.
-  hint.no_inline()
 
   var left = to_hear
   while left != 0 {
