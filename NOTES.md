@@ -1,7 +1,7 @@
 # Notes
 
 ## Open questions
-1. **May a console that has drifted more than 6% from every listed speed change to a listed format?** The list covers every change of format, but not drift. For now the change is refused, since the speed that's measured then isn't listed. If the change is to seven bits and causes no errors, the refusal has the name that the line's speed has with no list, so it can read as `9600 7E1` though both are listed.
+1. **What should a break do on a line that has no settings?** It can't start right away, because of rule 2. For now it's rejected, and one that hasn't begun is dropped if its line loses its settings. It could wait as bytes do, but it might then halt a running router days later.
 
 ## Rules that must always hold
 1. A speed is adopted only after enough characters in a row have framed correctly at it. Noise or hum isn't taken for a console, with one limit: four different characters are enough, so hum that stops and starts may pass for one. That guess isn't to be sharpened, and README.md gives the limit's size.
@@ -9,7 +9,7 @@
 3. A character that has begun to go out finishes at the speed and in the format that it began with.
 4. Every decoded byte is delivered once and in order, or is counted as lost to a full buffer. None is lost that the buffer has room for.
 5. A console whose clock is a few percent off, or drifts, is still read and written correctly, also while it repeats itself. README.md says which repeated characters aren't followed.
-6. What happens on one line, including the list that it's given, never changes what another receives or sends.
+6. What happens on one line, including its breaks and the list that it's given, never changes what another receives or sends.
 7. A floating input never changes the speed at which a line sends by enough for its console to misread it. However long it floats, what's sent during and after it is understood, and the measured speed stays within 2% of what it was. The limit is rule 1's: hum that stops and starts may pass for a console, and the line then sends at its speed.
 8. Errors never take a line's settings away, since a line without any can't send.
 9. The bytes that `send` takes go out once each and in order, unless they're discarded, and each bit is held for its time.
@@ -17,6 +17,8 @@
 11. On a line with settings, each low of a whole frame or longer is reported as one break, or counted as lost.
 12. Whatever a line hears and whatever is called, its settings are always ones that its list allows: a listed format, adopted at a measured speed within 6% of a listed one.
 13. Hum that can only pass for a speed that isn't listed never takes a line's console out of reach. Hum at a listed speed may still pass for a console, and README.md says how near that is.
+14. A break that's sent is one unbroken low, too long for its console to take for a character.
+15. A break never loses, repeats or reorders the bytes that are waiting.
 
 ## Other rules
 - "Enough" characters is 8 by default, and an option.
@@ -32,7 +34,7 @@
 - A change of format that causes errors is adopted after two runs of enough characters, with no floating input between them. Four characters of the second have to be invalid in the old format.
 - A change to seven data bits may cause no errors, and is then noticed after 64 telling characters that are well timed. Until then, top bits are wrong. A wrong 8N1 that noise or a misread stream led to is corrected in the same way.
 - A full receive buffer keeps the oldest characters. Damaged characters and breaks take room in it, and are counted if they're lost. Notices take none, and only the latest unread one is kept.
-- A break is a low that lasts a whole frame of the line's format, counted from its fall, wherever that is. It comes after any character that it cut short, and within two frames of the fall, even if the line stays low. A low of a frame less one bit gives none, and the dividing line is halfway between.
+- A break that's received is a low that lasts a whole frame of the line's format, counted from its fall, wherever that is. It comes after any character that it cut short, and within two frames of the fall, even if the line stays low. A low of a frame less one bit gives none, and the dividing line is halfway between.
 - A high of a third of a bit or more ends a low, and a shorter one is voted out as noise. A frame that such a high splits, though every bit of it reads as low, is a framing error with data 0.
 - A speed is named for the nearest listed one within 6%, and the lower on a tie. That goes by the speed in whole baud, as `measured_baud` rounds it. If any speed is allowed, one within 6% of a standard one is given that name. Sending uses the measured speed, and one stop bit.
 - A tick needn't fit in the timer's period.
@@ -41,7 +43,13 @@
 - A search's work is rationed, and a floating pin uses the ration up. So a fast console that speaks soon after the noise may have its first few characters missed, which at 115,200 baud happens 1 to 6% of the time.
 - Every line starts with a list of all formats and any speed, and `forget` keeps its list. A list has one or more formats, and any speed or 1 to 16 different ones, at which a bit lasts from 7 to 2^20 ticks. Any other is rejected, and changes nothing.
 - A list limits what's adopted, including each later change of speed or format, and not the drift that's followed afterward. A jump isn't drift: a character that's more than 4% from the speed that's sent at, and not within 6% of a listed one, counts as badly timed.
+- A console that has drifted more than 6% from every listed speed is refused if it then changes format, even to a listed one. The refusal is named for the speed that's measured then. But if the change is to seven bits and causes no errors, it has the name that the line's speed has with no list, so it can read as `9600 7E1` though both are listed.
 - A line that would have adopted settings but for its list refuses them. It keeps any that it has, and goes on looking. The refused run isn't delivered at those settings or counted as lost.
 - The last refusal is named as it would be with no list. It isn't an event, and is cleared when the line adopts settings, forgets them or is given a list. Hearing its own console again isn't an adoption.
 - A line that's given a list keeps its settings if the list allows their format and the speed that was measured at adoption, with a notice if their name changes, which takes the place of any that's unread. Otherwise it forgets them. On a line with no settings, the characters that it's holding count under the new list, and it adopts within a bit's time if they're enough.
 - What a refused console goes on to say, up to its next pause of ten bits, is dropped too, unless it's enough by itself for settings that the list allows.
+- A line can be asked for a break of 1 to 10,000 whole milliseconds. Any other length is rejected and changes nothing, and so is a second break before the first is over.
+- A break begins in the next tick, ahead of any bytes that are waiting. If a character is going out, rule 3 comes first, and the break begins as its stop bit ends.
+- The pin is low for the break's length, to within one tick, or for two frames at the speed and format that the line sends in, if that's longer. It's then high for one frame, and then the break is over.
+- If a line adopts longer frames during a break, the low or the high that's on the pin is stretched to suit them. Nothing shortens a break that has begun, including `forget` and `discard_unsent`.
+- A break takes no room in the send buffer, and isn't counted as unsent. The line goes on receiving during it.
