@@ -136,6 +136,13 @@ test "a change of format is refused while the console has drifted beyond the lis
   cable.console.format = each(Format.seven_even, Format.eight_even)
   for _ in 0..4 { cable.greet() }
   expect cable.settings() == "9600 8N1" and cable.driver.refused(0)?.format == cable.console.format
+
+  // The change to seven bits causes no errors, so its speed isn't measured again.
+  if cable.console.format is :seven_even {
+    expect cable.refused() == "9600 7E1"
+  } else {
+    expect cable.driver.refused(0) is some(refused) and is_within(1, refused.baud, of: 8972)
+  }
 }
 
 const chatter = "%LINK-3-UPDOWN: Interface GigabitEthernet0/1, changed state to up\r\ncore-1>"
