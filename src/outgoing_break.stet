@@ -4,6 +4,7 @@ must only panic explicitly
 
 import ./clock { tick }
 import ./listener { Timing }
+import ./sender { Break, Level }
 import ./settings { TimerRate }
 
 pub type Milliseconds = Int where 1 <= it <= 10_000
@@ -21,6 +22,15 @@ pub type OutgoingBreak {
   pub readonly stage: Stage = :waiting,
   // How long the pin will have been at this stage's level by the next step.
   pub readonly held: BreakTicks = 0,
+}
+  claim if @stage is :waiting { @held == 0 } else { @held >= ticks_for(@stage, @length, @timing) }
+
+pub spec fn OutgoingBreak.plainly(self) -> Break {
+  match @stage {
+    :waiting => :asked(@length)
+    :low => :low(Level { ticks: @held, timing: @timing })
+    :high => :high(Level { ticks: @held, timing: @timing })
+  }
 }
 
 pub fn OutgoingBreak.new(

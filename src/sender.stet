@@ -14,12 +14,21 @@ pub spec data Sender {
   // What's left of the character that's going out, starting with the bit that's on the pin.
   bits: List<Bool> = [],
   period: Int = 0,
-  // How much longer that bit lasts, in whole ticks, and the fraction that's owed to the next.
+  // A break that isn't over.
+  line_break: Break? = none,
+  // How much longer the pin is held, in whole ticks, and the fraction that's owed to the next bit.
   ticks_left: Int = 0,
   carry: Int = tick / 2,
 }
 
-pub spec fn Sender.is_high(self) -> Bool { @bits.first() else true }
+pub spec type Break = asked(Int) | low(Level) | high(Level)
+
+// How many ticks one of a break's levels lasts in all, and the settings that it was timed by.
+pub spec data Level { ticks: Int, timing: Timing }
+
+pub spec fn Sender.is_high(self) -> Bool {
+  @line_break is not some(:low(_)) and (@bits.first() else true)
+}
 
 pub spec fn Sender.room(self) -> Int { @capacity - @waiting.size }
 
@@ -30,6 +39,30 @@ pub spec fn Sender.after_tick(self, timing: Timing?) -> Sender {
 
 pub spec fn Sender.after_bit(self, timing: Timing?) -> Sender {
   if @bits.size > 1 { return @holding(@bits[1..], @period) }
+  match @line_break {
+    some(:asked(ticks)) => if timing is some(next) {
+      low = Level { ticks: max(ticks, ticks_in(2, next)), timing: next }
+      return @breaking(:low(low), low.ticks)
+    }
+    some(:low(was)) => {
+      next = timing else was.timing
+      low = Level { ticks: ticks_in(2, next), timing: next }
+      if was.ticks < low.ticks { return @breaking(:low(low), low.ticks - was.ticks) }
+      high = Level { ticks: ticks_in(1, next), timing: next }
+      return @breaking(:high(high), high.ticks)
+    }
+    some(:high(was)) => {
+      next = timing else was.timing
+      high = Level { ticks: ticks_in(1, next), timing: next }
+      if was.ticks < high.ticks { return @breaking(:high(high), high.ticks - was.ticks) }
+    }
+    none => {}
+  }
+
+  Sender { ..self, line_break: none }.beginning_character(timing)
+}
+
+spec fn Sender.beginning_character(self, timing: Timing?) -> Sender {
   if timing is some(next) and @waiting.first() is some(byte) {
     bits = range_list(0, stop_bit(next.format) + 1).map(bit => wire_level(next.format, byte, bit))
     return Sender { ..self, waiting: @waiting[1..] }.holding(bits, next.period)
@@ -41,4 +74,13 @@ pub spec fn Sender.after_bit(self, timing: Timing?) -> Sender {
 spec fn Sender.holding(self, bits: [Bool], period: Int) -> Sender {
   length = @carry + period
   Sender { ..self, bits, period, ticks_left: length / tick, carry: length % tick }
+}
+
+spec fn Sender.breaking(self, line_break: Break, ticks_left: Int) -> Sender {
+  Sender { ..self, bits: [], period: 0, line_break, ticks_left }
+}
+
+// How long some frames last, to the nearest tick.
+pub spec fn ticks_in(frames: Int, timing: Timing) -> Int {
+  (frames * (stop_bit(timing.format) + 1) * timing.period + tick / 2) / tick
 }

@@ -2,19 +2,23 @@
 
 must only panic explicitly
 
-import ./clock { Ticks, tick }
+import ./clock { tick }
 import ./format { Levels }
 import ./listener { Timing }
+import ./outgoing_break { BreakTicks, OutgoingBreak }
 import ./ring { Ring }
 import ./sender { Sender }
 
 pub type Transmitter {
   pub readonly queue: Ring<u8>,
   pub readonly sending: Sending? = none,
+  pub readonly outgoing_break: OutgoingBreak? = none,
   // The part of a tick that's owed to the next bit, so that rounding doesn't add up.
   carry: Int = tick / 2,
 } where 0 <= carry < tick
   claim if @sending is some(sending) { sending.bit < sending.timing.format.frame_bits }
+  // A break and a character are never on the wire together.
+  claim @sending is none or (@outgoing_break?.stage else :waiting) is :waiting
 
 // The character that's on the wire. It has its own copy of the settings, which nothing can change.
 // `bit` counts from the start bit.
@@ -22,9 +26,16 @@ pub data Sending { timing: Timing, levels: Levels, bit: Int } where 0 <= bit <= 
 
 // The transmitter doesn't count ticks, so it has to be told how many its bit has left.
 pub spec fn Transmitter.sender(self, ticks_left: Int) -> Sender {
-  idle = Sender { waiting: @queue.items(), capacity: @queue.capacity(), carry: @carry }
-  sending = @sending else return idle
-  Sender { ..idle, bits: bits_left(sending), period: sending.timing.period, ticks_left }
+  between_characters = Sender {
+    waiting: @queue.items(),
+    capacity: @queue.capacity(),
+    line_break: if @outgoing_break is some(outgoing) { outgoing.plainly() } else { none },
+    ticks_left: if @is_idle() { 0 } else { ticks_left },
+    carry: @carry,
+  }
+
+  sending = @sending else return between_characters
+  Sender { ..between_characters, bits: bits_left(sending), period: sending.timing.period }
 }
 
 spec fn bits_left(sending: Sending) -> [Bool] {
@@ -60,23 +71,36 @@ pub fn Transmitter.discard(edit self) -> Size {
   count
 }
 
+// The break goes out at the first step that isn't partway through a character.
+pub fn Transmitter.add_break(edit self, outgoing: OutgoingBreak) {
+  proved require @outgoing_break is none and outgoing.stage is :waiting
+
+  @outgoing_break = outgoing
+}
+
+// Neither a character nor a break is on the wire, though either may be waiting.
+pub fn Transmitter.is_idle(self) -> Bool {
+  @sending is none and (@outgoing_break?.stage else :waiting) is :waiting
+}
+
 pub fn Transmitter.is_high(self) -> Bool {
   claim result == @sender(0).is_high()
 
-  sending = @sending else return true
+  sending = @sending else return @outgoing_break?.stage != :low
   sending.bit > 0 and (sending.levels >> (sending.bit - 1)) & 1 == 1
 }
 
-// Moves on to the next bit, and returns how long that lasts, or none if the line is now idle.
+// Moves on to the next bit or the next part of a break, and returns how long that lasts, or none if
+// the line is now idle.
 // `timing` is what a new character would be sent with, or none if no speed has been adopted.
-pub fn Transmitter.step(edit self, timing: Timing?) -> Ticks? {
+pub fn Transmitter.step(edit self, timing: Timing?) -> BreakTicks? {
   claim @sender(result else 0) == (old self).sender(1).after_bit(timing)
   claim if old @sending is some(was) and has_more_bits(was) {
     @sending is some(now)
       and is_same_character(was, now)
       and now.bit == was.bit + 1
       and identical(@queue, old @queue)
-  } else if timing is some(current) and old @queue.size > 0 {
+  } else if @outgoing_break is none and timing is some(current) and old @queue.size > 0 {
     @sending
         == Sending { timing: current, levels: current.format.encode((old @queue).at(0)), bit: 0 }
       and @queue.items() == (old @queue).items()[1..]
@@ -87,15 +111,21 @@ pub fn Transmitter.step(edit self, timing: Timing?) -> Ticks? {
   claim if @sending is some(now) {
     result is some(ticks) and (ticks * tick - now.timing.period).abs() < tick
   } else {
-    result is none
+    (result is none) == (@outgoing_break is none)
   }
 
-  @sending = if @sending is some(sending) and sending.bit + 1 < sending.timing.format.frame_bits {
-    Sending { ..sending, bit: sending.bit + 1 }
-  } else if timing is some(current) and @queue.size > 0 {
-    Sending { timing: current, levels: current.format.encode(@queue.pop()), bit: 0 }
+  if @sending is some(sending) and sending.bit + 1 < sending.timing.format.frame_bits {
+    @sending = Sending { ..sending, bit: sending.bit + 1 }
   } else {
-    none
+    @sending = none
+    if edit @outgoing_break is some(outgoing) {
+      if outgoing.step(timing) is some(ticks) { return ticks }
+      @outgoing_break = none
+    }
+
+    if timing is some(current) and @queue.size > 0 {
+      @sending = Sending { timing: current, levels: current.format.encode(@queue.pop()), bit: 0 }
+    }
   }
 
   length = @carry + (try @sending).timing.period

@@ -58,3 +58,18 @@ test "discarding spares the character that has begun" {
   _ = transmitter.send_to(edit device, timing(10.0))
   expect device.heard == "a".bytes and device.errors == 0
 }
+
+test "a break comes between the character that has begun and the bytes that are waiting" {
+  var transmitter = Transmitter(3), device = Device(10.0, :eight_none)
+  _ = transmitter.enqueue("abc")
+  before = each(1..=10)
+  _ = transmitter.send_to(edit device, timing(10.0), bits: before)
+  transmitter.add_break(OutgoingBreak(5, timer_rate: 100_000, timing(10.0)))
+  _ = transmitter.send_to(edit device, timing(10.0), bits: 10 - before)
+  expect device.heard == "a".bytes and device.errors == 0
+
+  expect transmitter.step(timing(10.0)) == 500 and not transmitter.is_high()
+  expect transmitter.step(timing(10.0)) == 100 and transmitter.is_high()
+  _ = transmitter.send_to(edit device, timing(10.0))
+  expect device.heard == "abc".bytes and device.errors == 0 and transmitter.outgoing_break is none
+}
