@@ -16,6 +16,7 @@ import ./src/hearer { Hearer }
 import ./src/inputs { Inputs }
 import ./src/lines { has_line, take_line }
 import ./src/listener { Listener }
+import ./src/outgoing_break { Milliseconds, OutgoingBreak }
 import ./src/outputs { Outputs, carries_on }
 import ./src/sender { Sender }
 import ./src/settings { baud_of }
@@ -24,6 +25,7 @@ import ./src/shortlist { Shortlist }
 pub const line_count = lines.line_count
 
 pub type Line = lines.Line
+pub type BreakError = outgoing_break.BreakError
 pub type Event = listener.Event
 pub type Format = format.Format
 pub type ListError = shortlist.ListError
@@ -79,8 +81,8 @@ pub type Driver {
     if (old self).is_on_schedule() { @is_on_schedule() }
   }
 
-  // Time passes only in ticks, and only `send` and `discard_unsent` change what's waiting.
-  claim every pub method except [on_timer, run, tick, send, discard_unsent] {
+  // Time passes only in ticks, and only these other three calls change what's waiting.
+  claim every pub method except [on_timer, run, tick, send, discard_unsent, send_break] {
     every line in 0..line_count { @sender(line) == (old self).sender(line) }
   }
 
@@ -252,6 +254,20 @@ pub fn Driver.discard_unsent(edit self, line: Line) -> Size {
 
   @outputs.discard(line)
 }
+
+// Holds the line's pin low for 1 to 10,000 ms, or for two frames if that's longer, and then high
+// for one frame. That begins in the next tick, ahead of any bytes that are waiting, or else as soon
+// as the character that's going out has ended. If the line has lost its settings by then, the break
+// is dropped. A break that's rejected changes nothing.
+pub fn Driver.send_break(edit self, line: Line, milliseconds: Int) fails BreakError {
+  length = Milliseconds.of(milliseconds) else fail :length_out_of_range(milliseconds)
+  if @has_break(line) { fail :break_not_over }
+  timing = @listeners[line].timing() else fail :no_settings
+  @outputs.add_break(line, OutgoingBreak(length, @timer_rate, timing), @now)
+}
+
+// Whether the line has been asked for a break that isn't over yet.
+pub fn Driver.has_break(self, line: Line) -> Bool { @outputs.has_break(line) }
 
 // Returns none until a speed has been adopted.
 pub fn Driver.settings(self, line: Line) -> Settings? {

@@ -7,7 +7,21 @@ import ./listener { Timing }
 import ./sender { Break, Level }
 import ./settings { TimerRate }
 
-pub type Milliseconds = Int where 1 <= it <= 10_000
+const longest_break = 10_000
+
+pub type Milliseconds = Int where 1 <= it <= longest_break
+
+pub type BreakError = length_out_of_range(Int) | break_not_over | no_settings
+
+pub BreakError is Shown {
+  fn text(self) -> Text {
+    match self {
+      :length_out_of_range(length) => "a break lasts from 1 to {longest_break} ms, not {length}"
+      :break_not_over => "the line's last break isn't over"
+      :no_settings => "a line can't send a break until it has settings"
+    }
+  }
+}
 
 // Up to ten seconds of the fastest timer, which is far more than `Ticks` can hold.
 pub type BreakTicks = Int where 0 <= it <= 10_000_000_000

@@ -5,6 +5,7 @@ must only panic explicitly
 import ./alarms { Alarms }
 import ./lines { Line, has_line, line_count, with_line }
 import ./listener { Timing }
+import ./outgoing_break { OutgoingBreak }
 import ./sender { Sender }
 import ./transmitter { Sending, Transmitter, has_more_bits, is_same_character }
 
@@ -29,19 +30,19 @@ pub spec fn Outputs.is_as(self, before: Outputs, line: Line) -> Bool {
   identical(@transmitters[line], before.transmitters[line]) and @alarm(line) == before.alarm(line)
 }
 
-// A bit that's going out has an alarm for its end, and a byte that could begin has one for the next
-// tick. An idle line has no other.
+// A bit or a break that's going out has an alarm for its next step, and a byte or a break that
+// could begin has one for the next tick. An idle line has no other.
 pub spec fn Outputs.is_on_schedule(self, line: Line, has_settings: Bool, now: u64) -> Bool {
-  is_idle = @sending(line) is none
+  is_idle = @is_idle(line)
   match @alarm(line) {
     some(time) => if is_idle { time == now +% 1 } else { time != now }
-    none => is_idle and (@queued(line) == 0 or not has_settings)
+    none => is_idle and not @has_break(line) and (@queued(line) == 0 or not has_settings)
   }
 }
 
 pub spec fn Outputs.is_woken(self, before: Outputs, line: Line, now: u64) -> Bool {
   identical(@transmitters[line], before.transmitters[line])
-    and @alarm(line) == if @sending(line) is none { some(now +% 1) } else { before.alarm(line) }
+    and @alarm(line) == if @is_idle(line) { some(now +% 1) } else { before.alarm(line) }
 }
 
 pub spec fn Outputs.has_stepped(
@@ -52,8 +53,10 @@ pub spec fn Outputs.has_stepped(
   now: u64,
 ) -> Bool {
   @sender(line, now) == before.transmitters[line].sender(1).after_bit(timing)
-    and if @sending(line) is none {
-      @alarm(line) == before.alarm(line) and (timing is none or @queued(line) == 0)
+    and if @is_idle(line) {
+      @alarm(line) == before.alarm(line)
+        and not @has_break(line)
+        and (timing is none or @queued(line) == 0)
     } else {
       @alarm(line) is some(time) and time != now
     }
@@ -67,6 +70,12 @@ pub fn Outputs.new(capacity: Size) -> Outputs {
 }
 
 pub fn Outputs.sending(self, line: Line) -> Sending? { @transmitters[line].sending }
+
+pub fn Outputs.is_idle(self, line: Line) -> Bool { @transmitters[line].is_idle() }
+
+pub fn Outputs.has_break(self, line: Line) -> Bool {
+  @transmitters[line].outgoing_break is not none
+}
 
 pub fn Outputs.queued(self, line: Line) -> Size { @transmitters[line].queue.size }
 
@@ -83,13 +92,21 @@ pub fn Outputs.discard(edit self, line: Line) -> Size {
   @transmitters[line].discard()
 }
 
-// Has an idle line look at its queue in the next tick.
+pub fn Outputs.add_break(edit self, line: Line, outgoing: OutgoingBreak, now: u64) {
+  proved require not @has_break(line) and outgoing.stage is :waiting
+  claim every other in 0..line_count { @sending(other) == (old self).sending(other) }
+
+  @wake(line, now)
+  @transmitters[line].add_break(outgoing)
+}
+
+// Has an idle line look at what's waiting in the next tick.
 pub fn Outputs.wake(edit self, line: Line, now: u64) {
   claim every other in 0..line_count { @sending(other) == (old self).sending(other) }
   claim every other in 0..line_count { other == line or @is_as(old self, other) }
   claim @is_woken(old self, line, now)
 
-  if @sending(line) is none { @alarms.set(line, now +% 1) }
+  if @is_idle(line) { @alarms.set(line, now +% 1) }
 }
 
 // Returns the lines that need a `step` in this tick.
@@ -99,7 +116,7 @@ pub inline fn Outputs.take_due(edit self, now: u64) -> u16 {
   @alarms.take_due(now)
 }
 
-// Moves a line on to its next bit.
+// Moves a line on to its next bit, or the next part of its break.
 pub fn Outputs.step(edit self, line: Line, timing: Timing?, now: u64) {
   claim every other in 0..line_count {
     other == line or @sending(other) == (old self).sending(other)
