@@ -1,6 +1,6 @@
-// Traffic, sends, discards, lists and `forget` on all sixteen lines at once.
+// Traffic, sends, discards, breaks, lists and `forget` on all sixteen lines at once.
 import random
-import softuart { Driver, Event, Format, Line, Options, Pins, line_count }
+import softuart { BreakError, Driver, Event, Format, Line, Options, Pins, line_count }
 import softuart/simulation { Device, Rack }
 
 const timer_rate = 1_000_000
@@ -40,6 +40,11 @@ fn sample_of(edit rack: Rack) -> u16 {
 
 fn is_high(word: u16, line: Line) -> Bool { (word >> line) & 1 == 1 }
 
+fn try_break(edit driver: Driver, line: Line, milliseconds: Int) -> BreakError? {
+  driver.send_break(line, milliseconds) catch error { return error }
+  none
+}
+
 test "each line of a busy rack does just what it would do alone" (seed: u16) {
   set_time_limit(120s)
   var rng = random.new(seed), rack = any_rack(edit rng)
@@ -52,7 +57,7 @@ test "each line of a busy rack does just what it would do alone" (seed: u16) {
     line = rng.below(line_count)
     edit alone = lone[line]
     edit console = rack.devices[line]
-    match rng.below(20) {
+    match rng.below(21) {
       0..=4 => {
         text = any_text(edit rng)
         expect driver.send(line, text) == alone.send(0, text)
@@ -70,6 +75,11 @@ test "each line of a busy rack does just what it would do alone" (seed: u16) {
         speeds = any_speeds(edit rng)
         driver.set_list(line, formats, speeds)
         alone.set_list(0, formats, speeds)
+      }
+      14 => {
+        length = rng.below(3)
+        expect driver.has_break(line) == alone.has_break(0)
+        expect try_break(edit driver, line, length) == try_break(edit alone, 0, length)
       }
       else => for _ in 0..rng.below(12) {
         event = driver.receive(line)
@@ -105,6 +115,7 @@ data Ledger {
   accepted: List<u8> = [],
   reported: Int = 0,
   lost: Int = 0,
+  breaks: Int = 0,
 }
 
 fn Ledger.check(edit self, event: Event) {
@@ -130,14 +141,15 @@ test "in a busy rack, every byte arrives once and in order, or is counted as los
     line = rng.below(line_count)
     edit ledger = ledgers[line]
     edit console = rack.devices[line]
-    match rng.below(20) {
+    match rng.below(21) {
       0..=5 => {
         text = any_text(edit rng)
         ledger.accepted.extend(text[..driver.send(line, text)])
       }
       6 => ledger.accepted.truncate(ledger.accepted.size - driver.discard_unsent(line))
-      // A stream that's joined in the middle is partly skipped, so this waits for a pause.
-      7..=9 => if not console.is_talking() {
+      // A stream that's joined in the middle is partly skipped, so this waits for a pause. It
+      // also waits for any break, so that none is dropped and they can be counted.
+      7..=9 => if not console.is_talking() and not driver.has_break(line) {
         driver.forget(line)
         console.pause(60)
         console.say(greeting)
@@ -150,6 +162,7 @@ test "in a busy rack, every byte arrives once and in order, or is counted as los
         console.pause(3)
         ledger.said.extend(text)
       }
+      12 => ledger.breaks += Int(try_break(edit driver, line, 1) is none)
       else => for _ in 0..rng.below(12) { ledger.check(driver.receive(line) else break) }
     }
 
@@ -160,12 +173,18 @@ test "in a busy rack, every byte arrives once and in order, or is counted as los
     rack.driven = driver.tick(sample_of(edit rack))
   }
 
+  for line in 0..line_count {
+    while driver.has_break(line) { rack.driven = driver.tick(sample_of(edit rack)) }
+  }
+
   for _ in 0..2500 { rack.driven = driver.tick(sample_of(edit rack)) }
 
   for line, edit ledger in ledgers {
     while driver.receive(line) is some(event) { ledger.check(event) }
     expect ledger.reported == ledger.said.size and ledger.lost == driver.lost(line)
-    expect rack.devices[line].heard == ledger.accepted and rack.devices[line].errors == 0
-    expect driver.unsent(line) == 0
+    expect rack.devices[line].heard == ledger.accepted and driver.unsent(line) == 0
+
+    // A console counts a break as one wrong frame.
+    expect rack.devices[line].errors == ledger.breaks
   }
 }

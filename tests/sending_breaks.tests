@@ -144,3 +144,89 @@ test "a break needs no room in the send buffer, and takes none" {
   probe.wait(15_000)
   expect probe.has_delivered(answer, breaks: 1)
 }
+
+test "a character that has begun finishes first, and no byte is lost, repeated or reordered" {
+  var probe = Probe(115_200, each(Format.all))
+  probe.cable.queue_answer()
+  probe.wait(each(0..600))
+  begun = answer.size - (copy probe.cable.driver).discard_unsent(0)
+  probe.send_break(1)
+
+  // A frame is at most 96 ticks, so this is well into the low.
+  probe.wait(500)
+  expect probe.cable.console.heard == answer.bytes[..begun] and probe.unsent() == 6 - begun
+  probe.wait(1400)
+  expect probe.pulses.has(1000) and probe.has_delivered(answer, breaks: 1)
+}
+
+test "a break that waits for a character begins as its stop bit ends" {
+  var probe = greeted(rate: 960_000, baud: 9600)
+  _ = probe.cable.driver.send(0, [0, 0])
+  probe.wait(each(1, 450, 901, 1000))
+  probe.send_break(5)
+  probe.wait(8000)
+  expect probe.pulses[..6] == [0, 900, 100, 4800, 1000, 900]
+}
+
+test "a line with no settings rejects a break, and doesn't send it later" {
+  var probe = Probe { cable: Cable.listing() }
+  expect probe.send_break(100) fails :no_settings
+  queue_greeting(edit probe.cable.console)
+  probe.wait(60_000)
+  expect probe.cable.settings() == "9600 8N1" and probe.pulses == [60_000] and not probe.has_break()
+}
+
+fn Probe.lose_settings(edit self) {
+  if each(true, false) { @cable.driver.forget(0) } else { @cable.driver.set_list(0, speeds: [300]) }
+}
+
+test "a break that hasn't begun is dropped if its line loses its settings" {
+  var probe = Probe(9600)
+  probe.cable.queue_answer()
+  probe.wait(each(0, 500))
+  probe.send_break(100)
+  probe.lose_settings()
+  probe.wait(1042)
+  expect not probe.has_break()
+
+  probe.cable.driver.set_list(0)
+  queue_greeting(edit probe.cable.console)
+  probe.wait(60_000)
+  expect probe.has_delivered(answer, breaks: 0)
+}
+
+test "a break that has begun finishes though its line loses its settings, and finds them again" {
+  var probe = Probe(9600)
+  probe.cable.queue_answer()
+  probe.send_break(100)
+  probe.wait(1)
+  probe.lose_settings()
+  probe.cable.driver.set_list(0)
+  is_found = each(true, false)
+  if is_found { queue_greeting(edit probe.cable.console) }
+  probe.wait(110_000)
+  expect probe.pulses[..2] == [0, 100_000] and not probe.has_break()
+  if is_found {
+    expect is_within(1, probe.pulses[2], of: 1042) and probe.has_delivered(answer, breaks: 1)
+  } else {
+    expect probe.pulses.size == 3 and probe.unsent() == 6
+  }
+}
+
+test "a console that slows down just after a break begins still takes it for one" {
+  var probe = Probe(115_200)
+  probe.cable.console = console_at(1200, :eight_none)
+  queue_greeting(edit probe.cable.console)
+  var ahead = copy probe.cable, ticks_to_adopt = 0
+  while ahead.settings() != "1200 8N1" {
+    ahead.tick()
+    ticks_to_adopt += 1
+  }
+
+  probe.wait(ticks_to_adopt - 500)
+  probe.send_break(1)
+  probe.cable.queue_answer()
+  probe.wait(80_000)
+  expect is_within(1, probe.pulses[1], of: 16_667) and is_within(1, probe.pulses[2], of: 8333)
+  expect probe.has_delivered(answer, breaks: 1)
+}
