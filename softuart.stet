@@ -208,7 +208,7 @@ pub inline fn Driver.tick(edit self, sample: u16) -> u16 {
   claim every line in 0..line_count { has_line(result, line) == @sender(line).is_high() }
 
   @now +%= 1
-  edges = @inputs.edges(sample)
+  edges = if @inputs.is_still(sample) { 0 } else { @inputs.edges(sample) }
   to_hear = edges | @alarms.take_due(@now)
   if to_hear != 0 { @hear(to_hear, edges) }
 

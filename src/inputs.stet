@@ -32,6 +32,16 @@ pub fn Inputs.new() -> Inputs {
   Inputs {}
 }
 
+// Whether a sample would change nothing. Skipping those spares an idle tick from waiting on the
+// words that the one before it stored.
+pub fn Inputs.is_still(self, sample: u16) -> Bool {
+  claim if result {
+    every line in 0..line_count { @vote(line).after(has_line(sample, line)) == @vote(line) }
+  }
+
+  (sample ^ @levels) | @leads_by_one == 0
+}
+
 // Takes one sample of the pins, and returns the lines whose level has changed.
 pub inline fn Inputs.edges(edit self, sample: u16) -> u16 {
   claim every line in 0..line_count {
