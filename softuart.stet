@@ -70,10 +70,10 @@ pub type Driver {
     }
   }
 
-  // No character begins on a line that has no settings.
+  // No character or break begins on a line that has no settings.
   claim every pub method {
     every line in 0..line_count {
-      if (old self).is_silent(line) and @settings(line) is none { @is_silent(line) }
+      if @settings(line) is none { @outputs.has_begun_nothing(old @outputs, line) }
     }
   }
 
@@ -128,7 +128,7 @@ spec fn Driver.is_idle(self, sample: u16) -> Bool {
   }
 }
 
-spec fn Driver.is_silent(self, line: Line) -> Bool { @outputs.sending(line) is none }
+spec fn Driver.is_silent(self, line: Line) -> Bool { @outputs.is_idle(line) }
 
 // This is the only call that allocates.
 pub fn Driver.new(timer_rate: TimerRate, options: Options = Options {}) -> Driver {
@@ -199,9 +199,11 @@ pub inline fn Driver.tick(edit self, sample: u16) -> u16 {
   // A line that's idle when it adopts settings begins in the next tick.
   claim if (old self).is_on_schedule() {
     every line in 0..line_count {
-      is_waking = (old self).is_silent(line) and (old self).settings(line) is none
-      timing = if is_waking { none } else { @listeners[line].timing() }
-      @sender(line) == (old self).sender(line).after_tick(timing)
+      before = (old self).sender(line)
+      timing = @listeners[line].timing()
+      has_adopted = (old self).settings(line) is none and timing is not none
+      is_waking = (old self).is_silent(line) and has_adopted
+      @sender(line) == if is_waking { before } else { before.after_tick(timing) }
     }
   }
 
@@ -260,6 +262,20 @@ pub fn Driver.discard_unsent(edit self, line: Line) -> Size {
 // as the character that's going out has ended. If the line has lost its settings by then, the break
 // is dropped. A break that's rejected changes nothing.
 pub fn Driver.send_break(edit self, line: Line, milliseconds: Int) fails BreakError {
+  spec before = (old self).sender(line)
+
+  claim never allocates
+  claim succeeds
+    == (1 <= milliseconds <= 10_000 and before.line_break is none and @settings(line) is not none)
+  claim if fails { identical(self, old self) }
+  claim if succeeds {
+    @sender(line).line_break is some(:asked(ticks))
+      and (1000 * ticks - milliseconds * @timer_rate).abs() < 1000
+      and @sender(line) == Sender { ..before, line_break: :asked(ticks) }
+  }
+
+  claim every other in 0..line_count { other == line or @outputs.is_as(old @outputs, other) }
+
   length = Milliseconds.of(milliseconds) else fail :length_out_of_range(milliseconds)
   if @has_break(line) { fail :break_not_over }
   timing = @listeners[line].timing() else fail :no_settings
@@ -267,7 +283,11 @@ pub fn Driver.send_break(edit self, line: Line, milliseconds: Int) fails BreakEr
 }
 
 // Whether the line has been asked for a break that isn't over yet.
-pub fn Driver.has_break(self, line: Line) -> Bool { @outputs.has_break(line) }
+pub fn Driver.has_break(self, line: Line) -> Bool {
+  claim result == (@sender(line).line_break is not none)
+
+  @outputs.has_break(line)
+}
 
 // Returns none until a speed has been adopted.
 pub fn Driver.settings(self, line: Line) -> Settings? {
@@ -368,7 +388,7 @@ fn Driver.hear(edit self, to_hear: u16, edges: u16) {
 fn Driver.step_outputs(edit self, to_step: u16) {
   claim every line in 0..line_count {
     carries_on((old @outputs).sending(line), @outputs.sending(line))
-      and if (old self).is_silent(line) and @settings(line) is none { @is_silent(line) }
+      and if @settings(line) is none { @outputs.has_begun_nothing(old @outputs, line) }
   }
 
   claim every line in 0..line_count {
@@ -399,7 +419,7 @@ fn Driver.step_outputs(edit self, to_step: u16) {
         @outputs.sending(line) == (old @outputs).sending(line)
       } else {
         carries_on((old @outputs).sending(line), @outputs.sending(line))
-          and if (old self).is_silent(line) and @settings(line) is none { @is_silent(line) }
+          and if @settings(line) is none { @outputs.has_begun_nothing(old @outputs, line) }
       }
     }
 

@@ -22,20 +22,31 @@ fn tick_both(edit a: Driver, edit b: Driver, line: Line, sample_a: u16, sample_b
   has_line(a.tick(sample_a), line) == has_line(b.tick(sample_b), line)
 }
 
-type Call = send(List<u8>) | discard_unsent | receive | forget | set_list(List<Format>, List<Int>?)
-type Answer = count(Size) | event(Event?) | rejected(ListError) | nothing
+type Call =
+  | send(List<u8>)
+  | discard_unsent
+  | send_break(Int)
+  | receive
+  | forget
+  | set_list(List<Format>, List<Int>?)
+
+type Answer = count(Size) | event(Event?) | bad_break(BreakError) | bad_list(ListError) | nothing
 
 fn answer(edit driver: Driver, line: Line, call: Call) -> Answer {
   match call {
     :send(bytes) => :count(driver.send(line, bytes))
     :discard_unsent => :count(driver.discard_unsent(line))
+    :send_break(milliseconds) => {
+      driver.send_break(line, milliseconds) catch error { return :bad_break(error) }
+      :nothing
+    }
     :receive => :event(driver.receive(line))
     :forget => {
       driver.forget(line)
       :nothing
     }
     :set_list(formats, speeds) => {
-      driver.set_list(line, formats, speeds) catch error { return :rejected(error) }
+      driver.set_list(line, formats, speeds) catch error { return :bad_list(error) }
       :nothing
     }
   }

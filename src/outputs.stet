@@ -30,6 +30,12 @@ pub spec fn Outputs.is_as(self, before: Outputs, line: Line) -> Bool {
   identical(@transmitters[line], before.transmitters[line]) and @alarm(line) == before.alarm(line)
 }
 
+// No character is going out unless one was, and an idle line is still idle.
+pub spec fn Outputs.has_begun_nothing(self, before: Outputs, line: Line) -> Bool {
+  (before.sending(line) is not none or @sending(line) is none)
+    and (not before.is_idle(line) or @is_idle(line))
+}
+
 // A bit or a break that's going out has an alarm for its next step, and a byte or a break that
 // could begin has one for the next tick. An idle line has no other.
 pub spec fn Outputs.is_on_schedule(self, line: Line, has_settings: Bool, now: u64) -> Bool {
@@ -64,7 +70,7 @@ pub spec fn Outputs.has_stepped(
 
 pub fn Outputs.new(capacity: Size) -> Outputs {
   require capacity > 0
-  claim every line in 0..line_count { result.sending(line) is none }
+  claim every line in 0..line_count { result.is_idle(line) }
 
   Outputs { transmitters: [Transmitter(capacity); line_count] }
 }
@@ -125,7 +131,7 @@ pub fn Outputs.step(edit self, line: Line, timing: Timing?, now: u64) {
   claim every other in 0..line_count { other == line or @is_as(old self, other) }
   claim @has_stepped(old self, line, timing, now)
   claim carries_on((old self).sending(line), @sending(line))
-  claim if timing is none and (old self).sending(line) is none { @sending(line) is none }
+  claim if timing is none { @has_begun_nothing(old self, line) }
 
   if @transmitters[line].step(timing) is some(ticks) { @alarms.set(line, now +% u64(ticks)) }
   @levels = with_line(@levels, line, @transmitters[line].is_high())
