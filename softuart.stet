@@ -7,7 +7,7 @@ pub module
 
 must only panic explicitly
 
-part proofs/independence
+part proofs/breaks, proofs/independence
 
 import ./src/alarms { Alarms }
 import ./src/clock { longest_pulse }
@@ -15,7 +15,7 @@ import ./src/format
 import ./src/hearer { Hearer }
 import ./src/inputs { Inputs }
 import ./src/lines { has_line, take_line }
-import ./src/listener { Listener }
+import ./src/listener { Listener, Timing }
 import ./src/outgoing_break { Milliseconds, OutgoingBreak }
 import ./src/outputs { Outputs, carries_on }
 import ./src/sender { Sender }
