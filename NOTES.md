@@ -1,7 +1,7 @@
 # Notes
 
 ## Open questions
-1. **What should a break do on a line that has no settings?** It can't start right away, because of rule 2. For now it's rejected, and one that hasn't begun is dropped if its line loses its settings. It could wait as bytes do, but it might then halt a running router days later.
+1. **What should a break do on a line that has no settings?** It can't start right away, because of rule 2. For now it's rejected, and one that was taken is dropped if its line has lost its settings when its turn comes. It could wait as bytes do, but it might then halt a running router days later.
 
 ## Rules that must always hold
 1. A speed is adopted only after enough characters in a row have framed correctly at it. Noise or hum isn't taken for a console, with one limit: four different characters are enough, so hum that stops and starts may pass for one. That guess isn't to be sharpened, and README.md gives the limit's size.
