@@ -275,6 +275,9 @@ pub fn Driver.send_break(edit self, line: Line, milliseconds: Int) fails BreakEr
   }
 
   claim every other in 0..line_count { other == line or @outputs.is_as(old @outputs, other) }
+  claim every any_line in 0..line_count {
+    identical(@hearer(any_line), (old self).hearer(any_line))
+  }
 
   length = Milliseconds.of(milliseconds) else fail :length_out_of_range(milliseconds)
   if @has_break(line) { fail :break_not_over }

@@ -57,6 +57,36 @@ fn call_both(edit a: Driver, edit b: Driver, line: Line, call: Call) -> Bool {
   proved require agree(a, b, line)
   claim result and agree(a, b, line)
 
+  // The calls that can fail have their own proofs, since they're too much for one search.
+  match call {
+    :send_break(milliseconds) => break_both(edit a, edit b, line, milliseconds)
+    :set_list(formats, speeds) => list_both(edit a, edit b, line, formats, speeds)
+    :send(bytes) => a.send(line, bytes) == b.send(line, bytes)
+    :discard_unsent => a.discard_unsent(line) == b.discard_unsent(line)
+    :receive => a.receive(line) == b.receive(line)
+    :forget => answer(edit a, line, :forget) == answer(edit b, line, :forget)
+  }
+}
+
+fn break_both(edit a: Driver, edit b: Driver, line: Line, milliseconds: Int) -> Bool {
+  proved require agree(a, b, line)
+  claim result and agree(a, b, line)
+
+  call = Call.send_break(milliseconds)
+  answer(edit a, line, call) == answer(edit b, line, call)
+}
+
+fn list_both(
+  edit a: Driver,
+  edit b: Driver,
+  line: Line,
+  formats: List<Format>,
+  speeds: List<Int>?,
+) -> Bool {
+  proved require agree(a, b, line)
+  claim result and agree(a, b, line)
+
+  call = Call.set_list(formats, speeds)
   answer(edit a, line, call) == answer(edit b, line, call)
 }
 
