@@ -46,6 +46,18 @@ pub fn Cable.tick(edit self, noise: Bool? = none) {
   }
 }
 
+// The driver hears these samples instead of the console.
+pub fn Cable.hear(edit self, samples: [Bool]) {
+  for is_high in samples { @tick(is_high) }
+}
+
+// Returns the samples of a new console that's set as this one is, and says these bytes.
+pub fn Cable.samples_of(self, bytes: [u8], gap: Size = 0) -> List<Bool> {
+  var source = Device(@console.ticks_per_bit, @console.format)
+  source.say(bytes, gap)
+  source.record()
+}
+
 pub fn Cable.idle(edit self, bits: Size) {
   @console.pause(bits)
   while @console.is_talking() { @tick() }
@@ -91,4 +103,10 @@ pub fn Cable.expect_answer_is_heard(edit self) {
   expect @driver.send(0, answer) == answer.size
   @idle(12 * answer.size)
   expect @console.heard == expected and @console.errors == 0
+}
+
+// The console has been left waiting at its prompt, and can read what's typed there.
+pub fn Cable.expect_to_be_understood(edit self) {
+  @idle(50)
+  @expect_answer_is_heard()
 }
