@@ -1,6 +1,7 @@
 // A line keeps its format through noise and damage, but not when its console really changes.
+import random
 import softuart { Format }
-import softuart/simulation { add_spikes }
+import softuart/simulation { Device, add_spikes }
 import ./cable { Cable }
 
 const warning = "Unauthorized access to this device is prohibited, "
@@ -30,4 +31,37 @@ test "a line with eight bits and parity keeps them through a thousand kinds of l
     var cable = copy greeted
     cable.expect_to_outlast_spikes(width: 20, spacing: 520, seed)
   }
+}
+
+const bit_ticks = 25
+
+type Gap = Int where 0 <= it <= 2
+type SpikeWidth = Int where 4 <= it <= 7
+type BitsPerSpike = Int where 4 <= it <= 8
+
+// Each spike comes after its bit has won the vote, and has lost all of its lead by the next bit.
+test "noise that's voted out changes nothing that a line receives or sends" (
+  format: Format,
+  gap: Gap,
+  width: SpikeWidth,
+  bits_per_spike: BitsPerSpike,
+  seed: u16,
+) {
+  set_time_limit(120s)
+  var cable = Cable { console: Device(F64(bit_ticks), format) }, rng = random.new(seed)
+  cable.greet()
+  cable.transcript.clear()
+
+  text = warning.repeat(10)
+  var samples = cable.samples_of(text, gap)
+  for bit in 0..samples.size / bit_ticks {
+    if rng.below(bits_per_spike) > 0 { continue }
+    earliest = bit_ticks / 3 + 1
+    start = bit * bit_ticks + earliest + rng.below(bit_ticks - earliest - 2 * width + 1)
+    for edit sample in samples[start..start + width] { sample = not sample }
+  }
+
+  cable.hear(samples)
+  cable.expect_to_be_understood()
+  expect cable.transcript == text
 }
