@@ -133,9 +133,7 @@ pub fn Evidence.seven_bit_format(self) -> Format? {
 
 // A frame is telling if it has more than one low pulse, and some pulse of a single bit. A spike
 // fails the first test, and a character that's read at a multiple of its speed fails the second.
-pub spec fn is_telling(levels: Levels) -> Bool {
-  not is_one_pulse(levels) and has_single_bit(levels)
-}
+pub fn is_telling(levels: Levels) -> Bool { not is_one_pulse(levels) and has_single_bit(levels) }
 
 pub fn is_one_pulse(levels: Levels) -> Bool { levels & ~(levels >> 1) & 0xff == 0 }
 

@@ -154,6 +154,9 @@ pub fn Listener.hold(edit self, ticks: Ticks) {
   @search.step(@history)
   finding = @search.finding(@characters_to_adopt, @gate.list.has_only_seven_bits()) else return
 
+  // The run goes on, so a real console's words are still there once the line is sure of it.
+  if @lock is some(lock) and lock.takes_for_spikes(finding.period()) { return }
+
   // A run that began at this line's speed and ended far from it came from two sources.
   if @lock is some(lock)
       and lock.is_near(finding.early_period)
@@ -341,6 +344,13 @@ fn Listener.adopt(edit self, finding: Finding) {
       }
   }
 
+  // At a near speed, the format changes only if errors that the line read itself call for that.
+  claim if old @lock is some(before) and before.is_near(finding.period()) {
+    @lock is some(after)
+      and (after.verdict.format == before.verdict.format
+        or before.grounds.call_for(after.verdict.format))
+  }
+
   // The settings change only along with the speed or the format that's sent in.
   claim if @timing() == (old self).timing() and Lock.new never called {
     @settings() == (old self).settings()
@@ -358,7 +368,9 @@ fn Listener.adopt(edit self, finding: Finding) {
 
       lock.renew(lock.verdict, finding)
     } else if lock.is_rechecking {
-      if not @search.trial.evidence.refutes(lock.verdict.format) { return }  // The run goes on.
+      is_refuted = @search.trial.evidence.refutes(lock.verdict.format)
+        and lock.grounds.call_for(finding.verdict.format)
+      if not is_refuted { return }  // The run goes on.
       if not @gate.admit(finding.period(), finding.verdict.format) { return @refuse() }
       lock.renew(finding.verdict, finding)
     } else if @gate.is_refusing(finding.period(), finding.verdict.format) {

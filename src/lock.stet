@@ -3,8 +3,9 @@
 must only panic explicitly
 
 import ./clock { Period, Ticks, longest_pulse, reach, tick }
-import ./evidence { Evidence, Verdict, is_one_pulse }
+import ./evidence { Evidence, Verdict, is_one_pulse, is_telling }
 import ./gate { Gate }
+import ./grounds { Grounds }
 import ./history { Pulse }
 import ./inbox { Inbox }
 import ./pace { Pace, could_be_hum, is_between, is_square_wave, long_run }
@@ -44,6 +45,9 @@ const hum_variety = 4
 // About half of such a frame is outvoted, which is far more than of a console's.
 const outvoted_bits_of_hum = 3
 
+// A run that's enough to adopt has about this many pulses.
+const pulses_of_run = 40
+
 // A console can't read what's off by much more than one part in this many.
 const tolerance = 24
 
@@ -63,6 +67,10 @@ pub type Lock {
   unsteady_frames: UnsteadyRun = 0,
   // The latest frames that would all fit a format of seven bits.
   seven_bit_frames: Evidence = Evidence(),
+  pub readonly grounds: Grounds = Grounds(),
+  // A bit for each pulse since the last error, newest lowest, which is set if a telling character
+  // was read during it.
+  read_well: u64 = 0,
 }
   claim (@pace.period - @receiver.clock.nominal).abs() <= @receiver.clock.nominal / reach
   claim every method except [hold] { @receiver.log == old @receiver.log }
@@ -116,6 +124,11 @@ pub fn Lock.hold(edit self, is_high: Bool, ticks: Ticks, gate: Gate, edit inbox:
       is_on_time = frame.is_steady and not @is_unlisted_jump(frame, gate)
       @keep_pace(Frame { ..frame, is_steady: is_on_time })
       @watch_format(frame, is_on_time)
+      if character is not :byte(_) {
+        @read_well = 0
+      } else if frame.is_steady and is_telling(frame.levels) {
+        @read_well |= 1
+      }
 
       // A search can confirm a jump of the console's clock sooner than the pace would believe it.
       if character is not :byte(_) or not @is_understood_at(@pace.latest()) {
@@ -200,6 +213,8 @@ fn Lock.is_drowned(self) -> Bool { @outvoted * tick >= outvoted_bits_of_hum * @p
 fn Lock.watch_format(edit self, frame: Frame, is_on_time: Bool) {
   claim identical(@verdict, old @verdict)
 
+  @grounds.add(frame.levels, @verdict.format)
+
   // An unsteady frame can count against seven bits, but not for them.
   var extended = @seven_bit_frames
   extended.add(frame.levels)
@@ -230,11 +245,13 @@ pub fn Lock.correct_format(edit self, enough: Size, edit gate: Gate) -> Bool {
 
   gate.clear_refusal()
   @verdict = verdict
+  @grounds = Grounds()
   true
 }
 
 // A much faster console may cause no errors at all, because each of its pulses is outvoted.
 pub fn Lock.end_pulse(edit self, pulse: Pulse) {
+  @read_well <<%= 1
   if pulse.is_high == @receiver.is_high { return }
   @score(for_outvoted_pulse)
   @outvoted = min(@outvoted + pulse.ticks, longest_pulse)
@@ -248,6 +265,12 @@ pub fn Lock.has_rested(self, pulse: Pulse) -> Bool {
 // Whether a speed is so close to this one that characters at it were being read already.
 pub fn Lock.is_near(self, period: Period) -> Bool {
   (period - @receiver.clock.period).abs() <= @receiver.clock.period / reach
+}
+
+// Whether a run at this speed may be the line's own console, with spikes that were voted out for
+// its single bits. A console that's really so fast seldom gives the line two telling characters.
+pub fn Lock.takes_for_spikes(self, period: Period) -> Bool {
+  5 * period < 2 * @pace.period and (@read_well % (1 << pulses_of_run)).count_ones() >= 2
 }
 
 // Takes new settings of nearly the same speed, without disturbing the frame that's being read.
@@ -269,6 +292,7 @@ pub fn Lock.renew(edit self, verdict: Verdict, finding: Finding) {
     @receiver.retune(period)
   }
 
+  if verdict.format != @verdict.format { @grounds = Grounds() }
   @verdict = verdict
   @receiver.steer(period)
   @trouble = 0
