@@ -65,3 +65,48 @@ test "noise that's voted out changes nothing that a line receives or sends" (
   cable.expect_to_be_understood()
   expect cable.transcript == text
 }
+
+// The console prints this, with one bit inverted in some of its characters. Returns what the line
+// should report. `wrong_bits` counts from the lowest data bit, and the eighth is the parity bit.
+fn Cable.print_damaged(edit self, text: Str, wrong_bits: [Int?]) -> Text {
+  var expected = "", source = Device(1.0, @console.format)
+  for i, byte in text.bytes {
+    source.say([byte])
+    var levels = source.record()
+    if wrong_bits[i] is some(bit) {
+      levels[1 + bit] = not levels[1 + bit]
+      expected.add("<parity_error({(byte ^ 1 << bit) & 0x7f})>")
+    } else {
+      expected.push_char(Char(byte))
+    }
+
+    for is_high in levels {
+      @console.say_levels(if is_high { "1" } else { "0" })
+    }
+  }
+
+  @transcript.clear()
+  @idle(0)
+  expected
+}
+
+test "a seven-bit line reports a wrong bit in every fourth character, and keeps its format" {
+  var cable = Cable(9600, each(Format.seven_even, Format.seven_odd))
+  wrong_bits = List.filled_by(warning.size, i => if i % 4 == 3 { some(0) } else { none })
+  expected = cable.print_damaged(warning, wrong_bits)
+  cable.expect_to_be_understood()
+  expect cable.transcript == expected
+}
+
+test "a seven-bit line keeps its format through spikes of a whole bit" {
+  var cable = Cable(9600, :seven_even)
+  cable.expect_to_outlast_spikes(width: 104, spacing: 5000, seed: 18)
+}
+
+test "a console with parity that changes to 8N1 is found from its greeting" {
+  format = each(Format.seven_even, Format.seven_odd, Format.eight_even, Format.eight_odd)
+  var cable = Cable(9600, format)
+  cable.greet_as(9600, :eight_none)
+  expect cable.settings() == "9600 8N1"
+  cable.expect_to_be_understood()
+}
