@@ -67,7 +67,7 @@ test "noise that's voted out changes nothing that a line receives or sends" (
 }
 
 // The console prints this, with one bit inverted in some of its characters. Returns what the line
-// should report. `wrong_bits` counts from the lowest data bit, and the eighth is the parity bit.
+// should report. Each of `wrong_bits` counts from the lowest data bit.
 fn Cable.print_damaged(edit self, text: Str, wrong_bits: [Int?]) -> Text {
   var expected = "", source = Device(1.0, @console.format)
   for i, byte in text.bytes {
@@ -75,7 +75,8 @@ fn Cable.print_damaged(edit self, text: Str, wrong_bits: [Int?]) -> Text {
     var levels = source.record()
     if wrong_bits[i] is some(bit) {
       levels[1 + bit] = not levels[1 + bit]
-      expected.add("<parity_error({(byte ^ 1 << bit) & 0x7f})>")
+      data_mask: u8 = if source.format.frame_bits == 10 { 0x7f } else { 0xff }
+      expected.add("<parity_error({(byte ^ 1 << bit) & data_mask})>")
     } else {
       expected.push_char(Char(byte))
     }
@@ -103,10 +104,33 @@ test "a seven-bit line keeps its format through spikes of a whole bit" {
   cable.expect_to_outlast_spikes(width: 104, spacing: 5000, seed: 18)
 }
 
+const with_parity = [Format.seven_even, Format.seven_odd, Format.eight_even, Format.eight_odd]
+
+test "wrong bits in about every fifth character are errors, and change nothing else" (seed: u16) {
+  var cable = Cable(57_600, each(with_parity)), rng = random.new(seed), next_wrong = 0
+  wrong_bits = List.filled_by(warning.size, i => {
+    if i < next_wrong { return none }
+    next_wrong = i + 3 + rng.below(5)
+    some(rng.below(8))
+  })
+
+  expected = cable.print_damaged(warning, wrong_bits)
+  cable.expect_to_be_understood()
+  expect cable.transcript == expected
+}
+
 test "a console with parity that changes to 8N1 is found from its greeting" {
-  format = each(Format.seven_even, Format.seven_odd, Format.eight_even, Format.eight_odd)
-  var cable = Cable(9600, format)
+  var cable = Cable(9600, each(with_parity))
   cable.greet_as(9600, :eight_none)
   expect cable.settings() == "9600 8N1"
+  cable.expect_to_be_understood()
+}
+
+test "a console that changes to 8N1 is found though it prints no plain ASCII" (seed: u16) {
+  var cable = Cable(57_600, each(Format.seven_even, Format.seven_odd)), rng = random.new(seed)
+  cable.console.format = :eight_none
+  cable.console.say(
+    each(rng.bytes(500), copy "Доступ к этому устройству запрещён. ".repeat(8).bytes)
+  )
   cable.expect_to_be_understood()
 }
