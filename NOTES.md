@@ -20,6 +20,7 @@
 14. A break that's sent is one unbroken low, too long for its console to take for a character.
 15. A break never loses, repeats or reorders the bytes that are waiting.
 16. Noise that's voted out never changes a line's format. The limit is rule 1's: dense spikes may pass for a much faster console, and README.md says when.
+17. Wrong bits are reported as errors, and leave a line's format alone. A console that really changes its speed or format is still found. Damage can't always be told from a change, and README.md gives the rule and its limit.
 
 ## Other rules
 - "Enough" characters is 8 by default, and an option.
@@ -32,7 +33,7 @@
 - The characters that led to an adoption are delivered after its notice. If the run is longer than both the receive buffer and 64 characters, it's the earliest that are counted as lost. Whatever came before the run was never decoded, and isn't counted.
 - A stream that's joined without a pause of ten bits is skipped until a start bit is certain, which usually takes a few words. If the line was idle or floating until then, its first fall is trusted as a start bit, even if a cable was plugged in during a character.
 - When a console changes speed, its first characters come out as errors or wrong bytes, and then again correctly after the notice. If the speeds are within about 15%, some come out correctly both times. The last two or three characters at the old speed may then be repeated too. A change of format alone repeats nothing.
-- A change of format that causes errors is adopted after two runs of enough characters, with no floating input between them. Four characters of the second have to be invalid in the old format. The line itself must also have reported four errors that the new format would explain, since the last character that it wouldn't.
+- A change of format that causes errors is adopted after two runs of enough characters, with no floating input between them. Four characters of the second have to be invalid in the old format. The line itself must also have reported four errors that the new format would explain, since the last character that it wouldn't. From seven bits to 8N1 it takes twelve, by README.md's rule. A character of one low pulse counts neither way.
 - A speed that's over two and a half times as fast isn't adopted while the line is reading its console well, which is two telling characters in the last forty pulses and no error since.
 - A change to seven data bits may cause no errors, and is then noticed after 64 telling characters that are well timed. Until then, top bits are wrong. A wrong 8N1 that noise or a misread stream led to is corrected in the same way.
 - A full receive buffer keeps the oldest characters. Damaged characters and breaks take room in it, and are counted if they're lost. Notices take none, and only the latest unread one is kept.

@@ -10,13 +10,20 @@ import ./format { Format, Levels }
 
 const errors_to_change = 4
 
-type Count = Int where 0 <= it <= errors_to_change
+// Seven bits with a wrong one are still valid 8N1. About half of a console's characters are errors
+// if it has really changed, and few are valid with a top bit. If it hasn't, it's the other way
+// round.
+const errors_beyond_damage = 12
+
+type Count = Int where 0 <= it <= errors_beyond_damage
 
 // For each format, the errors that it would explain, since the last frame that it wouldn't.
 pub type Grounds { counts: [Count; 5] = [0; 5] }
 
 pub fn Grounds.new() -> Grounds {
-  claim every format: Format { not result.call_for(format) }
+  claim every format: Format {
+    every present: Format { not result.call_for(format, present) }
+  }
 
   Grounds {}
 }
@@ -35,8 +42,22 @@ pub fn Grounds.add(edit self, levels: Levels, present: Format) {
   if is_one_pulse(levels) or (not is_error and @counts == [0; 5]) { return }
   for format in Format.all {
     edit count = @counts[Int(format)]
-    count = if format.fits(levels) { min(count + Int(is_error), errors_to_change) } else { 0 }
+    if not format.fits(levels) {
+      count = 0
+    } else if is_error {
+      count = min(count + 1, errors_beyond_damage)
+    } else if could_be_damage(present, format) and levels & 0x80 != 0 {
+      count = max(count - 1, 0)
+    }
   }
 }
 
-pub fn Grounds.call_for(self, format: Format) -> Bool { @counts[Int(format)] == errors_to_change }
+pub fn Grounds.call_for(self, format: Format, present: Format) -> Bool {
+  needed = if could_be_damage(present, format) { errors_beyond_damage } else { errors_to_change }
+  @counts[Int(format)] >= needed
+}
+
+// Whether every character with a wrong data bit would be valid in the other format.
+fn could_be_damage(present: Format, other: Format) -> Bool {
+  present is :seven_even | :seven_odd and other is :eight_none
+}

@@ -348,7 +348,7 @@ fn Listener.adopt(edit self, finding: Finding) {
   claim if old @lock is some(before) and before.is_near(finding.period()) {
     @lock is some(after)
       and (after.verdict.format == before.verdict.format
-        or before.grounds.call_for(after.verdict.format))
+        or before.grounds.call_for(after.verdict.format, before.verdict.format))
   }
 
   // The settings change only along with the speed or the format that's sent in.
@@ -369,7 +369,7 @@ fn Listener.adopt(edit self, finding: Finding) {
       lock.renew(lock.verdict, finding)
     } else if lock.is_rechecking {
       is_refuted = @search.trial.evidence.refutes(lock.verdict.format)
-        and lock.grounds.call_for(finding.verdict.format)
+        and lock.grounds.call_for(finding.verdict.format, lock.verdict.format)
       if not is_refuted { return }  // The run goes on.
       if not @gate.admit(finding.period(), finding.verdict.format) { return @refuse() }
       lock.renew(finding.verdict, finding)
