@@ -32,7 +32,7 @@
 - A format isn't guessed. 7E1 and 7O1 need twelve different characters, since they're also valid 8N1, or four if no format of eight bits is listed. Four are then enough for a refusal too. Either way, text that has had only one parity and no top bit so far waits for more. 8N1 with a top bit waits for four characters of each parity. If fourteen different ones of a single parity come first, the format is seven bits, and what came before them is dropped.
 - The characters that led to an adoption are delivered after its notice. If the run is longer than both the receive buffer and 64 characters, it's the earliest that are counted as lost. Whatever came before the run was never decoded, and isn't counted.
 - A stream that's joined without a pause of ten bits is skipped until a start bit is certain, which usually takes a few words. If the line was idle or floating until then, its first fall is trusted as a start bit, even if a cable was plugged in during a character.
-- When a console changes speed, its first characters come out as errors or wrong bytes, and then again correctly after the notice. If the speeds are within about 15%, some come out correctly both times. The last two or three characters at the old speed may then be repeated too. A change of format alone repeats nothing.
+- When a console changes speed, its first characters come out as errors or wrong bytes, and then again correctly after the notice. Pauses between a slower console's characters make no difference. If the speeds are within about 15%, some come out correctly both times. The last two or three characters at the old speed may then be repeated too. A change of format alone repeats nothing.
 - A change of format that causes errors is adopted after two runs of enough characters, with no floating input between them. Four characters of the second have to be invalid in the old format. The line itself must also have reported four errors that the new format would explain, since the last character that it wouldn't. From seven bits to 8N1 it takes twelve, by README.md's rule. A character of one low pulse counts neither way.
 - A speed that's over two and a half times as fast isn't adopted while the line is reading its console well, which is two telling characters in the last forty pulses and no error since.
 - A change to seven data bits may cause no errors, and is then noticed after 64 telling characters that are well timed. Until then, top bits are wrong. A wrong 8N1 that noise or a misread stream led to is corrected in the same way.
@@ -42,7 +42,7 @@
 - A speed is named for the nearest listed one within 6%, and the lower on a tie. That goes by the speed in whole baud, as `measured_baud` rounds it. If any speed is allowed, one within 6% of a standard one is given that name. Sending uses the measured speed, and one stop bit.
 - A tick needn't fit in the timer's period.
 - A bit may last from 7 to 2^20 ticks. A console that's more than a few percent outside that range is never adopted.
-- After noise, up to three well-formed characters are dropped if a pause follows them, until the line has once been idle for fifty bits. Four or more, or one that comes after such a quiet, can't be told from a console's, and may come out as stray bytes ahead of its first words. If one is in another format, the first word may be missed.
+- After noise, or a change of speed with no quiet of thirty bits before it, up to three well-formed characters are dropped if a pause follows them, until the line has once been idle for fifty bits. Four or more, or one that comes after such a quiet, can't be told from a console's, and may come out as stray bytes ahead of its first words. If one is in another format, the first word may be missed.
 - A search's work is rationed, and a floating pin uses the ration up. So a fast console that speaks soon after the noise may have its first few characters missed, which at 115,200 baud happens 1 to 6% of the time.
 - Every line starts with a list of all formats and any speed, and `forget` keeps its list. A list has one or more formats, and any speed or 1 to 16 different ones, at which a bit lasts from 7 to 2^20 ticks. Any other is rejected, and changes nothing.
 - A list limits what's adopted, including each later change of speed or format, and not the drift that's followed afterward. A jump isn't drift: a character that's more than 4% from the speed that's sent at, and not within 6% of a listed one, counts as badly timed.

@@ -18,7 +18,11 @@ pub type History {
   ended: Ring<Ticks>,
   // The pulse that's still going on.
   pub readonly current: Pulse = Pulse { is_high: true, ticks: 0 },
+  rest: Rest? = none,
 }
+
+// A quiet that followed characters which were read well at this period, and the quiet's age.
+type Rest { period: Period, age: Size }
 
 pub fn History.new() -> History { History { ended: Ring.new(pulses_kept, 0) } }
 
@@ -31,9 +35,23 @@ pub fn History.flip(edit self) {
   if @ended.is_full() { _ = @ended.pop() }
   @ended.push(@current.ticks)
   @current = Pulse { is_high: not @current.is_high, ticks: 0 }
+  if edit @rest is some(rest) { rest.age = min(rest.age + 1, pulses_kept) }
 }
 
 pub fn History.forget(edit self) { @ended.clear() }
+
+// Notes that the current pulse is a quiet, after characters that were read well at this period.
+pub fn History.note_rest(edit self, period: Period) { @rest = Rest { period, age: 0 } }
+
+// How many of the pulses a console at this speed may have made. A much slower one can't have made
+// those before a rest, and they'd look like noise ahead of its first words.
+pub fn History.size_at(self, period: Period) -> Size {
+  if @rest is some(rest) and 4 * period > 5 * rest.period {
+    min(rest.age, @size())
+  } else {
+    @size()
+  }
+}
 
 // How many pulses there are before the current one.
 pub fn History.size(self) -> Size { @ended.size }

@@ -179,8 +179,9 @@ pub fn Listener.flip(edit self) {
 
   if edit @lock is some(lock) {
     // No search may decode words again that were read well and then followed by a quiet.
-    if @history.size() >= pulses_to_trust and lock.has_rested(@history.current) {
-      @history.forget()
+    if lock.has_rested(@history.current) {
+      if @history.size() >= pulses_to_trust { @history.forget() }
+      @history.note_rest(lock.pace.period)
     }
 
     lock.end_pulse(@history.current)

@@ -13,9 +13,9 @@ import ./receiver { Frame, Receiver }
 import ./search { Finding }
 import ./trial { is_run_of }
 
-// Signs of the wrong settings add to a score, and good characters take away from it. The settings
-// are in doubt from when it reaches `doubtful` until it's back to zero. One error is enough, since
-// the whole prompt of a faster console may last only a few frames.
+// Signs of the wrong settings add to a score, and telling characters take away from it. The
+// settings are in doubt from when it reaches `doubtful` until it's back to zero. One error is
+// enough, since the whole prompt of a faster console may last only a few frames.
 const for_error = 8
 const for_unsteady_frame = 4
 const for_outvoted_pulse = 1
@@ -68,8 +68,8 @@ pub type Lock {
   // The latest frames that would all fit a format of seven bits.
   seven_bit_frames: Evidence = Evidence(),
   pub readonly grounds: Grounds = Grounds(),
-  // A bit for each pulse since the last error, newest lowest, which is set if a telling character
-  // was read during it.
+  // A bit for each pulse since the last error or quiet, newest lowest, which is set if a telling
+  // character was read during it.
   read_well: u64 = 0,
 }
   claim (@pace.period - @receiver.clock.nominal).abs() <= @receiver.clock.nominal / reach
@@ -124,24 +124,29 @@ pub fn Lock.hold(edit self, is_high: Bool, ticks: Ticks, gate: Gate, edit inbox:
       is_on_time = frame.is_steady and not @is_unlisted_jump(frame, gate)
       @keep_pace(Frame { ..frame, is_steady: is_on_time })
       @watch_format(frame, is_on_time)
-      if character is not :byte(_) {
-        @read_well = 0
-      } else if frame.is_steady and is_telling(frame.levels) {
-        @read_well |= 1
-      }
-
-      // A search can confirm a jump of the console's clock sooner than the pace would believe it.
-      if character is not :byte(_) or not @is_understood_at(@pace.latest()) {
-        @score(for_error)
-      } else {
-        @score(if is_on_time { for_good_frame } else { for_unsteady_frame })
-      }
+      @judge(frame, is_valid: character is :byte(_), is_on_time)
     }
 
     prove @has_decoded(old self, inbox, old inbox) and @has_kept_pace(old self)
 
     // The frame that this low cut short has counted against the settings already.
     if @receiver.take_break(@verdict.format) is not none { inbox.offer(:line_break) }
+  }
+}
+
+// Counts a frame for or against the settings. A slower console makes valid frames too, but no
+// telling ones, so only those count for them.
+fn Lock.judge(edit self, frame: Frame, is_valid: Bool, is_on_time: Bool) {
+  is_proof = frame.is_steady and is_telling(frame.levels)
+  @read_well = if is_valid { @read_well | u64(is_proof) } else { 0 }
+
+  // A search can confirm a jump of the console's clock sooner than the pace would believe it.
+  if not is_valid or not @is_understood_at(@pace.latest()) {
+    @score(for_error)
+  } else if not is_on_time {
+    @score(for_unsteady_frame)
+  } else if is_proof {
+    @score(for_good_frame)
   }
 }
 
@@ -251,15 +256,20 @@ pub fn Lock.correct_format(edit self, enough: Size, edit gate: Gate) -> Bool {
 
 // A much faster console may cause no errors at all, because each of its pulses is outvoted.
 pub fn Lock.end_pulse(edit self, pulse: Pulse) {
-  @read_well <<%= 1
+  @read_well = if @is_quiet(pulse) { 0 } else { @read_well <<% 1 }
   if pulse.is_high == @receiver.is_high { return }
   @score(for_outvoted_pulse)
   @outvoted = min(@outvoted + pulse.ticks, longest_pulse)
 }
 
-// Whether this pulse is a quiet that followed characters with nothing wrong in them.
+// Whether this pulse is a quiet that followed characters with nothing wrong in them, of which
+// some were telling.
 pub fn Lock.has_rested(self, pulse: Pulse) -> Bool {
-  pulse.is_high and pulse.ticks * tick >= quiet_bits * @pace.period and @trouble == 0
+  @is_quiet(pulse) and @trouble == 0 and @read_well != 0
+}
+
+fn Lock.is_quiet(self, pulse: Pulse) -> Bool {
+  pulse.is_high and pulse.ticks * tick >= quiet_bits * @pace.period
 }
 
 // Whether a speed is so close to this one that characters at it were being read already.

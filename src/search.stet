@@ -203,7 +203,7 @@ pub fn Search.note_edge(edit self, history: History) {
   guess = history.improve(current) else return
   if current is some(period) and (guess - period).abs() <= period / guess_resolution { return }
 
-  @attempt = Attempt { guess, early_period: guess, backlog: history.size() }
+  @attempt = Attempt { guess, early_period: guess, backlog: history.size_at(guess) }
   @trial.restart()
 }
 

@@ -25,6 +25,14 @@ test "a console that slows to a third is heard from its first character, through
   expect cable.transcript.ends_with("<19200 8N1>{greeting}")
 }
 
+test "one last character at the old speed doesn't cost a slower console its first" {
+  var cable = Cable(38_400, each(Format.eight_none, Format.eight_odd))
+  cable.print(each(" ", "#"))
+  cable.idle(50)
+  cable.change_speed(19_200, "User Acces", gap: each(9, 60))
+  expect cable.transcript.ends_with("<19200 {cable.console.format.label}>User Acces")
+}
+
 const speeds = [115_200, 57_600, 38_400, 28_800, 19_200, 14_400, 9600]
 const words = "{greeting}admin\r\nPassword: \r\ncore-1>show ip interface brief\r\nhost login: "
 
