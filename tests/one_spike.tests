@@ -1,0 +1,45 @@
+// One spike can put a line out of step with a console that leaves part of a bit between characters.
+import softuart/simulation { Device }
+import ./cable { Cable, is_within }
+
+// Returns the samples of this cable's console, with `gap` bits of idle after each character.
+fn Cable.spaced(self, bytes: [u8], gap: F64) -> List<Bool> {
+  var samples = List<Bool>(), source = Device(1.0, @console.format), end = 0.0
+  for byte in bytes {
+    source.say([byte])
+    for is_high in source.record() {
+      end += @console.ticks_per_bit
+      while F64(samples.size) < end { samples.push(is_high) }
+    }
+
+    end += gap * @console.ticks_per_bit
+    while F64(samples.size) < end { samples.push(true) }
+  }
+
+  samples
+}
+
+// The console prints a row and a prompt. The input is high for half a bit, from `offset` ticks into
+// the row's sixth character.
+fn Cable.expect_to_outlast_spike(edit self, row: Str, gap: F64, offset: Size) {
+  var samples = @spaced(row.repeat(66) + "\r\nRouter>", gap)
+  start = @spaced(row.repeat(5), gap).size + offset
+  samples[start..start + 52].fill(true)
+  @hear(samples)
+  @expect_to_be_understood()
+  expect is_within(2, @measured(), of: 9600)
+}
+
+test "a spike in the start bit of a space doesn't move the sending speed" {
+  var cable = Cable(9600)
+  cable.expect_to_outlast_spike(" ", gap: 0.25, offset: 26)
+}
+
+test "nor does one anywhere else in a character of a row" {
+  set_time_limit(120s)
+  (greeted, row, gap) = (Cable(9600), each(" ", "0", "."), each(0.2, 0.25, 0.3))
+  for offset in 0..1070 by 13 {
+    var cable = copy greeted
+    cable.expect_to_outlast_spike(row, gap, offset)
+  }
+}
