@@ -1,4 +1,6 @@
 // One spike can put a line out of step with a console that leaves part of a bit between characters.
+import random
+import softuart { Format }
 import softuart/simulation { Device }
 import ./cable { Cable, is_within }
 
@@ -42,4 +44,45 @@ test "nor does one anywhere else in a character of a row" {
     var cable = copy greeted
     cable.expect_to_outlast_spike(row, gap, offset)
   }
+}
+
+// Each of these keeps a receiver wrong once it's out of step.
+const rows = [
+  " ", "0", ".", "-", "=", "!", "#", "*", "_", "x", "a", "\r\n", "0123456789", "console",
+]
+
+test "whatever a console prints, and however it's spaced, one spike never moves the speed" (
+  format: Format,
+  seed: u16,
+) {
+  set_time_limit(120s)
+  var rng = random.new(seed), cable = Cable(each(38_400, 57_600), format)
+  before = cable.measured()
+  row = rows[rng.below(rows.size)]
+  var samples = cable.spaced(row.repeat(100 / row.size), gap: 0.4 * rng.float())
+
+  bit = cable.console.ticks_per_bit.to_int_clamped(1, 100)
+  start = rng.below(100 * bit)
+  is_high = not samples[start]
+  samples[start..start + 1 + rng.below(3 * bit)].fill(is_high)
+  for sample in samples {
+    cable.tick(sample)
+    expect is_within(2, cable.measured(), of: before)
+  }
+
+  cable.expect_to_be_understood()
+}
+
+test "a console that drifts is followed through a row that one spike has put out of step" {
+  var cable = Cable(38_400)
+  (row, gap, drift) = (each(" ", "0", ".", "!"), each(0.0, 0.1, 0.25), each(0.9994, 1.0006))
+  for i in 0..100 {
+    cable.console.ticks_per_bit *= drift
+    var samples = cable.spaced(row.repeat(10), gap)
+    if i == 1 { samples[6..19].fill(true) }
+    cable.hear(samples)
+  }
+
+  cable.expect_to_be_understood()
+  expect (F64(cable.measured()) * cable.console.ticks_per_bit / 1e6 - 1.0).abs() < 0.02
 }
