@@ -11,6 +11,7 @@ import ./inbox { Inbox }
 import ./pace { Pace, could_be_hum, is_between, is_square_wave, long_run }
 import ./receiver { Frame, Receiver }
 import ./search { Finding }
+import ./straddle { Straddle }
 import ./trial { is_run_of }
 
 // Signs of the wrong settings add to a score, and telling characters take away from it. The
@@ -55,6 +56,7 @@ pub type Lock {
   pub readonly verdict: Verdict,
   pub readonly receiver: Receiver,
   pub readonly pace: Pace,
+  straddle: Straddle = Straddle(),
   // The last few bytes that counted toward the pace's run, newest first.
   counted: [u8; hum_variety] = [0; hum_variety],
   // The total length of the pulses that have lost the vote since the last frame.
@@ -121,6 +123,7 @@ pub fn Lock.hold(edit self, is_high: Bool, ticks: Ticks, gate: Gate, edit inbox:
     if @receiver.hold(is_high, edit left) is some(frame) {
       character = frame.character(@verdict.format)
       inbox.offer(character)
+      if @straddle.correct(frame, @pace.period) is some(period) { @receiver.steer(period) }
       is_on_time = frame.is_steady and not @is_unlisted_jump(frame, gate)
       @keep_pace(Frame { ..frame, is_steady: is_on_time })
       @watch_format(frame, is_on_time)

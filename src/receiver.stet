@@ -21,6 +21,10 @@ pub data Frame {
   // How far its last fall was from its start edge, which measures its source apart from any clock.
   bits_to_last_fall: FrameBits = 0,
   last_fall: Time = 0,
+  // The time from the fall before it to its start edge.
+  lead_in: Ticks = longest_pulse,
+  // The total length of the low pulses that ended inside it.
+  low_time: Time = 0,
 }
 
 type FrameBits = Int where 0 <= it <= 10
@@ -49,6 +53,7 @@ const samples_per_frame = 11
 type Reading {
   now: Time = 0,
   next_sample: Time,
+  lead_in: Ticks,
   sample_count: Int = 0,
   // The samples after the start bit. Each comes in at the top, and pushes the others down.
   levels: Levels = 0,
@@ -56,6 +61,7 @@ type Reading {
   // difference between the wire's rise and fall times.
   bits_to_last_fall: Int = 0,
   last_fall: Time = 0,
+  low_time: Time = 0,
   samples_before_rise: Int = samples_per_frame,
   has_edge_since_sample: Bool = false,
   is_steady: Bool = true,
@@ -74,6 +80,7 @@ pub type Receiver {
   pub readonly is_high: Bool = true,
   // How far the other level is ahead in the ticks since it appeared.
   lead: Ticks = 0,
+  since_fall: Ticks = longest_pulse,
   reading: Reading? = none,
   // The length of a low that fell inside the last frame and outlasted it, until it's taken for a
   // break or the next frame starts.
@@ -209,6 +216,7 @@ fn Receiver.pass(edit self, ticks: Ticks) -> Frame? {
     @cutting_low() == min(low + ticks * tick, longest_time)
   }
 
+  @since_fall = min(@since_fall + ticks, longest_pulse)
   edit reading = @reading else {
     if not @is_high and @overrun is some(low) { @overrun = min(low + ticks * tick, longest_time) }
     return none
@@ -248,6 +256,8 @@ fn Receiver.flip(edit self) -> Frame? {
 
   @is_high = not @is_high
   period = @clock.period
+  lead_in = @since_fall
+  if not @is_high { @since_fall = 0 }
 
   if edit @reading is some(reading) {
     // A fall after ten samples starts the next character, so this one had a frame of ten bits.
@@ -261,7 +271,7 @@ fn Receiver.flip(edit self) -> Frame? {
   is_complete = @reading?.sample_count == samples_per_frame - 1
   finished = if is_complete { @finish(last_is_high: false) } else { none }
   @overrun = none
-  @reading = Reading { next_sample: period / 2 }
+  @reading = Reading { next_sample: period / 2, lead_in }
   finished
 }
 
@@ -272,6 +282,7 @@ fn Reading.align(edit self, period: Period, is_fall: Bool) {
     @last_fall = @now
   } else {
     @samples_before_rise = min(@samples_before_rise, @sample_count)
+    @low_time = min(@low_time + @now - @last_fall, longest_time)
   }
 
   // If each edge moved it, a fast square wave could put the next sample off forever.
@@ -300,6 +311,8 @@ fn Receiver.finish(edit self, last_is_high: Bool) -> Frame? {
     samples_before_rise: reading.samples_before_rise,
     bits_to_last_fall: reading.bits_to_last_fall,
     last_fall: reading.last_fall,
+    lead_in: reading.lead_in,
+    low_time: reading.low_time,
   }
 
   @log = proof_only(@log + [frame])
