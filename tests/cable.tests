@@ -36,7 +36,12 @@ pub fn console_at(baud: Int, format: Format) -> Device {
 // The driver hears the console, unless it's given some noise instead.
 pub fn Cable.tick(edit self, noise: Bool? = none) {
   from_console = @console.tick(@is_output_high)
-  @is_output_high = @driver.tick(0xfffe | u16(noise else from_console)) & 1 == 1
+  @pass(noise else from_console)
+}
+
+// Passes a tick for the driver alone.
+pub fn Cable.pass(edit self, is_input_high: Bool) {
+  @is_output_high = @driver.tick(0xfffe | u16(is_input_high)) & 1 == 1
   while @driver.receive(0) is some(event) {
     match event {
       :byte(byte) => @transcript.push_char(Char(byte))

@@ -1,4 +1,6 @@
 // A line whose input picks up its own output, or whose console echoes it.
+import random
+import softuart { Format }
 import ./cable { Cable, console_at, is_within }
 
 // The cable is loose, and the input is the output of the tick before.
@@ -18,4 +20,67 @@ test "a line that hears five thousand of its own commands is still understood" {
   cable.poll_itself("show version\r", times: 5000, baud: 115_200)
   cable.console = console_at(115_200, :eight_none)
   cable.expect_to_be_understood()
+}
+
+type Command = List<u8> where 1 <= it.size <= 12
+type Baud = Int where 57_600 <= it <= 125_000
+type Delay = Int where 1 <= it <= 60
+type Pause = Int where 0 <= it <= 12
+
+// The cable may come loose during a character, which can leave the line out of step with itself.
+test "whatever a line sends, hearing it never moves its speed" (
+  command: Command,
+  format: Format,
+  baud: Baud,
+  delay: Delay,
+  pause: Pause,
+  seed: u16,
+) {
+  set_time_limit(120s)
+  var cable = Cable { console: console_at(baud, format) }, wire = Deque<Bool>()
+  cable.greet()
+  before = cable.measured()
+  for _ in 1..delay { wire.push_back(true) }
+
+  var rng = random.new(seed), ticks_idle = 0
+  comes_loose = rng.below(200)
+  for tick in 0..50_000 {
+    ticks_idle = if cable.driver.unsent(0) == 0 { ticks_idle + 1 } else { 0 }
+    if ticks_idle > pause { expect cable.driver.send(0, command) == command.size }
+    wire.push_back(cable.is_output_high or tick < comes_loose)
+    cable.tick(wire.pop_front())
+    expect is_within(1, cable.measured(), of: before)
+  }
+
+  expect cable.driver.settings(0)?.format == format
+}
+
+test "a console that echoes what's typed is read, and followed as it drifts" {
+  set_time_limit(120s)
+  var cable = Cable(each(38_400, 115_200), each(Format.eight_none, Format.seven_even))
+  (text, drift) = (each("show version\r".repeat(4), "!".repeat(52)), each(0.998, 1.002))
+
+  // After half a bit, the echo of one character is in step with the sending of the next.
+  latency = (each(0.0, 0.5, 0.7, 3.0) * cable.console.ticks_per_bit).to_int_clamped(0, 100)
+  var wire = Deque<Bool>(), echoed = 0
+  for _ in 0..=latency { wire.push_back(true) }
+
+  cable.transcript.clear()
+  for _ in 0..30 {
+    cable.console.ticks_per_bit *= drift
+    expect cable.driver.send(0, text) == text.size
+    while cable.driver.unsent(0) > 0 or cable.console.is_talking() {
+      wire.push_back(cable.console.tick(cable.is_output_high))
+      cable.pass(wire.pop_front() else true)
+      if echoed < cable.console.heard.size {
+        cable.console.say([cable.console.heard[echoed]])
+        echoed += 1
+      }
+    }
+  }
+
+  for is_high in copy wire { cable.tick(is_high) }
+  cable.expect_to_be_understood()
+  expect cable.transcript == text.repeat(30)
+  expect (F64(cable.measured()) * cable.console.ticks_per_bit / 1e6 - 1.0).abs() < 0.01
 }
