@@ -18,6 +18,7 @@ import ./src/lines { has_line, take_line }
 import ./src/listener { Listener, Timing }
 import ./src/outgoing_break { Milliseconds, OutgoingBreak }
 import ./src/outputs { Outputs, carries_on }
+import ./src/own_falls { Falls, note_falls }
 import ./src/sender { Sender }
 import ./src/settings { baud_of }
 import ./src/shortlist { Shortlist }
@@ -61,6 +62,7 @@ pub type Driver {
   heard_until: [u64; line_count] = [0; line_count],
   alarms: Alarms = Alarms(),
   outputs: Outputs,
+  own_falls: [Falls; line_count] = [Falls {}; line_count],
 }
   // Whatever is called, a character that has begun keeps its speed and format to its stop bit.
   // `run` is many ticks, in which a character may end.
@@ -116,6 +118,7 @@ spec fn Driver.hearer(self, line: Line) -> Hearer {
     listener: @listeners[line],
     heard_until: @heard_until[line],
     alarm: @alarms.time_of(line),
+    own_falls: @own_falls[line],
   }
 }
 
@@ -193,7 +196,9 @@ pub inline fn Driver.tick(edit self, sample: u16) -> u16 {
 
   claim @now == old @now +% 1
   claim every line in 0..line_count {
-    identical(@hearer(line), (old self).hearer(line).after_tick(has_line(sample, line), @now))
+    heard = (old self).hearer(line).after_tick(has_line(sample, line), @now)
+    has_fallen = (old self).sender(line).is_high() and not has_line(result, line)
+    identical(@hearer(line), heard.after_output(has_fallen, @now))
   }
 
   // A line that's idle when it adopts settings begins in the next tick.
@@ -214,8 +219,18 @@ pub inline fn Driver.tick(edit self, sample: u16) -> u16 {
   to_hear = edges | @alarms.take_due(@now)
   if to_hear != 0 { @hear(to_hear, edges) }
 
+  prove every line in 0..line_count {
+    identical(@hearer(line), (old self).hearer(line).after_tick(has_line(sample, line), @now))
+      and has_line(@outputs.levels, line) == (old self).sender(line).is_high()
+  }
+
   to_step = @outputs.take_due(@now)
-  if to_step != 0 { @step_outputs(to_step) }
+  if to_step != 0 {
+    were_high = @outputs.levels
+    @step_outputs(to_step)
+    note_falls(edit @own_falls, were_high & ~@outputs.levels, @now)
+  }
+
   @outputs.levels
 }
 
@@ -377,7 +392,7 @@ fn Driver.hear(edit self, to_hear: u16, edges: u16) {
     elapsed = @now -% replace(edit @heard_until[line], @now)
     had_settings = listener.has_settings()
     listener.hold(Int(min(elapsed, longest_pulse)))
-    if has_line(edges, line) { listener.flip() }
+    if has_line(edges, line) { listener.flip(@own_falls[line].ages_at(@now)) }
 
     match listener.ticks_to_wake() {
       some(ticks) => @alarms.set(line, @now +% u64(ticks))

@@ -4,6 +4,7 @@
 import ./clock { Ticks, longest_pulse }
 import ./inputs { Vote }
 import ./listener { Listener }
+import ./own_falls { Ages, Falls }
 
 pub spec data Hearer {
   vote: Vote,
@@ -11,6 +12,8 @@ pub spec data Hearer {
   // When the listener was last brought up to date, and when it next has to be.
   heard_until: u64,
   alarm: u64?,
+  // All that it knows of what the line sends.
+  own_falls: Falls,
 }
 
 pub spec fn Hearer.after_tick(self, is_high: Bool, now: u64) -> Hearer {
@@ -19,15 +22,21 @@ pub spec fn Hearer.after_tick(self, is_high: Bool, now: u64) -> Hearer {
   if has_edge or @alarm == now { voted.after_hearing(has_edge, now) } else { voted }
 }
 
+// The output comes after the input in each tick.
+pub spec fn Hearer.after_output(self, has_fallen: Bool, now: u64) -> Hearer {
+  if has_fallen { Hearer { ..self, own_falls: @own_falls.after_fall(now) } } else { self }
+}
+
 pub spec fn Hearer.after_hearing(self, has_edge: Bool, now: u64) -> Hearer {
-  listener = caught_up(@listener, min(now -% @heard_until, longest_pulse), has_edge)
+  listener =
+    caught_up(@listener, min(now -% @heard_until, longest_pulse), has_edge, @own_falls.ages_at(now))
   alarm = listener.ticks_to_wake().map(ticks => now +% u64(ticks))
-  Hearer { vote: @vote, listener, heard_until: now, alarm }
+  Hearer { ..self, listener, heard_until: now, alarm }
 }
 
 // Only claims call this. It isn't a spec function, since those can't rely on `hold` to return.
-fn caught_up(take listener: Listener, ticks: Ticks, has_edge: Bool) -> Listener {
+fn caught_up(take listener: Listener, ticks: Ticks, has_edge: Bool, own_falls: Ages) -> Listener {
   listener.hold(ticks)
-  if has_edge { listener.flip() }
+  if has_edge { listener.flip(own_falls) }
   listener
 }

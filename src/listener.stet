@@ -11,6 +11,7 @@ import ./gate { Gate }
 import ./history { History }
 import ./inbox { Inbox }
 import ./lock { Lock, can_read }
+import ./own_falls { Ages }
 import ./receiver { characters_in }
 import ./search { Finding, Search, most_credit, ticks_per_review }
 import ./settings { Settings, TimerRate, baud_of, named_baud }
@@ -169,7 +170,8 @@ pub fn Listener.hold(edit self, ticks: Ticks) {
 }
 
 // Takes the news that the line has changed its level. A call of `hold` has to come between two.
-pub fn Listener.flip(edit self) {
+// `own_falls` are those of the line's output.
+pub fn Listener.flip(edit self, own_falls: Ages) {
   claim @has_settings() == (old self).has_settings()
 
   // Every pulse adds to the search's ration, and only a line that's searching spends any.
@@ -184,7 +186,7 @@ pub fn Listener.flip(edit self) {
       @history.note_rest(lock.pace.period)
     }
 
-    lock.end_pulse(@history.current)
+    lock.end_pulse(@history.current, own_falls)
   }
 
   // The last words of a console that was refused mustn't be mixed with the first of the next.
@@ -300,6 +302,8 @@ fn Listener.adopt(edit self, finding: Finding) {
   proved require finding.verdict.witnesses.size >= @characters_to_adopt
   proved require finding.run == @search.trial.run
   spec is_allowed = (old @gate).allows(finding.period(), finding.verdict.format)
+
+  claim if (old self).has_settings() { @has_settings() }
 
   // The run is delivered after a notice if its speed is new, and else the lock has read it already.
   claim if old @lock is some(before) and before.is_near(finding.period()) {

@@ -8,6 +8,7 @@ import ./gate { Gate }
 import ./grounds { Grounds }
 import ./history { Pulse }
 import ./inbox { Inbox }
+import ./own_falls { Ages }
 import ./pace { Pace, could_be_hum, is_between, is_square_wave, long_run }
 import ./receiver { Frame, Receiver }
 import ./search { Finding }
@@ -61,6 +62,10 @@ pub type Lock {
   counted: [u8; hum_variety] = [0; hum_variety],
   // The total length of the pulses that have lost the vote since the last frame.
   outvoted: Ticks = 0,
+  // The line's own falls when the input last fell, and the ages that every low pulse since the last
+  // frame has had one at. If any is left, those pulses were the line's own output.
+  own_falls: Ages = 0,
+  own_delays: Ages = 0,
   trouble: Trouble = 0,
   pub readonly is_in_doubt: Bool = false,
   // The search found another format and has begun again, so it has nothing from before the doubt
@@ -125,7 +130,8 @@ pub fn Lock.hold(edit self, is_high: Bool, ticks: Ticks, gate: Gate, edit inbox:
       inbox.offer(character)
       if @straddle.correct(frame, @pace.period) is some(period) { @receiver.steer(period) }
       is_on_time = frame.is_steady and not @is_unlisted_jump(frame, gate)
-      @keep_pace(Frame { ..frame, is_steady: is_on_time })
+      is_own = replace(edit @own_delays, ~0) != 0
+      @keep_pace(Frame { ..frame, is_steady: is_on_time }, is_own)
       @watch_format(frame, is_on_time)
       @judge(frame, is_valid: character is :byte(_), is_on_time)
     }
@@ -166,10 +172,10 @@ fn Lock.is_unlisted_jump(self, frame: Frame, gate: Gate) -> Bool {
 }
 
 // Believes what the receiver's clock has measured, or takes it back, by how a frame turned out.
-fn Lock.keep_pace(edit self, frame: Frame) {
+fn Lock.keep_pace(edit self, frame: Frame, is_own: Bool) {
   spec decoded = (old @verdict).format.decode(frame.levels)
   spec is_valid = decoded is :byte(_)
-  spec is_clear = not (old self).is_drowned()
+  spec is_clear = not is_own and not (old self).is_drowned()
 
   claim identical(@verdict, old @verdict)
   claim @pace.period == old @pace.period or @pace.length == long_run
@@ -180,7 +186,13 @@ fn Lock.keep_pace(edit self, frame: Frame) {
     @pace.length == if is_valid { max(old @pace.length - 1, 0) } else { 0 }
   }
 
-  // A good character that hum can't have made always counts, however often it has come before.
+  // The line's own output never moves its speed, or brings a measurement nearer to being believed.
+  claim if is_own {
+    @pace.period == old @pace.period and @pace.length <= old @pace.length
+  }
+
+  // A console's good character that hum can't have made always counts, however often it has come
+  // before.
   claim if is_valid and frame.is_steady and is_clear and not is_square_wave(frame.levels) {
     @pace.length == min(old @pace.length + 1, long_run)
       and @pace.latest() == old @receiver.clock.period
@@ -202,7 +214,7 @@ fn Lock.keep_pace(edit self, frame: Frame) {
     :byte(_) if not frame.is_steady => @pace.shorten_run()
     // One pulse measures nothing, and noise makes such frames easily.
     :byte(_) if is_one_pulse(frame.levels) => return
-    :byte(_) if is_drowned => {}
+    :byte(_) if is_drowned or is_own => {}
     :byte(byte) => if not (could_be_hum(frame.levels) and @counted.has(byte)) {
       for i in reverse 1..hum_variety { @counted[i] = @counted[i - 1] }
       @counted[0] = byte
@@ -257,12 +269,18 @@ pub fn Lock.correct_format(edit self, enough: Size, edit gate: Gate) -> Bool {
   true
 }
 
-// A much faster console may cause no errors at all, because each of its pulses is outvoted.
-pub fn Lock.end_pulse(edit self, pulse: Pulse) {
+// `own_falls` are those of the line's output, as the pulse ends.
+pub fn Lock.end_pulse(edit self, pulse: Pulse, own_falls: Ages) {
   @read_well = if @is_quiet(pulse) { 0 } else { @read_well <<% 1 }
-  if pulse.is_high == @receiver.is_high { return }
-  @score(for_outvoted_pulse)
-  @outvoted = min(@outvoted + pulse.ticks, longest_pulse)
+  if pulse.is_high != @receiver.is_high {
+    // A much faster console may cause no errors at all, because each of its pulses is outvoted.
+    @score(for_outvoted_pulse)
+    @outvoted = min(@outvoted + pulse.ticks, longest_pulse)
+  } else if pulse.is_high {
+    @own_falls = own_falls
+  } else {
+    @own_delays &= @own_falls
+  }
 }
 
 // Whether this pulse is a quiet that followed characters with nothing wrong in them, of which
