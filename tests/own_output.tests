@@ -22,6 +22,17 @@ test "a line that hears five thousand of its own commands is still understood" {
   cable.expect_to_be_understood()
 }
 
+test "glitches on a loose cable don't let the line's own output move its speed" {
+  set_time_limit(120s)
+  var cable = Cable(115_200, each(Format.eight_none, Format.eight_even, Format.eight_odd))
+  var rng = random.new(1)
+  for _ in 0..3000 {
+    expect cable.driver.send(0, "show version\r") == 13
+    while cable.driver.unsent(0) > 0 { cable.pass(cable.is_output_high != (rng.below(300) == 0)) }
+    expect is_within(2, cable.measured(), of: 115_200)
+  }
+}
+
 type Command = List<u8> where 1 <= it.size <= 12
 type Baud = Int where 57_600 <= it <= 125_000
 type Delay = Int where 1 <= it <= 60
