@@ -130,8 +130,11 @@ pub fn Lock.hold(edit self, is_high: Bool, ticks: Ticks, gate: Gate, edit inbox:
       inbox.offer(character)
       if @straddle.correct(frame, @pace.period) is some(period) { @receiver.steer(period) }
       is_on_time = frame.is_steady and not @is_unlisted_jump(frame, gate)
+
+      // The line's own output counts against the run, so the few frames of it that noise has
+      // disguised never add up.
       is_own = replace(edit @own_delays, ~0) != 0
-      @keep_pace(Frame { ..frame, is_steady: is_on_time }, is_own)
+      @keep_pace(Frame { ..frame, is_steady: is_on_time and not is_own })
       @watch_format(frame, is_on_time)
       @judge(frame, is_valid: character is :byte(_), is_on_time)
     }
@@ -172,10 +175,10 @@ fn Lock.is_unlisted_jump(self, frame: Frame, gate: Gate) -> Bool {
 }
 
 // Believes what the receiver's clock has measured, or takes it back, by how a frame turned out.
-fn Lock.keep_pace(edit self, frame: Frame, is_own: Bool) {
+fn Lock.keep_pace(edit self, frame: Frame) {
   spec decoded = (old @verdict).format.decode(frame.levels)
   spec is_valid = decoded is :byte(_)
-  spec is_clear = not is_own and not (old self).is_drowned()
+  spec is_clear = not (old self).is_drowned()
 
   claim identical(@verdict, old @verdict)
   claim @pace.period == old @pace.period or @pace.length == long_run
@@ -186,13 +189,7 @@ fn Lock.keep_pace(edit self, frame: Frame, is_own: Bool) {
     @pace.length == if is_valid { max(old @pace.length - 1, 0) } else { 0 }
   }
 
-  // The line's own output never moves its speed, or brings a measurement nearer to being believed.
-  claim if is_own {
-    @pace.period == old @pace.period and @pace.length <= old @pace.length
-  }
-
-  // A console's good character that hum can't have made always counts, however often it has come
-  // before.
+  // A good character that hum can't have made always counts, however often it has come before.
   claim if is_valid and frame.is_steady and is_clear and not is_square_wave(frame.levels) {
     @pace.length == min(old @pace.length + 1, long_run)
       and @pace.latest() == old @receiver.clock.period
@@ -214,7 +211,7 @@ fn Lock.keep_pace(edit self, frame: Frame, is_own: Bool) {
     :byte(_) if not frame.is_steady => @pace.shorten_run()
     // One pulse measures nothing, and noise makes such frames easily.
     :byte(_) if is_one_pulse(frame.levels) => return
-    :byte(_) if is_drowned or is_own => {}
+    :byte(_) if is_drowned => {}
     :byte(byte) => if not (could_be_hum(frame.levels) and @counted.has(byte)) {
       for i in reverse 1..hum_variety { @counted[i] = @counted[i - 1] }
       @counted[0] = byte
