@@ -66,32 +66,45 @@ test "whatever a line sends, hearing it never moves its speed" (
   expect cable.driver.settings(0)?.format == format
 }
 
-test "a console that echoes what's typed is read, and followed as it drifts" {
-  set_time_limit(120s)
-  var cable = Cable(each(38_400, 115_200), each(Format.eight_none, Format.seven_even))
-  (text, drift) = (each("show version\r".repeat(4), "!".repeat(52)), each(0.998, 1.002))
-
-  // After half a bit, the echo of one character is in step with the sending of the next.
-  latency = (each(0.0, 0.5, 0.7, 3.0) * cable.console.ticks_per_bit).to_int_clamped(0, 100)
+// The console echoes this text thirty times, `latency` bits after it has heard each character, and
+// its bits grow by `drift` each time.
+fn Cable.expect_echo(edit self, text: Str, latency: F64, drift: F64) {
   var wire = Deque<Bool>(), echoed = 0
-  for _ in 0..=latency { wire.push_back(true) }
+  for _ in 0..=(latency * @console.ticks_per_bit).to_int_clamped(0, 100) { wire.push_back(true) }
 
-  cable.transcript.clear()
+  @transcript.clear()
   for _ in 0..30 {
-    cable.console.ticks_per_bit *= drift
-    expect cable.driver.send(0, text) == text.size
-    while cable.driver.unsent(0) > 0 or cable.console.is_talking() {
-      wire.push_back(cable.console.tick(cable.is_output_high))
-      cable.pass(wire.pop_front() else true)
-      if echoed < cable.console.heard.size {
-        cable.console.say([cable.console.heard[echoed]])
+    @console.ticks_per_bit *= drift
+    expect @driver.send(0, text) == text.size
+    while @driver.unsent(0) > 0 or @console.is_talking() {
+      wire.push_back(@console.tick(@is_output_high))
+      @pass(wire.pop_front() else true)
+      if echoed < @console.heard.size {
+        @console.say([@console.heard[echoed]])
         echoed += 1
       }
     }
   }
 
-  for is_high in copy wire { cable.tick(is_high) }
-  cable.expect_to_be_understood()
-  expect cable.transcript == text.repeat(30)
+  for is_high in wire { @tick(is_high) }
+  @expect_to_be_understood()
+  expect @transcript == text.repeat(30)
+}
+
+// After half a bit, the echo of one character is in step with the sending of the next.
+const latencies = [0.0, 0.5, 0.7, 3.0]
+
+test "a console that echoes what's typed is read, and followed as it drifts" {
+  set_time_limit(120s)
+  var cable = Cable(each(38_400, 115_200), each(Format.eight_none, Format.seven_even))
+  text = each("show version\r".repeat(4), "!".repeat(52))
+  cable.expect_echo(text, each(latencies), drift: each(0.998, 1.002))
   expect (F64(cable.measured()) * cable.console.ticks_per_bit / 1e6 - 1.0).abs() < 0.01
+}
+
+// These come as fast as they're sent, so the time between them always seems to fit the line's
+// speed.
+test "an echo is followed though each character's last fall is only two bits from its start" {
+  var cable = Cable(each(57_600, 115_200), :seven_even)
+  cable.expect_echo("a".repeat(50), each(latencies), drift: each(0.998, 1.002))
 }
