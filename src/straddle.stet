@@ -54,11 +54,14 @@ pub fn Straddle.correct(edit self, frame: Frame, sent_at: Period) -> Period? {
 
   if @frames < frames_to_judge { return none }
 
-  // A real change of speed would have moved the lows too. It takes as much to undo this judgment as
-  // to make it, since a measure can be a whole tick out for many frames in a row.
-  (between_off, lows_off) = ((@between - sent_at).abs(), (@lows - sent_at).abs())
+  // It takes as much to undo this judgment as to make it, since a measure can be a whole tick out
+  // for many frames in a row.
   margin = if @is_astray { -sent_at / resolution } else { sent_at / resolution }
-  @is_astray = (@inside - sent_at).abs() > max(between_off, lows_off) + margin
+  (between_off, lows_off) = ((@between - sent_at).abs(), (@lows - sent_at).abs())
+  is_furthest_off = (@inside - sent_at).abs() > max(between_off, lows_off) + margin
+
+  // A real change of speed would have taken the lows with it.
+  @is_astray = is_furthest_off and (@inside - @lows).abs() > lows_off + margin
   if not @is_astray { return none }
   Period.of(if between_off < lows_off { @between } else { @lows })
 }
