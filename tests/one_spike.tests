@@ -51,26 +51,42 @@ const rows = [
   " ", "0", ".", "-", "=", "!", "#", "*", "_", "x", "a", "\r\n", "0123456789", "console",
 ]
 
+// The seed picks a row, a gap and a spike.
+fn Cable.expect_to_outlast_any_spike(edit self, seed: Int) {
+  var rng = random.new(seed)
+  before = @measured()
+  row = rows[rng.below(rows.size)]
+  var samples = @spaced(row.repeat(100 / row.size), gap: 0.4 * rng.float())
+
+  bit = @console.ticks_per_bit.to_int_clamped(1, 100)
+  start = rng.below(100 * bit)
+  is_high = not samples[start]
+  samples[start..start + 1 + rng.below(3 * bit)].fill(is_high)
+  for sample in samples {
+    @tick(sample)
+    expect is_within(2, @measured(), of: before)
+  }
+
+  @expect_to_be_understood()
+}
+
 test "whatever a console prints, and however it's spaced, one spike never moves the speed" (
   format: Format,
   seed: u16,
 ) {
   set_time_limit(120s)
-  var rng = random.new(seed), cable = Cable(each(38_400, 57_600), format)
-  before = cable.measured()
-  row = rows[rng.below(rows.size)]
-  var samples = cable.spaced(row.repeat(100 / row.size), gap: 0.4 * rng.float())
+  var cable = Cable(each(38_400, 57_600), format)
+  cable.expect_to_outlast_any_spike(seed)
+}
 
-  bit = cable.console.ticks_per_bit.to_int_clamped(1, 100)
-  start = rng.below(100 * bit)
-  is_high = not samples[start]
-  samples[start..start + 1 + rng.below(3 * bit)].fill(is_high)
-  for sample in samples {
-    cable.tick(sample)
-    expect is_within(2, cable.measured(), of: before)
-  }
+test "a search that's out of step with a gap of a third of a bit doesn't move the speed" {
+  var cable = Cable(38_400)
+  cable.expect_to_outlast_any_spike(seed: each(2870, 5695, 41_393, 64_727))
+}
 
-  cable.expect_to_be_understood()
+test "a spike doesn't move the speed when characters come a whole number of ticks apart" {
+  var cable = Cable(57_600)
+  cable.expect_to_outlast_any_spike(seed: each(381, 821, 2673, 9459))
 }
 
 test "a console that drifts is followed through a row that one spike has put out of step" {
