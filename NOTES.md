@@ -21,7 +21,7 @@
 15. A break never loses, repeats or reorders the bytes that are waiting.
 16. Noise that's voted out never changes a line's format. The limit is rule 1's: dense spikes may pass for a much faster console, and README.md says when.
 17. Wrong bits are reported as errors, and leave a line's format alone. A console that really changes its speed or format is still found. Damage can't always be told from a change, and README.md gives the rule and its limit.
-18. A single spike never moves the sending speed by more than 2%. The limit is a timer that's too coarse to show that the line is out of step, and README.md gives its size.
+18. A single spike never moves the sending speed by more than 2%. The limit is a misread row that looks just like a console at another speed, and README.md gives its size.
 19. A line's own output on its input never moves the sending speed by more than 2%, however long that lasts. A console that echoes by its own clock is still read and followed. The limit is output that comes back more than 60 ticks late, or unevenly late in most of its characters.
 
 ## Other rules
@@ -30,7 +30,7 @@
 - A byte that's queued before adoption is kept, and goes out once the line has settings.
 - A line whose console changes speed goes on sending at the old one until it has adopted the new. `forget` stops that at once.
 - The measured speed is eight counted characters behind the console. After a line error, it stays as it is until sixteen well-formed characters have come. A badly timed character takes one off that count, as does the line's own output, and a character of one low pulse doesn't count. Nor does one that could be a square wave, if it repeats any of the last four that counted, or one that comes after three bits' worth of pulses were voted out since the one before. A speed that's more than 4% away is also taken as soon as a search finds it.
-- If five frames in a row have a fall in the same place, and both their low pulses and the time between them are nearer to the sending speed than their own falls are, the line is taken to be out of step, unless the low pulses have gone over halfway with the falls. The nearer of those two measures is then followed.
+- A line is taken to be out of step if five valid frames in a row have a fall in the same place, and measure another speed while their low pulses and the time between them don't. Those two measures are then followed instead, and a search's speed that's within a sixth isn't believed.
 - Only telling characters count toward adoption: those with two or more low pulses, and some pulse of a single bit. Most text is. At least four of them have to differ, so a line of dots or of `U`s is never enough.
 - A format isn't guessed. 7E1 and 7O1 need twelve different characters, since they're also valid 8N1, or four if no format of eight bits is listed. Four are then enough for a refusal too. Either way, text that has had only one parity and no top bit so far waits for more. 8N1 with a top bit waits for four characters of each parity. If fourteen different ones of a single parity come first, the format is seven bits, and what came before them is dropped.
 - The characters that led to an adoption are delivered after its notice. If the run is longer than both the receive buffer and 64 characters, it's the earliest that are counted as lost. Whatever came before the run was never decoded, and isn't counted.

@@ -158,10 +158,7 @@ pub fn Listener.hold(edit self, ticks: Ticks) {
   // The run goes on, so a real console's words are still there once the line is sure of it.
   if @lock is some(lock) and lock.takes_for_spikes(finding.period()) { return }
 
-  // A run that began at this line's speed and ended far from it came from two sources.
-  if @lock is some(lock)
-      and lock.is_near(finding.early_period)
-      and not lock.is_near(finding.period()) {
+  if @lock is some(lock) and lock.discredits(finding) {
     @search.reset()
     @history.forget()
   } else {

@@ -128,7 +128,11 @@ pub fn Lock.hold(edit self, is_high: Bool, ticks: Ticks, gate: Gate, edit inbox:
     if @receiver.hold(is_high, edit left) is some(frame) {
       character = frame.character(@verdict.format)
       inbox.offer(character)
-      if @straddle.correct(frame, @pace.period) is some(period) { @receiver.steer(period) }
+      is_valid = character is :byte(_)
+      if @straddle.correct(frame, is_valid, @pace.period) is some(period) {
+        @receiver.steer(period)
+      }
+
       is_on_time = frame.is_steady and not @is_unlisted_jump(frame, gate)
 
       // The line's own output counts against the run, so the few frames of it that noise has
@@ -136,7 +140,7 @@ pub fn Lock.hold(edit self, is_high: Bool, ticks: Ticks, gate: Gate, edit inbox:
       is_own = replace(edit @own_delays, ~0) != 0
       @keep_pace(Frame { ..frame, is_steady: is_on_time and not is_own })
       @watch_format(frame, is_on_time)
-      @judge(frame, is_valid: character is :byte(_), is_on_time)
+      @judge(frame, is_valid, is_on_time)
     }
 
     prove @has_decoded(old self, inbox, old inbox) and @has_kept_pace(old self)
@@ -299,6 +303,13 @@ pub fn Lock.is_near(self, period: Period) -> Bool {
 // its single bits. A console that's really so fast seldom gives the line two telling characters.
 pub fn Lock.takes_for_spikes(self, period: Period) -> Bool {
   5 * period < 2 * @pace.period and (@read_well % (1 << pulses_of_run)).count_ones() >= 2
+}
+
+// A run that began at this speed and ended far from it came from two sources. And frames that
+// straddle two characters mislead a search's clock too, though not by over a sixth.
+pub fn Lock.discredits(self, finding: Finding) -> Bool {
+  (@is_near(finding.early_period) and not @is_near(finding.period()))
+    or (@straddle.is_astray and (finding.period() - @pace.period).abs() <= @pace.period / 6)
 }
 
 // Takes new settings of nearly the same speed, without disturbing the frame that's being read.

@@ -18,8 +18,13 @@ const frames_to_judge = 5
 // The measures differ if they're apart by one part in this many.
 const resolution = 200
 
-// The falls inside one character are from two to nine bits apart.
-type BitsApart = Int where 2 <= it <= 9
+// Each edge is timed to a tick. If characters come a whole number of ticks apart, no average
+// removes that, so a span may be this far out without showing anything.
+const rounding = tick * 3 / 5
+
+// The frames' own measure has to be this far out before they're judged to be astray, or real drift
+// would be held back at the fastest speeds.
+const own_rounding = tick * 2 / 5
 
 type Count = Int where 0 <= it <= frames_to_judge
 type BitLength = Int where 0 <= it <= longest_pulse * tick
@@ -32,38 +37,49 @@ pub type Straddle {
   inside: BitLength = 0,
   between: BitLength = 0,
   lows: BitLength = 0,
-  is_astray: Bool = false,
+  pub readonly is_astray: Bool = false,
 }
 
 pub fn Straddle.new() -> Straddle { Straddle {} }
 
 // Takes each frame that's read. Returns a better speed than the frames' own, if they're astray.
-pub fn Straddle.correct(edit self, frame: Frame, sent_at: Period) -> Period? {
+pub fn Straddle.correct(edit self, frame: Frame, is_valid: Bool, sent_at: Period) -> Period? {
   levels = frame.levels & 0x1ff
   falls = ~levels & (levels << 1) & 0x1ff
   @falls &= falls
-  bits_between = BitsApart.of((frame.lead_in * tick + sent_at / 2) / sent_at)
-  if @falls != 0 and frame.bits_to_last_fall > 0 and bits_between is some(bits) {
-    @inside = averaged(@inside, frame.last_fall / frame.bits_to_last_fall)
-    @between = averaged(@between, frame.lead_in * tick / bits)
-    @lows = averaged(@lows, frame.low_time / (10 - levels.count_ones()))
-    @frames = min(@frames + 1, frames_to_judge)
-  } else {
+  bits_between = (frame.lead_in * tick + sent_at / 2) / sent_at
+
+  // The falls inside one character are from two to nine bits apart.
+  if not is_valid or @falls == 0 or frame.bits_to_last_fall == 0 or not (2 <= bits_between <= 9) {
     self = Straddle { falls, inside: sent_at, between: sent_at, lows: sent_at }
+    return none
   }
 
+  low_bits = 10 - levels.count_ones()
+  @inside = averaged(@inside, frame.last_fall / frame.bits_to_last_fall)
+  @between = averaged(@between, frame.lead_in * tick / bits_between)
+  @lows = averaged(@lows, frame.low_time / low_bits)
+  @frames = min(@frames + 1, frames_to_judge)
   if @frames < frames_to_judge { return none }
 
-  // It takes as much to undo this judgment as to make it, since a measure can be a whole tick out
-  // for many frames in a row.
-  margin = if @is_astray { -sent_at / resolution } else { sent_at / resolution }
-  (between_off, lows_off) = ((@between - sent_at).abs(), (@lows - sent_at).abs())
-  is_furthest_off = (@inside - sent_at).abs() > max(between_off, lows_off) + margin
+  // Each of these is how far a measure is from the speed that's sent at.
+  allowance = if @is_astray { 0 } else { own_rounding / frame.bits_to_last_fall }
+  inside_off = beyond(@inside - sent_at, allowance)
+  between_off = beyond(@between - sent_at, rounding / bits_between)
+  lows_off = beyond(@lows - sent_at, rounding / low_bits)
 
-  // A real change of speed would have taken the lows with it.
-  @is_astray = is_furthest_off and (@inside - @lows).abs() > lows_off + margin
+  // It takes as much to undo this judgment as to make it. A real change of speed would have taken
+  // the lows with it.
+  margin = if @is_astray { -sent_at / resolution } else { sent_at / resolution }
+  @is_astray = inside_off.abs() > max(between_off.abs(), lows_off.abs()) + margin
+    and (inside_off - lows_off).abs() > lows_off.abs() + margin
   if not @is_astray { return none }
-  Period.of(if between_off < lows_off { @between } else { @lows })
+  Period.of(sent_at + if between_off.abs() < lows_off.abs() { between_off } else { lows_off })
+}
+
+// The part of a difference that's beyond an allowance.
+fn beyond(difference: Int, allowance: Size) -> Int {
+  difference - difference.clamp(-allowance, allowance)
 }
 
 fn averaged(average: BitLength, latest: BitLength) -> BitLength { (3 * average + latest) / 4 }
