@@ -1,7 +1,7 @@
 # Notes
 
 ## Open questions
-1. **What should a break do on a line that has no settings?** It can't start right away, because of rule 2. For now it's rejected, and one that was taken is dropped if its line has lost its settings when its turn comes. It could wait as bytes do, but it might then halt a running router days later.
+1. **Are the limits in rules 16, 18 and 19 acceptable?** They were asked for with none. But a few signals could as well be noise as a console that has really changed, and such a console has to be found. For now those are taken for the console. README.md says how rare they are.
 
 ## Rules that must always hold
 1. A speed is adopted only after enough characters in a row have framed correctly at it. Noise or hum isn't taken for a console, with one limit: four different characters are enough, so hum that stops and starts may pass for one. That guess isn't to be sharpened, and README.md gives the limit's size.
@@ -23,6 +23,7 @@
 17. Wrong bits are reported as errors, and leave a line's format alone. A console that really changes its speed or format is still found. Damage can't always be told from a change, and README.md gives the rule and its limit.
 18. A single spike never moves the sending speed by more than 2%. The limit is a misread row that looks just like a console at another speed, and README.md gives its size.
 19. A line's own output on its input never moves the sending speed by more than 2%, however long that lasts. A console that echoes by its own clock is still read and followed. The limit is output that comes back more than 60 ticks late, or unevenly late in most of its characters.
+20. A line with no settings rejects a break, and drops one that's waiting if it has no settings when its turn comes.
 
 ## Other rules
 - "Enough" characters is 8 by default, and an option.
