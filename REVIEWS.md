@@ -1,4 +1,5 @@
 # Reviews
+Each review describes the commit that it names. Bugs 1, 3, 5 and 6, and the gap about bit errors, have been mended since. Bug 2 now needs two or more idle bits between characters. The rest still stand, and NOTES.md and README.md give them as limits.
 
 ## 2027-01-09, at 05db206
 I drove the public calls from a caller of my own, with about 150,000 waveforms that were built from known text. They covered first adoption from prose and banners, changes of speed and format, gaps between characters, binary data, repeated characters, random lists, and breaks among queued bytes on four timers. Nothing panicked, no break lost or reordered a byte, and no list let a wrong setting through. I didn't repeat README.md's figures for noise, hum or speed.
