@@ -62,9 +62,9 @@ pub type Lock {
   counted: [u8; hum_variety] = [0; hum_variety],
   // The total length of the pulses that have lost the vote since the last frame.
   outvoted: Ticks = 0,
-  // The line's own falls when the input last fell, and the ages that every low pulse since the last
-  // frame has had one at. If any is left, those pulses were the line's own output.
+  // The output's falls, as they were when the input last fell.
   own_falls: Ages = 0,
+  // The delays at which the output would explain every low pulse since the last frame.
   own_delays: Ages = 0,
   trouble: Trouble = 0,
   pub readonly is_in_doubt: Bool = false,
