@@ -1,6 +1,6 @@
 import random
 import ./simulation { Device, Rack, add_noise, add_spikes }
-import ./src/wire { banner, pulses_of }
+import ./src/wire { banner, pulses_of, transcribe }
 
 const timer_rate = 960_000
 
@@ -21,17 +21,9 @@ fn Driver.converse(edit self, line: Line, edit device: Device) {
   }
 }
 
-// Returns the events as text, with all but the bytes in angle brackets.
 fn Driver.transcript(edit self, line: Line) -> Text {
   var text = ""
-  while @receive(line) is some(event) {
-    match event {
-      :byte(byte) => text.push_char(Char(byte))
-      :adopted(settings) => text.add("<{settings}>")
-      else => text.add("<{event}>")
-    }
-  }
-
+  while @receive(line) is some(event) { transcribe(edit text, event) }
   text
 }
 

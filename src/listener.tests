@@ -1,7 +1,7 @@
 import random
 import ./clock { longest_pulse }
 import ./history { Pulse }
-import ./wire { banner, is_near, pulses_of, spoken }
+import ./wire { banner, is_near, levels, pulses_of, spoken, transcribe }
 import ../simulation { Device, add_spikes }
 
 fn listener(capacity: Size = 1000) -> Listener { Listener(960_000, 8, capacity) }
@@ -21,24 +21,10 @@ fn Listener.hear_pulses(edit self, pulses: [Pulse]) {
   }
 }
 
-// Returns the events as text, with all but the bytes in angle brackets.
 fn Listener.transcript(edit self) -> Text {
   var text = ""
-  while @next() is some(event) {
-    match event {
-      :byte(byte) => text.push_char(Char(byte))
-      :adopted(settings) => text.add("<{settings}>")
-      else => text.add("<{event}>")
-    }
-  }
-
+  while @next() is some(event) { transcribe(edit text, event) }
   text
-}
-
-fn levels(pattern: Str) -> List<Bool> {
-  var device = Device(100.0, :eight_none)
-  device.say_levels(pattern)
-  device.record()
 }
 
 test "the settings are announced, and then everything that the console said" {
@@ -91,9 +77,9 @@ test "line errors come out in their places" {
 
   line.hear(spoken("a", 100.0, :eight_odd))
   line.hear(spoken("b", 100.0, :eight_even))
-  line.hear(levels("0" + "10000010" + "0" + "0" + "111"))
+  line.hear(levels("0" + "10000010" + "0" + "0" + "111", 100.0))
   line.hear(spoken("c", 100.0, :eight_even))
-  line.hear(levels("0".repeat(40) + "111"))
+  line.hear(levels("0".repeat(40) + "111", 100.0))
   expect line.transcript() == "<parity_error(97)>b<framing_error(65)>c<line_break>"
 }
 
@@ -195,7 +181,7 @@ test "noise and breaks don't take the settings away, or repeat what was delivere
   var spikes = List.filled(30_000, true)
   add_spikes(edit spikes, width: 10, spacing: 100, seed: 1)
   line.hear(spikes)
-  line.hear(levels(("0".repeat(20) + "1111").repeat(10)))
+  line.hear(levels(("0".repeat(20) + "1111").repeat(10), 100.0))
   expect line.settings() == Settings { baud: 9600, format: :eight_none }
 
   line.hear(spoken(banner, 100.0))

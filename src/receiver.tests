@@ -1,7 +1,7 @@
 import ./format { Character, Format }
 import ./history { Pulse }
-import ./wire { banner, characters_of, is_near, period_of, pulses_of, spoken }
-import ../simulation { Device, add_noise, add_spikes }
+import ./wire { banner, characters_of, is_near, levels, period_of, pulses_of, spoken }
+import ../simulation { add_noise, add_spikes }
 
 fn Receiver.frames(edit self, pulses: [Pulse], format: Format = :eight_none) -> List<Frame> {
   var frames = List<Frame>()
@@ -23,12 +23,6 @@ fn frames_of(samples: [Bool], ticks_per_bit: F64, format: Format = :eight_none) 
 
 fn decoded(samples: [Bool], ticks_per_bit: F64, format: Format = :eight_none) -> List<Character> {
   frames_of(samples, ticks_per_bit, format).map(frame => frame.character(format))
-}
-
-fn levels(pattern: Str) -> List<Bool> {
-  var device = Device(16.0, :eight_none)
-  device.say_levels(pattern)
-  device.record()
 }
 
 test "text is read in each format, with or without gaps" {
@@ -73,14 +67,16 @@ test "spikes on an idle line aren't characters" {
 }
 
 test "a break is one frame however long it lasts, and may cut a character short" {
-  expect decoded(levels("11" + "0".repeat(50) + "11"), 16.0) == [:line_break]
-  expect decoded(levels("1" + "0100000101" + "0".repeat(30)), 16.0) == [:byte('A'), :line_break]
-  expect decoded(levels("1" + "011" + "0".repeat(30)), 16.0) == [:framing_error(3), :line_break]
+  expect decoded(levels("11" + "0".repeat(50) + "11", 16.0), 16.0) == [:line_break]
+  expect decoded(levels("1" + "0100000101" + "0".repeat(30), 16.0), 16.0)
+    == [:byte('A'), :line_break]
+  expect decoded(levels("1" + "011" + "0".repeat(30), 16.0), 16.0)
+    == [:framing_error(3), :line_break]
 }
 
 test "a break that lasts just one frame is a break" {
   format = each(Format.all)
-  expect decoded(levels("11" + "0".repeat(format.frame_bits) + "111"), 16.0, format)
+  expect decoded(levels("11" + "0".repeat(format.frame_bits) + "111", 16.0), 16.0, format)
     == [:line_break]
 }
 

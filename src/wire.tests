@@ -2,6 +2,7 @@
 import ./history { Pulse }
 import ./clock { Period, tick }
 import ./format { Character, Format }
+import ./listener { Event }
 import ../simulation { Device }
 
 pub const banner = "\r\nUser Access Verification\r\n\r\nUsername: "
@@ -17,6 +18,13 @@ pub fn spoken(
   device.pause(12)
   device.say(bytes, gap)
   device.pause(12)
+  device.record()
+}
+
+// Returns the samples of some raw bits, where a '0' is low.
+pub fn levels(pattern: Str, ticks_per_bit: F64) -> List<Bool> {
+  var device = Device(ticks_per_bit, :eight_none)
+  device.say_levels(pattern)
   device.record()
 }
 
@@ -42,3 +50,12 @@ pub fn is_near(period: Period, ticks_per_bit: F64, percent: F64) -> Bool {
 }
 
 pub fn characters_of(bytes: [u8]) -> List<Character> { bytes.map(byte => Character.byte(byte)) }
+
+// Adds an event to a transcript, which has all but the bytes in angle brackets.
+pub fn transcribe(edit transcript: Text, event: Event) {
+  match event {
+    :byte(byte) => transcript.push_char(Char(byte))
+    :adopted(settings) => transcript.add("<{settings}>")
+    else => transcript.add("<{event}>")
+  }
+}

@@ -1,6 +1,7 @@
 // Helpers for tests of one console, through the public calls.
 import softuart { Driver, Format, Settings }
 import softuart/simulation { Device }
+import ../src/wire { transcribe }
 
 pub const timer_rate = 1_000_000
 pub const greeting = "User Access Verification\r\nUsername: "
@@ -42,13 +43,7 @@ pub fn Cable.tick(edit self, noise: Bool? = none) {
 // Passes a tick for the driver alone.
 pub fn Cable.pass(edit self, is_input_high: Bool) {
   @is_output_high = @driver.tick(0xfffe | u16(is_input_high)) & 1 == 1
-  while @driver.receive(0) is some(event) {
-    match event {
-      :byte(byte) => @transcript.push_char(Char(byte))
-      :adopted(settings) => @transcript.add("<{settings}>")
-      else => @transcript.add("<{event}>")
-    }
-  }
+  while @driver.receive(0) is some(event) { transcribe(edit @transcript, event) }
 }
 
 // The driver hears these samples instead of the console.
