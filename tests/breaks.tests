@@ -1,7 +1,7 @@
 // A line that goes low and stays there, as when its console loses power.
 import softuart { Event, Format }
 import softuart/simulation { add_spikes }
-import ./cable { Cable, console_at }
+import ./cable { Cable }
 
 // The frame for `e` in 8N1. Its first two bits are the same in every format.
 const frame_of_e = "0101001101"
@@ -84,7 +84,7 @@ test "a break that there's no room for is counted as lost" {
   cable.console.say("a".repeat(255))
   cable.console.say_levels(frame_of_e.first_bytes(2) + "0".repeat(2400))
   cable.console.pause(30)
-  for is_high in cable.console.record() { _ = cable.driver.tick(0xfffe | u16(is_high)) }
+  cable.leave_unread()
 
   for event in List.filled(255, Event.byte('a')) + [:framing_error(1), :lost(1)] {
     expect cable.driver.receive(0) == event
@@ -106,7 +106,7 @@ test "each low of a whole frame gives one break in time, and no shorter low give
   baud: Baud,
   format: Format,
 ) {
-  var cable = Cable { console: console_at(baud, format) }
+  var cable = Cable.silent(baud, format)
   cable.greet()
   frame = 10 * format.frame_bits
 

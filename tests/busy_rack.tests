@@ -2,9 +2,7 @@
 import random
 import softuart { BreakError, Driver, Event, Format, Line, Options, Pins, line_count }
 import softuart/simulation { Device, Rack }
-
-const timer_rate = 1_000_000
-const greeting = "User Access Verification\r\nUsername: "
+import ./cable { greeting, queue_greeting, timer_rate }
 
 // Small buffers, so that both are often full.
 const options = Options { receive_capacity: 24, send_capacity: 12 }
@@ -19,8 +17,7 @@ fn any_rack(edit rng: random.Rng) -> Rack {
   var rack = Rack(any_console(edit rng))
   for edit console in rack.devices {
     console = any_console(edit rng)
-    console.say(greeting)
-    console.pause(3)
+    queue_greeting(edit console, before: 0, after: 3)
   }
 
   rack
@@ -151,9 +148,7 @@ test "in a busy rack, every byte arrives once and in order, or is counted as los
       // also waits for any break, so that none is dropped and they can be counted.
       7..=9 => if not console.is_talking() and not driver.has_break(line) {
         driver.forget(line)
-        console.pause(60)
-        console.say(greeting)
-        console.pause(3)
+        queue_greeting(edit console, before: 60, after: 3)
         ledger.said.extend(greeting)
       }
       10..=11 => if not console.is_talking() {

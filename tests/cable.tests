@@ -16,22 +16,35 @@ pub data Cable {
   transcript: Text = "",
 }
 
+// A console that hasn't spoken yet.
+pub fn Cable.silent(baud: Int, format: Format = :eight_none) -> Cable {
+  Cable { console: console_at(baud, format) }
+}
+
+// A console that has greeted the line, at a speed that's its own name.
 pub fn Cable.new(baud: Int, format: Format = :eight_none) -> Cable {
-  var cable = Cable { console: console_at(baud, format) }
+  var cable = Cable.silent(baud, format)
   cable.greet()
   expect cable.transcript == "<{baud} {format.label}>{greeting}"
   cable
 }
 
-// A console that hasn't spoken yet, on a line that has been given a list.
+// A silent console, on a line that has been given a list.
 pub fn Cable.listing(formats: [Format] = Format.all, speeds: [Int]? = none) -> Cable {
-  var cable = Cable { console: console_at(9600, :eight_none) }
+  var cable = Cable.silent(9600)
   cable.driver.set_list(0, formats, speeds)
   cable
 }
 
 pub fn console_at(baud: Int, format: Format) -> Device {
   Device(F64(timer_rate) / F64(baud), format)
+}
+
+// Gives a console its greeting to say, with some idle bits on each side.
+pub fn queue_greeting(edit console: Device, before: Size = 20, after: Size = 50) {
+  console.pause(before)
+  console.say(greeting)
+  console.pause(after)
 }
 
 // The driver hears the console, unless it's given some noise instead.
@@ -69,15 +82,26 @@ pub fn Cable.print(edit self, text: Str) {
 }
 
 pub fn Cable.greet(edit self) {
-  @idle(20)
-  @print(greeting)
-  @idle(50)
+  queue_greeting(edit @console)
+  @idle(0)
 }
 
 // Plugs in another console, which greets.
 pub fn Cable.greet_as(edit self, baud: Int, format: Format = :eight_none) {
   @console = console_at(baud, format)
   @greet()
+}
+
+// The console says all that it has queued, and the events are left in the driver.
+pub fn Cable.leave_unread(edit self) {
+  for is_high in @console.record() { _ = @driver.tick(0xfffe | u16(is_high)) }
+}
+
+// Like `greet_as`, but the events are left in the driver.
+pub fn Cable.greet_unread(edit self, baud: Int) {
+  @console = console_at(baud, :eight_none)
+  queue_greeting(edit @console)
+  @leave_unread()
 }
 
 pub fn Cable.queue_answer(edit self) { expect @driver.send(0, answer) == answer.size }

@@ -2,7 +2,7 @@
 import random
 import softuart { Driver, Pins, line_count }
 import softuart/simulation { Rack }
-import ./cable { answer, console_at, greeting, is_within, timer_rate }
+import ./cable { answer, console_at, is_within, queue_greeting, timer_rate }
 
 const second = timer_rate
 
@@ -30,11 +30,10 @@ fn expect_to_outlast(hum: Hum, baud: Int, seed: Int) {
   var driver = Driver(timer_rate), rack = Rack(console_at(baud, :eight_none))
   for line, edit console in rack.devices {
     driver.set_list(line, speeds: [9600, 115_200])
-    console.pause(20)
-    console.say(greeting)
+    queue_greeting(edit console)
   }
 
-  driver.converse(edit rack, idle_bits: 50)
+  driver.converse(edit rack, idle_bits: 0)
   for line in 0..line_count { expect driver.receive(line) is some(:adopted(_)) }
 
   driver.play(hum, seed)
@@ -76,8 +75,7 @@ test "a console that speaks after hum is found by a line with no settings" {
   for line, edit console in rack.devices {
     driver.set_list(line, speeds: [9600, 115_200])
     expect driver.send(line, answer) == answer.size
-    console.pause(70)
-    console.say(greeting)
+    queue_greeting(edit console, before: 70, after: 0)
   }
 
   hertz = each(300, 3000, 30_000)

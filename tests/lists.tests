@@ -1,6 +1,6 @@
 // Giving a line a list, and reading it back.
 import softuart { Driver, Format, Settings, line_count }
-import ./cable { Cable, answer, console_at, greeting, timer_rate }
+import ./cable { Cable, answer, greeting, timer_rate }
 
 test "each line has its own list, which starts with everything and outlasts forgetting" {
   var driver = Driver(timer_rate)
@@ -76,12 +76,10 @@ test "a rejected list changes nothing, and one that renames the settings gives a
 }
 
 test "a notice that's renamed before it's received stays ahead of its characters" {
-  var driver = Driver(timer_rate), console = console_at(56_000, :eight_none)
-  console.pause(20)
-  console.say(greeting)
-  console.pause(50)
-  for is_high in console.record() { _ = driver.tick(0xfffe | u16(is_high)) }
+  var cable = Cable.silent(56_000)
+  cable.greet_unread(56_000)
 
+  edit driver = cable.driver
   driver.set_list(0, speeds: [56_000])
   expect driver.receive(0) == :adopted(Settings { baud: 56_000, format: :eight_none })
   for byte in greeting.bytes { expect driver.receive(0) == :byte(byte) }

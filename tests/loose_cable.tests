@@ -196,7 +196,7 @@ test "noise that ends a search's run doesn't set the speed" {
 }
 
 test "stray characters that mislead a search's guess and then end its run don't set the speed" {
-  var cable = Cable { console: console_at(115_128, :seven_odd) }
+  var cable = Cable.silent(115_128, :seven_odd)
   cable.greet()
   before = cable.measured()
   errors = Burst {
@@ -442,7 +442,7 @@ fn Cable.disturb(edit self, burst: Burst) {
 test "whatever a loose cable does, its console is understood" (baud: Baud, episodes: Episodes) {
   set_time_limit(120s)
   format = each(Format.all)
-  var cable = Cable { console: console_at(baud, format) }
+  var cable = Cable.silent(baud, format)
   cable.greet()
   for episode in episodes {
     for _ in 0..episode.times {

@@ -48,7 +48,7 @@ test "whatever a line sends, hearing it never moves its speed" (
   seed: u16,
 ) {
   set_time_limit(120s)
-  var cable = Cable { console: console_at(baud, format) }, wire = Deque<Bool>()
+  var cable = Cable.silent(baud, format), wire = Deque<Bool>()
   cable.greet()
   before = cable.measured()
   for _ in 1..delay { wire.push_back(true) }

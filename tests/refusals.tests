@@ -94,14 +94,7 @@ test "a clock that jumps to a listed speed is followed" {
 
 test "a refusal leaves a notice that hasn't been received" {
   var cable = Cable.listing(speeds: [9600])
-  for baud in [9600, 19_200] {
-    var console = console_at(baud, :eight_none)
-    console.pause(20)
-    console.say(greeting)
-    console.pause(50)
-    for is_high in console.record() { _ = cable.driver.tick(0xfffe | u16(is_high)) }
-  }
-
+  for baud in [9600, 19_200] { cable.greet_unread(baud) }
   cable.idle(1)
   expect cable.refused() == "19200 8N1" and cable.transcript.starts_with("<9600 8N1>{greeting}")
 }

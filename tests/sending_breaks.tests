@@ -1,7 +1,7 @@
 // A break that a line is asked to send.
 import softuart { Driver, Format, Options, Pins }
 import softuart/simulation { Device, Rack }
-import ./cable { Cable, answer, console_at, greeting, is_within, timer_rate }
+import ./cable { Cable, answer, console_at, greeting, is_within, queue_greeting, timer_rate }
 import ./probe { Probe }
 
 test "a break is low from the next tick for its length, on its own pin alone" {
@@ -91,12 +91,6 @@ test "a break lasts from the call to the end of its high" {
   expect probe.pulses is [0, 3000, high, 5000, 1000] and is_within(1, high, of: 1042)
 }
 
-fn queue_greeting(edit console: Device) {
-  console.pause(20)
-  console.say(greeting)
-  console.pause(50)
-}
-
 fn run_for(edit driver: Driver, edit rack: Rack, ticks: Size) {
   with Pins = edit rack {
     for _ in 0..ticks { driver.on_timer() }
@@ -169,7 +163,7 @@ test "a break that waits for a character begins as its stop bit ends" {
 }
 
 test "a line with no settings rejects a break, and doesn't send it later" {
-  var probe = Probe { cable: Cable.listing() }
+  var probe = Probe { cable: Cable.silent(9600) }
   expect probe.send_break(100) fails :no_settings
   queue_greeting(edit probe.cable.console)
   probe.wait(60_000)

@@ -54,7 +54,7 @@ test "whatever a line with no settings finds, a faster line finds too, from the 
   changed.print(words.last_bytes(rng.below(12)))
   changed.idle(50)
 
-  var fresh = Cable { console: console_at(speeds[slower], format) }
+  var fresh = Cable.silent(speeds[slower], format)
   text = words[start..start + length]
   fresh.change_speed(speeds[slower], text, gap)
   fresh.idle(50)
