@@ -58,7 +58,7 @@ test "noise that's voted out doesn't split a break" (seed: u16) {
   var cable = cut_after(4, low_bits: 100)
   var samples = cable.console.record()
   add_spikes(edit samples, width: 20, spacing: 300, seed)
-  for is_high in samples { cable.tick(is_high) }
+  cable.hear(samples)
   expect cable.recover() == "<framing_error(5)><line_break>ok"
 }
 
@@ -67,7 +67,7 @@ fn split_low(first: Int, second: Int, format: Format) -> Text {
   var cable = Cable(9600, format)
   cable.transcript.clear()
   for (tenths, is_high) in [(first, false), (4, true), (second, false)] {
-    for _ in 0..cable.ticks_in(tenths) { cable.tick(is_high) }
+    cable.hear(List.filled(cable.ticks_in(tenths), is_high))
   }
 
   cable.recover()

@@ -6,6 +6,7 @@ import ../src/wire { transcribe }
 pub const timer_rate = 1_000_000
 pub const greeting = "User Access Verification\r\nUsername: "
 pub const answer = "admin\r"
+pub const digits = "0123456789 abcdef"
 
 // A console on line 0, whose events are received as they come.
 pub data Cable {
@@ -118,8 +119,13 @@ fn label_of(settings: Settings?) -> Text { settings.map(known => "{known}") else
 
 pub fn Cable.measured(self) -> Int { @driver.measured_baud(0) else panic("the line has settings") }
 
-pub fn is_within(percent: Int, baud: Int, of: Int) -> Bool {
-  (baud - of).abs() * 100 <= percent * of
+// Whether the measured speed is less than this far from the one that the console has now.
+pub fn Cable.is_following(self, percent: F64) -> Bool {
+  (F64(@measured()) * @console.ticks_per_bit / F64(timer_rate) - 1.0).abs() * 100.0 < percent
+}
+
+pub fn is_within(percent: Int, value: Int, of: Int) -> Bool {
+  (value - of).abs() * 100 <= percent * of
 }
 
 pub fn Cable.expect_answer_is_heard(edit self) {

@@ -1,7 +1,7 @@
-// A console whose clock drifts while it repeats itself.
+// A console whose clock drifts.
 import softuart { Format }
 import softuart/simulation { Device, add_noise, add_spikes }
-import ./cable { Cable, is_within, timer_rate }
+import ./cable { Cable, digits }
 
 // Prints a pattern over and over with no pauses, while the bits grow longer by some percent in all.
 // Every byte has to be received once, with nothing else, and the console has to hear its answer.
@@ -22,8 +22,7 @@ fn Cable.expect_to_follow(edit self, pattern: [u8], percent: Int, prompt: Str = 
   @idle(50)
   @expect_answer_is_heard()
   expect @transcript == printed + prompt
-  baud = (F64(timer_rate) / @console.ticks_per_bit).to_int_clamped(0, timer_rate)
-  expect is_within(1, @measured(), of: baud)
+  expect @is_following(percent: 1.0)
 }
 
 test "a console that drifts through a progress bar is answered at its prompt" {
@@ -46,27 +45,52 @@ test "a console is followed through a spinner" {
   cable.expect_to_follow("-\u{8}\\\u{8}|\u{8}/\u{8}", percent: -7)
 }
 
+type LightNoise = wrong_samples | spikes
+
+// For each seed, the console's bits grow by `drift`, and it prints the text and idles for some
+// bits, all through noise that can be voted out.
+fn Cable.expect_to_follow_through(
+  edit self,
+  noise: LightNoise,
+  text: Str,
+  idle_bits: Size,
+  drift: F64,
+  seeds: [Int],
+) {
+  @transcript.clear()
+  for seed in seeds {
+    @console.ticks_per_bit *= drift
+    @console.say(text)
+    @console.pause(idle_bits)
+    var samples = @console.record()
+    match noise {
+      :wrong_samples => add_noise(edit samples, 0.05, seed)
+      :spikes => add_spikes(edit samples, 20, 1040, seed)
+    }
+
+    @hear(samples)
+    expect @is_following(percent: 2.0)
+  }
+
+  @expect_answer_is_heard()
+  expect @transcript == text.repeat(seeds.size)
+}
+
+test "a console that drifts is followed through light noise" {
+  set_time_limit(120s)
+  var cable = Cable(9600, each(Format.all))
+  if each(false, true) { cable.driver.set_list(0, speeds: [9600]) }
+  (noise, drift, first_seed) = (each(LightNoise.all), each(0.995, 1.005), each(0, 10, 20))
+  seeds = List.filled_by(10, i => first_seed + i)
+  cable.expect_to_follow_through(noise, digits, idle_bits: 3, drift, seeds)
+}
+
 test "a console that repeats itself is followed through light noise" {
   var cable = Cable(9600)
   if each(false, true) { cable.driver.set_list(0, speeds: [9600]) }
-  drift = each(0.997, 1.003)
-  has_spikes = each(false, true)
-  cable.transcript.clear()
-  for seed in 0..20 {
-    cable.console.ticks_per_bit *= drift
-    cable.console.say("!".repeat(20))
-    var samples = cable.console.record()
-    if has_spikes {
-      add_spikes(edit samples, 20, 1040, seed)
-    } else {
-      add_noise(edit samples, 0.05, seed)
-    }
-
-    for is_high in samples { cable.tick(is_high) }
-  }
-
-  cable.expect_answer_is_heard()
-  expect cable.transcript == "!".repeat(400)
+  (noise, drift) = (each(LightNoise.all), each(0.997, 1.003))
+  seeds = List.filled_by(20, i => i)
+  cable.expect_to_follow_through(noise, "!".repeat(20), idle_bits: 0, drift, seeds)
 }
 
 // Whether some whole cycles of a square wave, and then an idle line, are this byte's frame.

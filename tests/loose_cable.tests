@@ -1,10 +1,9 @@
 // A line whose input floats, as when its cable is loose, after it has adopted settings.
 import softuart { Format, Settings }
-import softuart/simulation { Device, add_noise, add_spikes }
-import ./cable { Cable, answer, console_at, greeting, is_within, timer_rate }
+import softuart/simulation { Device }
+import ./cable { Cable, answer, console_at, digits, greeting, is_within, timer_rate }
 
 const second = timer_rate
-const digits = "0123456789 abcdef"
 
 // Pulses of random lengths, low first.
 type Noise { state: Int, longest: Int, is_high: Bool = true, ticks_left: Int = 0 }
@@ -150,33 +149,6 @@ test "a console is answered after noise at each usual speed, in each format" {
   cable.expect_to_outlast(seed: 1, longest: 3 * second / baud, ticks: 1000 * second / baud)
 }
 
-test "a console that drifts is followed through light noise" {
-  set_time_limit(120s)
-  drift = each(0.995, 1.005)
-  has_spikes = each(false, true)
-  var cable = Cable(9600, each(Format.all))
-  if each(false, true) { cable.driver.set_list(0, speeds: [9600]) }
-  cable.transcript.clear()
-  first_seed = each(0, 10, 20)
-  for seed in first_seed..first_seed + 10 {
-    cable.console.ticks_per_bit *= drift
-    cable.console.say(digits)
-    cable.console.pause(3)
-    var samples = cable.console.record()
-    if has_spikes {
-      add_spikes(edit samples, 20, 1040, seed)
-    } else {
-      add_noise(edit samples, 0.05, seed)
-    }
-
-    for is_high in samples { cable.tick(is_high) }
-    expect (F64(cable.measured()) * cable.console.ticks_per_bit / F64(second) - 1.0).abs() < 0.02
-  }
-
-  cable.expect_answer_is_heard()
-  expect cable.transcript == digits.repeat(10)
-}
-
 test "noise that ends a search's run doesn't set the speed" {
   var cable = Cable(9600)
   before = cable.measured()
@@ -237,7 +209,7 @@ test "a clock that jumps by 6 or 7% with no noise is answered after a short prom
 fn Cable.stray_odd_bytes(edit self, count: Size) {
   var source = Device(@console.ticks_per_bit, :eight_none)
   source.say("adgk".first_bytes(count))
-  for is_high in source.record() { @tick(is_high) }
+  @hear(source.record())
 }
 
 test "stray characters in separate bursts don't add up to a new format" {
@@ -432,7 +404,7 @@ fn Cable.disturb(edit self, burst: Burst) {
     var source = Device(bit * (1.0 + F64(burst.stray_error) / 100.0), burst.stray_format)
     source.say(burst.strays)
     source.say_levels("0".repeat(24))  // The rest of the noise mustn't lengthen their run.
-    for is_high in source.record() { @tick(is_high) }
+    @hear(source.record())
   }
 
   longest = (bit * F64(burst.longest) / 10.0).to_int_clamped(1, second)

@@ -100,12 +100,12 @@ test "a console that drifts is followed through a row that one spike has put out
   }
 
   cable.expect_to_be_understood()
-  expect (F64(cable.measured()) * cable.console.ticks_per_bit / 1e6 - 1.0).abs() < 0.02
+  expect cable.is_following(percent: 2.0)
 }
 
 test "a clock that really jumps in a row isn't taken for a spike, though the gaps make up for it" {
   var cable = Cable(38_400)
   cable.console.ticks_per_bit *= each(0.96, 0.97)
   cable.hear(cable.spaced("!".repeat(100), gap: each(0.05, 0.1, 0.15)))
-  expect (F64(cable.measured()) * cable.console.ticks_per_bit / 1e6 - 1.0).abs() < 0.01
+  expect cable.is_following(percent: 1.0)
 }

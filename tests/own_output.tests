@@ -86,7 +86,7 @@ fn Cable.expect_echo(edit self, text: Str, latency: F64, drift: F64) {
     }
   }
 
-  for is_high in wire { @tick(is_high) }
+  @hear(wire.map(is_high => is_high))
   @expect_to_be_understood()
   expect @transcript == text.repeat(30)
 }
@@ -99,7 +99,7 @@ test "a console that echoes what's typed is read, and followed as it drifts" {
   var cable = Cable(each(38_400, 115_200), each(Format.eight_none, Format.seven_even))
   text = each("show version\r".repeat(4), "!".repeat(52))
   cable.expect_echo(text, each(latencies), drift: each(0.998, 1.002))
-  expect (F64(cable.measured()) * cable.console.ticks_per_bit / 1e6 - 1.0).abs() < 0.01
+  expect cable.is_following(percent: 1.0)
 }
 
 // These come as fast as they're sent, so the time between them always seems to fit the line's
