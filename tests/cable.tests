@@ -2,8 +2,10 @@
 import softuart { Driver, Format, Settings }
 import softuart/simulation { Device }
 import ../src/wire { transcribe }
+import ./noise { Noise }
 
 pub const timer_rate = 1_000_000
+pub const second = timer_rate
 pub const greeting = "User Access Verification\r\nUsername: "
 pub const answer = "admin\r"
 pub const digits = "0123456789 abcdef"
@@ -63,6 +65,17 @@ pub fn Cable.pass(edit self, is_input_high: Bool) {
 // The driver hears these samples instead of the console.
 pub fn Cable.hear(edit self, samples: [Bool]) {
   for is_high in samples { @tick(is_high) }
+}
+
+pub fn Cable.play(edit self, edit noise: Noise, ticks: Int) {
+  for _ in 0..ticks { @tick(noise.next_level()) }
+}
+
+// The input floats for some ticks, and is then idle.
+pub fn Cable.float(edit self, seed: Int, longest: Int = 300, ticks: Int = second) {
+  var noise = Noise(seed, longest)
+  @play(edit noise, ticks)
+  @idle(50)
 }
 
 // Returns the samples of a new console that's set as this one is, and says these bytes.

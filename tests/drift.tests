@@ -1,7 +1,7 @@
 // A console whose clock drifts.
 import softuart { Format }
 import softuart/simulation { Device, add_noise, add_spikes }
-import ./cable { Cable, digits }
+import ./cable { Cable, digits, is_within }
 
 // Prints a pattern over and over with no pauses, while the bits grow longer by some percent in all.
 // Every byte has to be received once, with nothing else, and the console has to hear its answer.
@@ -51,7 +51,7 @@ type LightNoise = wrong_samples | spikes
 // bits, all through noise that can be voted out.
 fn Cable.expect_to_follow_through(
   edit self,
-  noise: LightNoise,
+  kind: LightNoise,
   text: Str,
   idle_bits: Size,
   drift: F64,
@@ -63,7 +63,7 @@ fn Cable.expect_to_follow_through(
     @console.say(text)
     @console.pause(idle_bits)
     var samples = @console.record()
-    match noise {
+    match kind {
       :wrong_samples => add_noise(edit samples, 0.05, seed)
       :spikes => add_spikes(edit samples, 20, 1040, seed)
     }
@@ -80,17 +80,31 @@ test "a console that drifts is followed through light noise" {
   set_time_limit(120s)
   var cable = Cable(9600, each(Format.all))
   if each(false, true) { cable.driver.set_list(0, speeds: [9600]) }
-  (noise, drift, first_seed) = (each(LightNoise.all), each(0.995, 1.005), each(0, 10, 20))
+  (kind, drift, first_seed) = (each(LightNoise.all), each(0.995, 1.005), each(0, 10, 20))
   seeds = List.filled_by(10, i => first_seed + i)
-  cable.expect_to_follow_through(noise, digits, idle_bits: 3, drift, seeds)
+  cable.expect_to_follow_through(kind, digits, idle_bits: 3, drift, seeds)
 }
 
 test "a console that repeats itself is followed through light noise" {
   var cable = Cable(9600)
   if each(false, true) { cable.driver.set_list(0, speeds: [9600]) }
-  (noise, drift) = (each(LightNoise.all), each(0.997, 1.003))
+  (kind, drift) = (each(LightNoise.all), each(0.997, 1.003))
   seeds = List.filled_by(20, i => i)
-  cable.expect_to_follow_through(noise, "!".repeat(20), idle_bits: 0, drift, seeds)
+  cable.expect_to_follow_through(kind, "!".repeat(20), idle_bits: 0, drift, seeds)
+}
+
+test "a console that drifts after noise is followed" {
+  var cable = Cable(9600)
+  cable.float(seed: 1)
+  cable.transcript.clear()
+  for _ in 0..14 {
+    cable.console.ticks_per_bit *= 1.005
+    cable.print(digits)
+  }
+
+  cable.expect_answer_is_heard()
+  expect cable.transcript == digits.repeat(14)
+  expect is_within(1, cable.measured(), of: 8953)
 }
 
 // Whether some whole cycles of a square wave, and then an idle line, are this byte's frame.

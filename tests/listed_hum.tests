@@ -2,9 +2,7 @@
 import random
 import softuart { Driver, Pins, line_count }
 import softuart/simulation { Rack }
-import ./cable { answer, console_at, is_within, queue_greeting, timer_rate }
-
-const second = timer_rate
+import ./cable { answer, console_at, is_within, queue_greeting, second, timer_rate }
 
 // Each line's hum goes on and off at random, after `burst` ticks on average.
 data Hum { hertz: Int, burst: Int, ticks: Int }

@@ -1,37 +1,8 @@
 // A line whose input floats, as when its cable is loose, after it has adopted settings.
 import softuart { Format, Settings }
 import softuart/simulation { Device }
-import ./cable { Cable, answer, console_at, digits, greeting, is_within, timer_rate }
-
-const second = timer_rate
-
-// Pulses of random lengths, low first.
-type Noise { state: Int, longest: Int, is_high: Bool = true, ticks_left: Int = 0 }
-
-fn Noise.new(seed: Int, longest: Int) -> Noise { Noise { state: seed, longest } }
-
-fn Noise.next_pulse(edit self) -> Int {
-  @state = (@state * 1_103_515_245 + 12_345) % (1 << 31)
-  1 + @state / 65_536 % @longest
-}
-
-fn Cable.play(edit self, edit noise: Noise, ticks: Int) {
-  for _ in 0..ticks {
-    if noise.ticks_left == 0 {
-      noise.ticks_left = noise.next_pulse()
-      noise.is_high = not noise.is_high
-    }
-
-    noise.ticks_left -= 1
-    @tick(noise.is_high)
-  }
-}
-
-fn Cable.float(edit self, seed: Int, longest: Int = 300, ticks: Int = second) {
-  var noise = Noise(seed, longest)
-  @play(edit noise, ticks)
-  @idle(50)
-}
+import ./cable { Cable, answer, console_at, digits, greeting, is_within, second }
+import ./noise { Noise }
 
 fn Cable.expect_to_outlast(edit self, seed: Int, longest: Int = 300, ticks: Int = second) {
   settings = @driver.settings(0)
@@ -40,11 +11,6 @@ fn Cable.expect_to_outlast(edit self, seed: Int, longest: Int = 300, ticks: Int 
   @expect_answer_is_heard()
   expect @driver.settings(0) == settings
   expect is_within(2, @measured(), of: before)
-}
-
-test "the noise is the kind that was reported" {
-  var noise = Noise(seed: 1, longest: 300)
-  expect List.filled_by(4, _ => noise.next_pulse()) == [39, 59, 214, 116]
 }
 
 test "a console is answered after a second of noise" {
@@ -105,43 +71,6 @@ test "noise doesn't give a console that has drifted a notice of new settings" {
   expect not cable.transcript.contains(" 8N1>")
 }
 
-test "a console that drifts after noise is followed" {
-  var cable = Cable(9600)
-  cable.float(seed: 1)
-  cable.transcript.clear()
-  for _ in 0..14 {
-    cable.console.ticks_per_bit *= 1.005
-    cable.print(digits)
-  }
-
-  cable.expect_answer_is_heard()
-  expect cable.transcript == digits.repeat(14)
-  expect is_within(1, cable.measured(), of: 8953)
-}
-
-test "a console at another speed is found after noise" {
-  var cable = Cable(9600)
-  cable.float(seed: 1)
-  cable.idle(1000)
-  cable.console = console_at(19_200, :eight_none)
-  cable.greet()
-  expect cable.transcript.ends_with("<19200 8N1>{greeting}")
-  cable.expect_answer_is_heard()
-}
-
-test "noise that ended long ago doesn't cost a new console its first words" {
-  var cable = Cable(57_600, each(Format.all))
-  cable.float(seed: each(1..=8), longest: 60, ticks: 5000)
-  for _ in 0..2 {
-    cable.greet()
-    cable.idle(5000)
-  }
-
-  cable.console = console_at(115_200, cable.console.format)
-  cable.greet()
-  expect cable.transcript.ends_with("<115200 {cable.console.format.label}>{greeting}")
-}
-
 test "a console is answered after noise at each usual speed, in each format" {
   set_time_limit(120s)
   baud = each(300, 1200, 19_200, 57_600, 115_200)
@@ -188,21 +117,6 @@ test "stray characters that mislead a search's guess and then end its run don't 
   }
 
   expect is_within(2, cable.measured(), of: before)
-}
-
-test "a console whose clock is 6% from the last one's is answered after a short prompt" {
-  var cable = Cable(9600)
-  cable.float(seed: 1, ticks: second / 10)
-  cable.console.ticks_per_bit *= each(0.94, 1.06)
-  cable.print("Username: ")
-  cable.expect_answer_is_heard()
-}
-
-test "a clock that jumps by 6 or 7% with no noise is answered after a short prompt" {
-  var cable = Cable(9600, each(Format.eight_none, Format.eight_even))
-  cable.console.ticks_per_bit *= each(0.93, 0.94, 1.06, 1.07)
-  cable.print("\r\nUsername: ")
-  cable.expect_answer_is_heard()
 }
 
 // Plays characters that didn't come from the console. These are valid 8N1 and 7O1, but not 7E1.

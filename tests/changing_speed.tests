@@ -1,7 +1,45 @@
-// A console that slows down, and pauses between its characters.
+// A console whose clock jumps, or that's set to another speed.
 import random
 import softuart { Format }
-import ./cable { Cable, console_at, greeting }
+import ./cable { Cable, console_at, greeting, second }
+
+test "a clock that jumps by 6 or 7% with no noise is answered after a short prompt" {
+  var cable = Cable(9600, each(Format.eight_none, Format.eight_even))
+  cable.console.ticks_per_bit *= each(0.93, 0.94, 1.06, 1.07)
+  cable.print("\r\nUsername: ")
+  cable.expect_answer_is_heard()
+}
+
+test "a console whose clock is 6% from the last one's is answered after a short prompt" {
+  var cable = Cable(9600)
+  cable.float(seed: 1, ticks: second / 10)
+  cable.console.ticks_per_bit *= each(0.94, 1.06)
+  cable.print("Username: ")
+  cable.expect_answer_is_heard()
+}
+
+test "a console at another speed is found after noise" {
+  var cable = Cable(9600)
+  cable.float(seed: 1)
+  cable.idle(1000)
+  cable.console = console_at(19_200, :eight_none)
+  cable.greet()
+  expect cable.transcript.ends_with("<19200 8N1>{greeting}")
+  cable.expect_answer_is_heard()
+}
+
+test "noise that ended long ago doesn't cost a new console its first words" {
+  var cable = Cable(57_600, each(Format.all))
+  cable.float(seed: each(1..=8), longest: 60, ticks: 5000)
+  for _ in 0..2 {
+    cable.greet()
+    cable.idle(5000)
+  }
+
+  cable.console = console_at(115_200, cable.console.format)
+  cable.greet()
+  expect cable.transcript.ends_with("<115200 {cable.console.format.label}>{greeting}")
+}
 
 // Plugs in a console at another speed, which prints this with some idle bits after each character.
 fn Cable.change_speed(edit self, baud: Int, text: Str, gap: Size) {
