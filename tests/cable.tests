@@ -78,6 +78,15 @@ pub fn Cable.float(edit self, seed: Int, longest: Int = 300, ticks: Int = second
   @idle(50)
 }
 
+// Plays characters that didn't come from the console, and then a long low, so that any noise after
+// them can't lengthen their run.
+pub fn Cable.hear_strays(edit self, bytes: [u8], format: Format, percent_slow: Int = 0) {
+  var source = Device(@console.ticks_per_bit * (1.0 + F64(percent_slow) / 100.0), format)
+  source.say(bytes)
+  source.say_levels("0".repeat(24))
+  @hear(source.record())
+}
+
 // Returns the samples of a new console that's set as this one is, and says these bytes.
 pub fn Cable.samples_of(self, bytes: [u8], gap: Size = 0) -> List<Bool> {
   var source = Device(@console.ticks_per_bit, @console.format)
