@@ -52,7 +52,7 @@ test "every console is answered after ten seconds of mains hum" {
   expect_to_outlast(hum, baud: 9600, seed: 1)
 }
 
-test "every console is answered after a second of 3 kHz" {
+test "every console is answered after a second of hum at 3 kHz" {
   set_time_limit(120s)
   hum = Hum { hertz: 3000, burst: 3000, ticks: second }
   expect_to_outlast(hum, baud: 9600, seed: each(1..=3))

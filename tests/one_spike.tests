@@ -37,7 +37,7 @@ test "a spike in the start bit of a space doesn't move the sending speed" {
   cable.expect_to_outlast_spike(" ", gap: 0.25, offset: 26)
 }
 
-test "nor does one anywhere else in a character of a row" {
+test "a spike at any place in a character of a row doesn't move the sending speed" {
   set_time_limit(120s)
   (greeted, row, gap) = (Cable(9600), each(" ", "0", "."), each(0.2, 0.25, 0.3))
   for offset in 0..1070 by 13 {
@@ -70,7 +70,9 @@ fn Cable.expect_to_outlast_any_spike(edit self, seed: Int) {
   @expect_to_be_understood()
 }
 
-test "whatever a console prints, and however it's spaced, one spike never moves the speed" (
+// A few misread rows look just like a console at another speed, so `stet test --for` can draw a
+// spike that fails. README.md gives that limit's size.
+test "one spike in a drawn row with a drawn gap leaves the speed within 2%, but for a rare limit" (
   format: Format,
   seed: u16,
 ) {

@@ -1,4 +1,4 @@
-// A line that goes low and stays there, as when its console loses power.
+// Breaks that a line receives. Its input goes low and stays there, as when its console loses power.
 import softuart { Event, Format }
 import softuart/simulation { add_spikes }
 import ./cable { Cable }
