@@ -67,6 +67,15 @@ pub fn Cable.hear(edit self, samples: [Bool]) {
   for is_high in samples { @tick(is_high) }
 }
 
+// The same, through a wire that makes each low `delay` ticks too long.
+pub fn Cable.hear_with_late_rises(edit self, samples: [Bool], delay: Size) {
+  var ticks_high = delay
+  for is_high in samples {
+    ticks_high = if is_high { ticks_high + 1 } else { 0 }
+    @tick(ticks_high > delay)
+  }
+}
+
 pub fn Cable.play(edit self, edit noise: Noise, ticks: Int) {
   for _ in 0..ticks { @tick(noise.next_level()) }
 }
@@ -131,6 +140,11 @@ pub fn Cable.queue_answer(edit self) { expect @driver.send(0, answer) == answer.
 
 pub fn Cable.has_sent_nothing(self) -> Bool {
   @driver.unsent(0) == answer.size and @console.heard == [] and @console.errors == 0
+}
+
+// How many notices of settings the transcript has.
+pub fn Cable.notices(self) -> Int {
+  Format.all.sum(format => @transcript.count(" {format.label}>"))
 }
 
 pub fn Cable.settings(self) -> Text { label_of(@driver.settings(0)) }

@@ -41,6 +41,14 @@ test "noise that ended long ago doesn't cost a new console its first words" {
   expect cable.transcript.ends_with("<115200 {cable.console.format.label}>{greeting}")
 }
 
+test "if nothing is received through two changes of speed, only the last notice is kept" {
+  var cable = Cable.silent(9600)
+  for baud in [9600, 19_200, 38_400] { cable.greet_unread(baud) }
+  cable.idle(1)
+  expect cable.transcript.starts_with(greeting) and cable.notices() == 1
+  expect cable.transcript.ends_with("<38400 8N1>{greeting}")
+}
+
 // Plugs in a console at another speed, which prints this with some idle bits after each character.
 fn Cable.change_speed(edit self, baud: Int, text: Str, gap: Size) {
   @console = console_at(baud, @console.format)

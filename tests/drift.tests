@@ -1,15 +1,14 @@
 // A console whose clock drifts.
 import softuart { Format }
 import softuart/simulation { Device, add_noise, add_spikes }
-import ./cable { Cable, digits, is_within }
+import ./cable { Cable, digits, greeting, is_within }
 
 // Prints a pattern over and over with no pauses, while the bits grow longer by some percent in all.
-// Every byte has to be received once, with nothing else, and the console has to hear its answer.
-fn Cable.expect_to_follow(edit self, pattern: [u8], percent: Int, prompt: Str = "") {
+// Returns what was printed.
+fn Cable.drift_through(edit self, pattern: [u8], percent: Int) -> Text {
   count = 2000
   first_bit = @console.ticks_per_bit
   var printed = ""
-  @transcript.clear()
   for i in 0..count {
     byte = pattern[i % pattern.size]
     @console.ticks_per_bit = first_bit * (1.0 + F64(percent * (i + 1)) / F64(100 * count))
@@ -18,6 +17,13 @@ fn Cable.expect_to_follow(edit self, pattern: [u8], percent: Int, prompt: Str = 
     printed.push_char(Char(byte))
   }
 
+  printed
+}
+
+// Every byte has to be received once, with nothing else, and the console has to hear its answer.
+fn Cable.expect_to_follow(edit self, pattern: [u8], percent: Int, prompt: Str = "") {
+  @transcript.clear()
+  printed = @drift_through(pattern, percent)
   @print(prompt)
   @idle(50)
   @expect_answer_is_heard()
@@ -43,6 +49,14 @@ test "a console is followed through a row of one character, or one short line ov
 test "a console is followed through a spinner" {
   var cable = Cable(9600, :seven_even)
   cable.expect_to_follow("-\u{8}\\\u{8}|\u{8}/\u{8}", percent: -7)
+}
+
+test "a console that drifts by 15% is found again, with one more notice" {
+  var cable = Cable(9600)
+  _ = cable.drift_through(greeting, percent: 15)
+  cable.greet()
+  expect cable.notices() == 2 and is_within(1, cable.measured(), of: 8348)
+  cable.expect_to_be_understood()
 }
 
 type LightNoise = wrong_samples | spikes

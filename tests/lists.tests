@@ -75,6 +75,18 @@ test "a rejected list changes nothing, and one that renames the settings gives a
   expect cable.driver.set_list(1, speeds: [142_857]) succeeds
 }
 
+fn rejection_of(formats: [Format], speeds: [Int]? = none) -> Text {
+  var driver = Driver(timer_rate)
+  driver.set_list(0, formats, speeds) catch error { return "{error}" }
+  "accepted"
+}
+
+test "the error for a rejected list says what's wrong with it" {
+  expect rejection_of(formats: []) == "a list needs at least one format"
+  expect rejection_of(Format.all, speeds: [200_000])
+    == "a bit at 200000 baud wouldn't last from 7 to 2^20 ticks"
+}
+
 test "a notice that's renamed before it's received stays ahead of its characters" {
   var cable = Cable.silent(56_000)
   cable.greet_unread(56_000)

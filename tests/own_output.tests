@@ -1,7 +1,7 @@
 // A line whose input picks up its own output, or whose console echoes it.
 import random
 import softuart { Format }
-import ./cable { Cable, console_at, is_within }
+import ./cable { Cable, answer, console_at, is_within }
 
 // The cable is loose, and the input is the output of the tick before.
 fn Cable.poll_itself(edit self, command: [u8], times: Size, baud: Int) {
@@ -12,6 +12,29 @@ fn Cable.poll_itself(edit self, command: [u8], times: Size, baud: Int) {
       expect is_within(2, @measured(), of: baud)
     }
   }
+}
+
+// The input is the output of the tick before, until all has been sent and two more frames are over.
+fn Cable.loop_back(edit self) {
+  @transcript.clear()
+  while @driver.unsent(0) > 0 or @driver.has_break(0) { @tick(@is_output_high) }
+  for _ in 0..2100 { @tick(@is_output_high) }
+}
+
+test "a line's own output is received like a console's, with no error and no notice" {
+  var cable = Cable(9600)
+  commands = "show version\r".repeat(3)
+  expect cable.driver.send(0, commands) == 39
+  cable.loop_back()
+  expect cable.transcript == commands
+}
+
+test "a line's own break is received as one break, ahead of the bytes that waited for it" {
+  var cable = Cable(9600)
+  cable.driver.send_break(0, 100)
+  cable.queue_answer()
+  cable.loop_back()
+  expect cable.transcript == "<line_break>{answer}" and cable.settings() == "9600 8N1"
 }
 
 test "a line that hears five thousand of its own commands is still understood" {

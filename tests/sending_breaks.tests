@@ -170,6 +170,17 @@ test "a line with no settings rejects a break, and doesn't send it later" {
   expect probe.cable.settings() == "9600 8N1" and probe.pulses == [60_000] and not probe.has_break()
 }
 
+fn rejection_of(milliseconds: Int) -> Text {
+  var driver = Driver(timer_rate)
+  driver.send_break(0, milliseconds) catch error { return "{error}" }
+  "accepted"
+}
+
+test "the error for a rejected break says why a new line can't send it" {
+  expect rejection_of(milliseconds: 0) == "a break lasts from 1 to 10000 ms, not 0"
+  expect rejection_of(milliseconds: 100) == "a line can't send a break until it has settings"
+}
+
 fn Probe.lose_settings(edit self) {
   if each(true, false) { @cable.driver.forget(0) } else { @cable.driver.set_list(0, speeds: [300]) }
 }

@@ -1,8 +1,16 @@
-// A list of only 7E1 and 7O1, with which a short prompt is enough.
+// Consoles with seven data bits, and a list of only 7E1 and 7O1, with which a short prompt is
+// enough.
 import softuart { Format }
 import ./cable { Cable, answer, console_at }
 
 const seven_bits = [Format.seven_even, Format.seven_odd]
+
+test "a seven-bit line takes bytes that have a top bit, and sends them without it" {
+  var cable = Cable(9600, each(seven_bits))
+  expect cable.driver.send(0, [0xc3, 0xa9]) == 2
+  cable.idle(50)
+  expect cable.console.heard == "C)".bytes and cable.console.errors == 0
+}
 
 fn Cable.prompt(edit self, format: Format, text: Str) {
   @queue_answer()

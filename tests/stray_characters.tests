@@ -73,11 +73,6 @@ test "badly timed noise after a row of dots isn't a change to seven bits" {
 
   // Each low pulse is two fifths of a bit too long.
   source.say("abcdefghijklmnop", gap: 1)
-  var ticks_high = 1000
-  for is_high in source.record() {
-    ticks_high = if is_high { ticks_high + 1 } else { 0 }
-    cable.tick(ticks_high > 42)
-  }
-
+  cable.hear_with_late_rises(source.record(), delay: 42)
   cable.expect_answer_is_heard()
 }
