@@ -15,13 +15,14 @@ import ./src/format
 import ./src/hearer { Hearer }
 import ./src/inputs { Inputs }
 import ./src/lines { has_line, take_line }
-import ./src/listener { Listener, Timing }
+import ./src/listener { Listener }
 import ./src/outgoing_break { Milliseconds, OutgoingBreak }
 import ./src/outputs { Outputs, carries_on }
 import ./src/own_falls { Falls, note_falls }
 import ./src/sender { Sender }
 import ./src/settings { baud_of }
 import ./src/shortlist { Shortlist }
+import ./src/timing { Timing }
 
 pub const line_count = lines.line_count
 

@@ -5,8 +5,7 @@
 
 must only panic explicitly
 
-import ./clock { Period, Ticks }
-import ./format { Format }
+import ./clock { Ticks }
 import ./gate { Gate }
 import ./history { History }
 import ./inbox { Inbox }
@@ -16,6 +15,7 @@ import ./receiver { characters_in }
 import ./search { Finding, Search, most_credit, ticks_per_review }
 import ./settings { Settings, TimerRate, baud_of, named_baud }
 import ./shortlist { Shortlist }
+import ./timing { Timing }
 import ./trial { is_run_of }
 
 // Fewer pulses than this, from a console at another speed, can easily be read with no error.
@@ -32,9 +32,6 @@ pub type Event =
   | lost(Int)
   // The characters after this were decoded with these settings.
   | adopted(Settings)
-
-// What a transmitter needs in order to be understood.
-pub data Timing { period: Period, format: Format }
 
 pub type Listener {
   pub readonly gate: Gate,

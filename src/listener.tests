@@ -1,5 +1,6 @@
 import random
 import ./clock { longest_pulse }
+import ./format { Format }
 import ./history { Pulse }
 import ./wire { banner, is_near, levels, pulses_of, spoken, transcribe }
 import ../simulation { Device, add_spikes }

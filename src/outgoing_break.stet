@@ -3,9 +3,9 @@
 must only panic explicitly
 
 import ./clock { tick }
-import ./listener { Timing }
 import ./sender { Break, Level }
 import ./settings { TimerRate }
+import ./timing { Timing }
 
 const longest_break = 10_000
 

@@ -4,9 +4,9 @@ must only panic explicitly
 
 import ./alarms { Alarms }
 import ./lines { Line, has_line, line_count, with_line }
-import ./listener { Timing }
 import ./outgoing_break { OutgoingBreak }
 import ./sender { Sender }
+import ./timing { Timing }
 import ./transmitter { Sending, Transmitter, has_more_bits, is_same_character }
 
 pub type Outputs {

@@ -5,7 +5,7 @@
 
 import ./clock { tick }
 import ./format { stop_bit, wire_level }
-import ./listener { Timing }
+import ./timing { Timing }
 
 pub spec data Sender {
   // The bytes that haven't begun, and how many of those there's room for.

@@ -4,10 +4,10 @@ must only panic explicitly
 
 import ./clock { tick }
 import ./format { Levels }
-import ./listener { Timing }
 import ./outgoing_break { BreakTicks, OutgoingBreak }
 import ./ring { Ring }
 import ./sender { Sender }
+import ./timing { Timing }
 
 pub type Transmitter {
   pub readonly queue: Ring<u8>,
