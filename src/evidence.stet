@@ -3,6 +3,7 @@
 must only panic explicitly
 
 import ./format { Format, Levels }
+import ./shape { has_single_bit, is_one_pulse, is_telling }
 
 // Hum and other square waves frame correctly too, but as the same character over and over.
 const least_variety = 4
@@ -129,15 +130,4 @@ pub fn Evidence.outweighs_strays(self) -> Bool {
 
 pub fn Evidence.seven_bit_format(self) -> Format? {
   if @allows(:seven_even) { :seven_even } else if @allows(:seven_odd) { :seven_odd } else { none }
-}
-
-// A frame is telling if it has more than one low pulse, and some pulse of a single bit. A spike
-// fails the first test, and a character that's read at a multiple of its speed fails the second.
-pub fn is_telling(levels: Levels) -> Bool { not is_one_pulse(levels) and has_single_bit(levels) }
-
-pub fn is_one_pulse(levels: Levels) -> Bool { levels & ~(levels >> 1) & 0xff == 0 }
-
-fn has_single_bit(levels: Levels) -> Bool {
-  edges = (levels ^ (levels << 1)) & 0x1ff
-  edges & (edges << 1 | 1) != 0
 }

@@ -5,8 +5,8 @@
 
 must only panic explicitly
 
-import ./evidence { is_one_pulse }
 import ./format { Format, Levels }
+import ./shape { is_one_pulse }
 
 const errors_to_change = 4
 

@@ -3,15 +3,16 @@
 must only panic explicitly
 
 import ./clock { Period, Ticks, longest_pulse, reach, tick }
-import ./evidence { Evidence, Verdict, is_one_pulse, is_telling }
+import ./evidence { Evidence, Verdict }
 import ./gate { Gate }
 import ./grounds { Grounds }
 import ./history { Pulse }
 import ./inbox { Inbox }
 import ./own_falls { Ages }
-import ./pace { Pace, could_be_hum, is_between, is_square_wave, long_run }
+import ./pace { Pace, is_between, long_run }
 import ./receiver { Frame, Receiver }
 import ./search { Finding }
+import ./shape { could_be_hum, is_one_pulse, is_square_wave, is_telling }
 import ./straddle { Straddle }
 import ./trial { is_run_of }
 

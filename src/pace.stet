@@ -7,7 +7,6 @@
 must only panic explicitly
 
 import ./clock { Period }
-import ./format { Levels }
 
 // A measurement is believed once it ends one stretch of this many well-formed characters, and a
 // second stretch has followed it.
@@ -73,35 +72,4 @@ pub fn Pace.end_run(edit self) {
 
 pub spec fn is_between(from: Period, period: Period, to: Period) -> Bool {
   from <= period <= to or to <= period <= from
-}
-
-// Whether a valid frame's low pulses are all the same length, and evenly spaced.
-pub fn could_be_hum(levels: Levels) -> Bool {
-  claim result == is_square_wave(levels)
-
-  // The last level is a stop bit, an idle line or the next start bit.
-  var lows = (~levels & 0x1ff) << 1 | 1
-  first_pulse = lows & ~(lows + 1)
-  cycle = ((lows ^ first_pulse) | 1 << 10).trailing_zeros()
-  while lows % (1 << cycle) == first_pulse {
-    decreases lows
-
-    lows >>= cycle
-  }
-
-  lows == 0
-}
-
-// A valid frame is some whole cycles of a square wave, from its start bit, and then an idle line.
-pub spec fn is_square_wave(levels: Levels) -> Bool {
-  any low in 1..11 {
-    any cycle in 2..12 {
-      any cycles in 1..6 {
-        low < cycle and every bit in 1..11 {
-          is_high = bit == 10 or (levels >> (bit - 1)) & 1 == 1
-          is_high == (bit % cycle >= low or bit / cycle >= cycles)
-        }
-      }
-    }
-  }
 }

@@ -11,6 +11,7 @@ must only panic explicitly
 import ./clock { Period, longest_pulse, tick }
 import ./format { Levels }
 import ./receiver { Frame }
+import ./shape { falls_in, low_bits_in }
 
 // Enough to average out the rounding to ticks, and fewer than the pace takes to believe a speed.
 const frames_to_judge = 5
@@ -44,8 +45,7 @@ pub fn Straddle.new() -> Straddle { Straddle {} }
 
 // Takes each frame that's read. Returns a better speed than the frames' own, if they're astray.
 pub fn Straddle.correct(edit self, frame: Frame, is_valid: Bool, sent_at: Period) -> Period? {
-  levels = frame.levels & 0x1ff
-  falls = ~levels & (levels << 1) & 0x1ff
+  falls = falls_in(frame.levels)
   @falls &= falls
   bits_between = (frame.lead_in * tick + sent_at / 2) / sent_at
 
@@ -55,7 +55,7 @@ pub fn Straddle.correct(edit self, frame: Frame, is_valid: Bool, sent_at: Period
     return none
   }
 
-  low_bits = 10 - levels.count_ones()
+  low_bits = low_bits_in(frame.levels)
   @inside = averaged(@inside, frame.last_fall / frame.bits_to_last_fall)
   @between = averaged(@between, frame.lead_in * tick / bits_between)
   @lows = averaged(@lows, frame.low_time / low_bits)

@@ -3,11 +3,12 @@
 
 must only panic explicitly
 
-import ./evidence { Evidence, is_one_pulse, is_telling }
+import ./evidence { Evidence }
 import ./format { Format, Levels }
 import ./inbox { Inbox }
 import ./receiver { Frame, characters_in }
 import ./ring { Ring }
+import ./shape { is_one_pulse, is_telling }
 
 // A small inbox is given the oldest of this many, as it would be if it were filled as they came.
 const least_held = 64
