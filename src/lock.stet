@@ -20,7 +20,7 @@ import ./trial { is_run_of }
 // settings are in doubt from when it reaches `doubtful` until it's back to zero. One error is
 // enough, since the whole prompt of a faster console may last only a few frames.
 const for_error = 8
-const for_unsteady_frame = 4
+const for_bad_timing = 4
 const for_outvoted_pulse = 1
 const for_good_frame = -2
 const doubtful = for_error
@@ -32,10 +32,10 @@ type Trouble = Int where 0 <= it <= most_trouble
 // this many characters in a row to show that, which binary data won't match by chance.
 const seven_bit_run = 64
 
-// This many unsteady frames in a row are a floating input, and not a console in another format.
+// This many badly timed frames in a row are a floating input, and not a console in another format.
 const floating_run = 3
 
-type UnsteadyRun = Int where 0 <= it <= floating_run
+type BadlyTimedRun = Int where 0 <= it <= floating_run
 
 // This is longer than any pulse of a console that's slower but might be read with no errors.
 const quiet_bits = 30
@@ -72,7 +72,7 @@ pub type Lock {
   // The search found another format and has begun again, so it has nothing from before the doubt
   // arose. If the input floats, what it found no longer counts.
   pub is_rechecking: Bool = false,
-  unsteady_frames: UnsteadyRun = 0,
+  badly_timed_frames: BadlyTimedRun = 0,
   // The latest frames that would all fit a format of seven bits.
   seven_bit_frames: Evidence = Evidence(),
   pub readonly grounds: Grounds = Grounds(),
@@ -109,8 +109,8 @@ pub spec fn Lock.has_decoded(self, before: Lock, inbox: Inbox, inbox_before: Inb
 // The speed that's sent at is as it was `before`, unless good frames have made up a run of sixteen.
 pub spec fn Lock.has_kept_pace(self, before: Lock) -> Bool {
   format = before.verdict.format
-  good =
-    @receiver.since(before.receiver).count(frame => frame.is_steady and format.fits(frame.levels))
+  good = @receiver.since(before.receiver)
+    .count(frame => frame.is_well_timed and format.fits(frame.levels))
   @pace.length <= before.pace.length + good
     and (@pace.period == before.pace.period or (good > 0 and before.pace.length + good >= 16))
 }
@@ -134,12 +134,12 @@ pub fn Lock.hold(edit self, is_high: Bool, ticks: Ticks, gate: Gate, edit inbox:
         @receiver.steer(period)
       }
 
-      is_on_time = frame.is_steady and not @is_unlisted_jump(frame, gate)
+      is_on_time = frame.is_well_timed and not @is_unlisted_jump(frame, gate)
 
       // The line's own output counts against the run, so the few frames of it that noise has
       // disguised never add up.
       is_own = replace(edit @own_delays, ~0) != 0
-      @keep_pace(Frame { ..frame, is_steady: is_on_time and not is_own })
+      @keep_pace(Frame { ..frame, is_well_timed: is_on_time and not is_own })
       @watch_format(frame, is_on_time)
       @judge(frame, is_valid, is_on_time)
     }
@@ -154,14 +154,14 @@ pub fn Lock.hold(edit self, is_high: Bool, ticks: Ticks, gate: Gate, edit inbox:
 // Counts a frame for or against the settings. A slower console makes valid frames too, but no
 // telling ones, so only those count for them.
 fn Lock.judge(edit self, frame: Frame, is_valid: Bool, is_on_time: Bool) {
-  is_proof = frame.is_steady and is_telling(frame.levels)
+  is_proof = frame.is_well_timed and is_telling(frame.levels)
   @read_well = if is_valid { @read_well | u64(is_proof) } else { 0 }
 
   // A search can confirm a jump of the console's clock sooner than the pace would believe it.
   if not is_valid or not @is_understood_at(@pace.latest()) {
     @score(for_error)
   } else if not is_on_time {
-    @score(for_unsteady_frame)
+    @score(for_bad_timing)
   } else if is_proof {
     @score(for_good_frame)
   }
@@ -188,14 +188,14 @@ fn Lock.keep_pace(edit self, frame: Frame) {
   claim identical(@verdict, old @verdict)
   claim @pace.period == old @pace.period or @pace.length == long_run
   claim is_between(old @pace.period, @pace.period, old @receiver.clock.period)
-  claim if is_valid and frame.is_steady {
+  claim if is_valid and frame.is_well_timed {
     old @pace.length <= @pace.length <= old @pace.length + 1
   } else {
     @pace.length == if is_valid { max(old @pace.length - 1, 0) } else { 0 }
   }
 
   // A good character that hum can't have made always counts, however often it has come before.
-  claim if is_valid and frame.is_steady and is_clear and not is_square_wave(frame.levels) {
+  claim if is_valid and frame.is_well_timed and is_clear and not is_square_wave(frame.levels) {
     @pace.length == min(old @pace.length + 1, long_run)
       and @pace.latest() == old @receiver.clock.period
       and @receiver.clock.period == old @receiver.clock.period
@@ -213,7 +213,7 @@ fn Lock.keep_pace(edit self, frame: Frame) {
   is_drowned = @is_drowned()
   @outvoted = 0
   match @verdict.format.decode(frame.levels) {
-    :byte(_) if not frame.is_steady => @pace.shorten_run()
+    :byte(_) if not frame.is_well_timed => @pace.shorten_run()
     // One pulse measures nothing, and noise makes such frames easily.
     :byte(_) if is_one_pulse(frame.levels) => return
     :byte(_) if is_drowned => {}
@@ -237,7 +237,7 @@ fn Lock.watch_format(edit self, frame: Frame, is_on_time: Bool) {
 
   @grounds.add(frame.levels, @verdict.format)
 
-  // An unsteady frame can count against seven bits, but not for them.
+  // A badly timed frame can count against seven bits, but not for them.
   var extended = @seven_bit_frames
   extended.add(frame.levels)
   if extended.seven_bit_format() is none {
@@ -246,8 +246,13 @@ fn Lock.watch_format(edit self, frame: Frame, is_on_time: Bool) {
     @seven_bit_frames = extended
   }
 
-  @unsteady_frames = if frame.is_steady { 0 } else { min(@unsteady_frames + 1, floating_run) }
-  if @unsteady_frames == floating_run { @is_rechecking = false }
+  @badly_timed_frames = if frame.is_well_timed {
+    0
+  } else {
+    min(@badly_timed_frames + 1, floating_run)
+  }
+
+  if @badly_timed_frames == floating_run { @is_rechecking = false }
 }
 
 // Changes to a format of seven bits if a long run of characters calls for one and the gate admits
@@ -310,7 +315,7 @@ pub fn Lock.takes_for_spikes(self, period: Period) -> Bool {
 // straddle two characters mislead a search's clock too, though not by over a sixth.
 pub fn Lock.discredits(self, finding: Finding) -> Bool {
   (@is_near(finding.early_period) and not @is_near(finding.period()))
-    or (@straddle.is_astray and (finding.period() - @pace.period).abs() <= @pace.period / 6)
+    or (@straddle.is_out_of_step and (finding.period() - @pace.period).abs() <= @pace.period / 6)
 }
 
 // Takes new settings of nearly the same speed, without disturbing the frame that's being read.

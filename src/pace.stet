@@ -8,8 +8,8 @@ must only panic explicitly
 
 import ./clock { Period }
 
-// A measurement is believed once it ends one stretch of this many well-formed characters, and a
-// second stretch has followed it.
+// A measurement is believed once it ends one stretch of this many valid, well-timed characters, and
+// a second stretch has followed it.
 const stretch = 8
 pub const long_run = 2 * stretch
 
@@ -34,7 +34,7 @@ pub fn Pace.latest(self) -> Period {
   if @length > 0 { @run[@length - 1] } else { @period }
 }
 
-// Takes what the clock measures after one more well-formed character.
+// Takes what the clock measures after one more character that counts.
 pub fn Pace.extend_run(edit self, measured: Period) {
   claim @length == min(old @length + 1, long_run) and @latest() == measured
   claim every i in 0..@length - 1 { @run[i] == (old @run)[i + Int(old @length == long_run)] }

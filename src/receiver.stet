@@ -13,7 +13,7 @@ import ./format { Character, Format, Levels, stop_bit }
 pub data Frame {
   levels: Levels,
   // Every edge came close to where the bit clock expected one.
-  is_steady: Bool,
+  is_well_timed: Bool,
   // The period of the clock that read it, once it had followed this frame.
   period: Period,
   // How many of its samples, with the start bit's, were taken before the line first rose.
@@ -64,7 +64,7 @@ type Reading {
   low_time: Time = 0,
   samples_before_rise: Int = samples_per_frame,
   has_edge_since_sample: Bool = false,
-  is_steady: Bool = true,
+  is_well_timed: Bool = true,
 } where 0 <= sample_count < samples_per_frame and 0 <= bits_to_last_fall <= 10
   // Each bit adds a period, and its edge at most a quarter more, so every frame comes to an end.
   claim @last_fall <= @now <= @next_sample
@@ -190,7 +190,7 @@ pub fn Receiver.take_break(edit self, format: Format) -> Frame? {
 
   if (try @overrun) <= @to_stop_bit(format) { return none }
   @overrun = none
-  frame = Frame { levels: 0, is_steady: false, period: @clock.period }
+  frame = Frame { levels: 0, is_well_timed: false, period: @clock.period }
   @log = proof_only(@log + [frame])
   frame
 }
@@ -287,12 +287,12 @@ fn Reading.align(edit self, period: Period, is_fall: Bool) {
 
   // If each edge moved it, a fast square wave could put the next sample off forever.
   if replace(edit @has_edge_since_sample, true) {
-    @is_steady = false
+    @is_well_timed = false
     return
   }
 
   lateness = @now - (@next_sample - period / 2)
-  if lateness.abs() > period * 5 / 16 { @is_steady = false }
+  if lateness.abs() > period * 5 / 16 { @is_well_timed = false }
   @next_sample += lateness / 2
 }
 
@@ -300,13 +300,13 @@ fn Receiver.finish(edit self, last_is_high: Bool) -> Frame? {
   reading = try @reading.take()
   levels = reading.levels >> 1 | u16(last_is_high) << 9
   has_stop_bit = levels >> 8 != 0
-  if reading.is_steady and has_stop_bit {
+  if reading.is_well_timed and has_stop_bit {
     @clock.follow(reading.bits_to_last_fall, reading.last_fall)
   }
 
   frame = Frame {
     levels,
-    is_steady: reading.is_steady,
+    is_well_timed: reading.is_well_timed,
     period: @clock.period,
     samples_before_rise: reading.samples_before_rise,
     bits_to_last_fall: reading.bits_to_last_fall,

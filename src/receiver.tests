@@ -30,7 +30,7 @@ test "text is read in each format, with or without gaps" {
   speed = each(8.0, 8.68, 104.17)
   samples = spoken(banner, speed, format, gap: each(0, 1, 7))
   expect decoded(samples, speed, format) == characters_of(banner)
-  expect frames_of(samples, speed).all(frame => frame.is_steady)
+  expect frames_of(samples, speed).all(frame => frame.is_well_timed)
 }
 
 test "every byte is read from a clock that's 4% off, and the clock is learned" {
@@ -80,9 +80,9 @@ test "a break that lasts just one frame is a break" {
     == [:line_break]
 }
 
-test "a frame says whether its edges were on time" {
-  expect frames_of(spoken("U", 16.0), 16.0)[0].is_steady
-  expect not frames_of(spoken("U", 24.0), 16.0)[0].is_steady
+test "a frame says whether it was well timed" {
+  expect frames_of(spoken("U", 16.0), 16.0)[0].is_well_timed
+  expect not frames_of(spoken("U", 24.0), 16.0)[0].is_well_timed
 }
 
 test "a fast square wave can't hold a frame open" {
@@ -90,7 +90,7 @@ test "a fast square wave can't hold a frame open" {
   start = [Pulse { is_high: false, ticks: 9 }]
   wave = List.filled_by(100, i => Pulse { is_high: i % 2 == 0, ticks: 2 })
   frames = receiver.frames(start + wave)
-  expect frames.size > 0 and not frames[0].is_steady
+  expect frames.size > 0 and not frames[0].is_well_timed
 }
 
 // All but the log, which only proofs have.

@@ -23,8 +23,8 @@ const resolution = 200
 // removes that, so a span may be this far out without showing anything.
 const rounding = tick * 3 / 5
 
-// The frames' own measure has to be this far out before they're judged to be astray, or real drift
-// would be held back at the fastest speeds.
+// The frames' own measure has to be this far out before they're judged to be out of step, or real
+// drift would be held back at the fastest speeds.
 const own_rounding = tick * 2 / 5
 
 type Count = Int where 0 <= it <= frames_to_judge
@@ -38,12 +38,13 @@ pub type Straddle {
   inside: BitLength = 0,
   between: BitLength = 0,
   lows: BitLength = 0,
-  pub readonly is_astray: Bool = false,
+  pub readonly is_out_of_step: Bool = false,
 }
 
 pub fn Straddle.new() -> Straddle { Straddle {} }
 
-// Takes each frame that's read. Returns a better speed than the frames' own, if they're astray.
+// Takes each frame that's read. Returns a better speed than the frames' own, if they're out of
+// step.
 pub fn Straddle.correct(edit self, frame: Frame, is_valid: Bool, sent_at: Period) -> Period? {
   falls = falls_in(frame.levels)
   @falls &= falls
@@ -63,17 +64,17 @@ pub fn Straddle.correct(edit self, frame: Frame, is_valid: Bool, sent_at: Period
   if @frames < frames_to_judge { return none }
 
   // Each of these is how far a measure is from the speed that's sent at.
-  allowance = if @is_astray { 0 } else { own_rounding / frame.bits_to_last_fall }
+  allowance = if @is_out_of_step { 0 } else { own_rounding / frame.bits_to_last_fall }
   inside_off = beyond(@inside - sent_at, allowance)
   between_off = beyond(@between - sent_at, rounding / bits_between)
   lows_off = beyond(@lows - sent_at, rounding / low_bits)
 
   // It takes as much to undo this judgment as to make it. A real change of speed would have taken
   // the lows with it.
-  margin = if @is_astray { -sent_at / resolution } else { sent_at / resolution }
-  @is_astray = inside_off.abs() > max(between_off.abs(), lows_off.abs()) + margin
+  margin = if @is_out_of_step { -sent_at / resolution } else { sent_at / resolution }
+  @is_out_of_step = inside_off.abs() > max(between_off.abs(), lows_off.abs()) + margin
     and (inside_off - lows_off).abs() > lows_off.abs() + margin
-  if not @is_astray { return none }
+  if not @is_out_of_step { return none }
   Period.of(sent_at + if between_off.abs() < lows_off.abs() { between_off } else { lows_off })
 }
 

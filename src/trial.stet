@@ -43,7 +43,7 @@ pub spec fn witnesses_in(run: [Frame]) -> [Levels] {
 // Every frame is well timed, and a valid character unless it's only one pulse.
 pub spec fn is_run_of(run: [Frame], format: Format) -> Bool {
   every frame in run {
-    frame.is_steady and (format.fits(frame.levels) or is_one_pulse(frame.levels))
+    frame.is_well_timed and (format.fits(frame.levels) or is_one_pulse(frame.levels))
   }
 }
 
@@ -69,7 +69,7 @@ pub fn Trial.restart(edit self) {
 
 // Returns false if the frame is a bad one, which starts the count again.
 pub fn Trial.observe(edit self, frame: Frame) -> Bool {
-  claim result == (frame.is_steady and (old @evidence).admits(frame.levels))
+  claim result == (frame.is_well_timed and (old @evidence).admits(frame.levels))
   claim @run == if result { old @run + [frame] } else { [] }
   claim if result {
     @evidence.witnesses == old @evidence.witnesses
@@ -78,7 +78,7 @@ pub fn Trial.observe(edit self, frame: Frame) -> Bool {
     @evidence.witnesses == []
   }
 
-  if not frame.is_steady or not @evidence.admits(frame.levels) {
+  if not frame.is_well_timed or not @evidence.admits(frame.levels) {
     @restart()
     return false
   }
