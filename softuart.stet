@@ -18,7 +18,7 @@ import ./src/lines { has_line, take_line }
 import ./src/listener { Listener }
 import ./src/outgoing_break { Milliseconds, OutgoingBreak }
 import ./src/outputs { Outputs, carries_on }
-import ./src/own_falls { Falls, note_falls }
+import ./src/own_output { Falls, note_falls }
 import ./src/sender { Sender }
 import ./src/settings { baud_of }
 import ./src/shortlist { Shortlist }
@@ -63,7 +63,7 @@ pub type Driver {
   heard_until: [u64; line_count] = [0; line_count],
   alarms: Alarms = Alarms(),
   outputs: Outputs,
-  own_falls: [Falls; line_count] = [Falls {}; line_count],
+  falls_by_line: [Falls; line_count] = [Falls {}; line_count],
 }
   // Whatever is called, a character that has begun keeps its speed and format to its stop bit.
   // `run` is many ticks, in which a character may end.
@@ -119,7 +119,7 @@ spec fn Driver.hearer(self, line: Line) -> Hearer {
     listener: @listeners[line],
     heard_until: @heard_until[line],
     alarm: @alarms.time_of(line),
-    own_falls: @own_falls[line],
+    output_falls: @falls_by_line[line],
   }
 }
 
@@ -229,7 +229,7 @@ pub inline fn Driver.tick(edit self, sample: u16) -> u16 {
   if to_step != 0 {
     were_high = @outputs.levels
     @step_outputs(to_step)
-    note_falls(edit @own_falls, were_high & ~@outputs.levels, @now)
+    note_falls(edit @falls_by_line, were_high & ~@outputs.levels, @now)
   }
 
   @outputs.levels
@@ -393,7 +393,7 @@ fn Driver.hear(edit self, to_hear: u16, edges: u16) {
     elapsed = @now -% replace(edit @heard_until[line], @now)
     had_settings = listener.has_settings()
     listener.hold(Int(min(elapsed, longest_pulse)))
-    if has_line(edges, line) { listener.flip(@own_falls[line].ages_at(@now)) }
+    if has_line(edges, line) { listener.flip(@falls_by_line[line].ages_at(@now)) }
 
     match listener.ticks_to_wake() {
       some(ticks) => @alarms.set(line, @now +% u64(ticks))

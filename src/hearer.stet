@@ -4,7 +4,7 @@
 import ./clock { Ticks, longest_pulse }
 import ./inputs { Vote }
 import ./listener { Listener }
-import ./own_falls { Ages, Falls }
+import ./own_output { Ages, Falls }
 
 pub spec data Hearer {
   vote: Vote,
@@ -13,7 +13,7 @@ pub spec data Hearer {
   heard_until: u64,
   alarm: u64?,
   // All that it knows of what the line sends.
-  own_falls: Falls,
+  output_falls: Falls,
 }
 
 pub spec fn Hearer.after_tick(self, is_high: Bool, now: u64) -> Hearer {
@@ -24,19 +24,27 @@ pub spec fn Hearer.after_tick(self, is_high: Bool, now: u64) -> Hearer {
 
 // The output comes after the input in each tick.
 pub spec fn Hearer.after_output(self, has_fallen: Bool, now: u64) -> Hearer {
-  if has_fallen { Hearer { ..self, own_falls: @own_falls.after_fall(now) } } else { self }
+  if has_fallen {
+    Hearer { ..self, output_falls: @output_falls.after_fall(now) }
+  } else {
+    self
+  }
 }
 
 pub spec fn Hearer.after_hearing(self, has_edge: Bool, now: u64) -> Hearer {
-  listener =
-    caught_up(@listener, min(now -% @heard_until, longest_pulse), has_edge, @own_falls.ages_at(now))
+  listener = caught_up(
+    @listener,
+    min(now -% @heard_until, longest_pulse),
+    has_edge,
+    @output_falls.ages_at(now),
+  )
   alarm = listener.ticks_to_wake().map(ticks => now +% u64(ticks))
   Hearer { ..self, listener, heard_until: now, alarm }
 }
 
 // Only claims call this. It isn't a spec function, since those can't rely on `hold` to return.
-fn caught_up(take listener: Listener, ticks: Ticks, has_edge: Bool, own_falls: Ages) -> Listener {
+fn caught_up(take listener: Listener, ticks: Ticks, has_edge: Bool, fall_ages: Ages) -> Listener {
   listener.hold(ticks)
-  if has_edge { listener.flip(own_falls) }
+  if has_edge { listener.flip(fall_ages) }
   listener
 }

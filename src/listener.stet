@@ -10,7 +10,7 @@ import ./gate { Gate }
 import ./history { History }
 import ./inbox { Inbox }
 import ./lock { Lock, can_read }
-import ./own_falls { Ages }
+import ./own_output { Ages }
 import ./receiver { characters_in }
 import ./search { Finding, Search, most_credit, ticks_per_review }
 import ./settings { Settings, TimerRate, baud_of, named_baud }
@@ -164,8 +164,8 @@ pub fn Listener.hold(edit self, ticks: Ticks) {
 }
 
 // Takes the news that the line has changed its level. A call of `hold` has to come between two.
-// `own_falls` are those of the line's output.
-pub fn Listener.flip(edit self, own_falls: Ages) {
+// `fall_ages` are those of the line's output.
+pub fn Listener.flip(edit self, fall_ages: Ages) {
   claim @has_settings() == (old self).has_settings()
 
   // Every pulse adds to the search's ration, and only a line that's searching spends any.
@@ -180,7 +180,7 @@ pub fn Listener.flip(edit self, own_falls: Ages) {
       @history.note_rest(lock.pace.period)
     }
 
-    lock.end_pulse(@history.current, own_falls)
+    lock.end_pulse(@history.current, fall_ages)
   }
 
   // The last words of a console that was refused mustn't be mixed with the first of the next.

@@ -12,7 +12,7 @@ fn Listener.hear(edit self, samples: [Bool]) { @hear_pulses(pulses_of(samples)) 
 
 fn Listener.hear_pulses(edit self, pulses: [Pulse]) {
   for pulse in pulses {
-    if pulse.is_high != @history.current.is_high { @flip(own_falls: 0) }
+    if pulse.is_high != @history.current.is_high { @flip(fall_ages: 0) }
     var left = pulse.ticks
     while left > 0 {
       ticks = min(left, @ticks_to_wake() else left)

@@ -8,7 +8,7 @@ import ./gate { Gate }
 import ./grounds { Grounds }
 import ./history { Pulse }
 import ./inbox { Inbox }
-import ./own_falls { Ages }
+import ./own_output { Ages, OwnOutput }
 import ./pace { Pace, is_between, long_run }
 import ./receiver { Frame, Receiver }
 import ./search { Finding }
@@ -63,10 +63,7 @@ pub type Lock {
   counted: [u8; hum_variety] = [0; hum_variety],
   // The total length of the pulses that have lost the vote since the last frame.
   outvoted: Ticks = 0,
-  // The output's falls, as they were when the input last fell.
-  own_falls: Ages = 0,
-  // The delays at which the output would explain every low pulse since the last frame.
-  own_delays: Ages = 0,
+  own_output: OwnOutput = OwnOutput(),
   trouble: Trouble = 0,
   pub readonly is_in_doubt: Bool = false,
   // The search found another format and has begun again, so it has nothing from before the doubt
@@ -138,7 +135,7 @@ pub fn Lock.hold(edit self, is_high: Bool, ticks: Ticks, gate: Gate, edit inbox:
 
       // The line's own output counts against the run, so the few frames of it that noise has
       // disguised never add up.
-      is_own = replace(edit @own_delays, ~0) != 0
+      is_own = @own_output.end_frame()
       @keep_pace(Frame { ..frame, is_well_timed: is_on_time and not is_own })
       @watch_format(frame, is_on_time)
       @judge(frame, is_valid, is_on_time)
@@ -276,17 +273,15 @@ pub fn Lock.correct_format(edit self, enough: Size, edit gate: Gate) -> Bool {
   true
 }
 
-// `own_falls` are those of the line's output, as the pulse ends.
-pub fn Lock.end_pulse(edit self, pulse: Pulse, own_falls: Ages) {
+// `fall_ages` are those of the line's output, as the pulse ends.
+pub fn Lock.end_pulse(edit self, pulse: Pulse, fall_ages: Ages) {
   @read_well = if @is_quiet(pulse) { 0 } else { @read_well <<% 1 }
   if pulse.is_high != @receiver.is_high {
     // A much faster console may cause no errors at all, because each of its pulses is outvoted.
     @score(for_outvoted_pulse)
     @outvoted = min(@outvoted + pulse.ticks, longest_pulse)
-  } else if pulse.is_high {
-    @own_falls = own_falls
   } else {
-    @own_delays &= @own_falls
+    @own_output.end_pulse(pulse, fall_ages)
   }
 }
 
