@@ -8,6 +8,7 @@ import ./gate { Gate }
 import ./grounds { Grounds }
 import ./history { Pulse }
 import ./inbox { Inbox }
+import ./origin { Origin, origin_of }
 import ./own_output { Ages, OwnOutput }
 import ./pace { Pace, is_between, long_run }
 import ./receiver { Frame, Receiver }
@@ -50,9 +51,6 @@ const outvoted_bits_of_hum = 3
 
 // A run that's enough to adopt has about this many pulses.
 const pulses_of_run = 40
-
-// A console can't read what's off by much more than one part in this many.
-const tolerance = 24
 
 pub type Lock {
   pub readonly verdict: Verdict,
@@ -131,14 +129,10 @@ pub fn Lock.hold(edit self, is_high: Bool, ticks: Ticks, gate: Gate, edit inbox:
         @receiver.steer(period)
       }
 
-      is_on_time = frame.is_well_timed and not @is_unlisted_jump(frame, gate)
-
-      // The line's own output counts against the run, so the few frames of it that noise has
-      // disguised never add up.
-      is_own = @own_output.end_frame()
-      @keep_pace(Frame { ..frame, is_well_timed: is_on_time and not is_own })
-      @watch_format(frame, is_on_time)
-      @judge(frame, is_valid, is_on_time)
+      origin = origin_of(frame, is_own: @own_output.end_frame(), @pace.period, gate)
+      @keep_pace(frame, origin)
+      @watch_format(frame, origin)
+      @judge(frame, is_valid, origin)
     }
 
     prove @has_decoded(old self, inbox, old inbox) and @has_kept_pace(old self)
@@ -150,34 +144,22 @@ pub fn Lock.hold(edit self, is_high: Bool, ticks: Ticks, gate: Gate, edit inbox:
 
 // Counts a frame for or against the settings. A slower console makes valid frames too, but no
 // telling ones, so only those count for them.
-fn Lock.judge(edit self, frame: Frame, is_valid: Bool, is_on_time: Bool) {
+fn Lock.judge(edit self, frame: Frame, is_valid: Bool, origin: Origin) {
   is_proof = frame.is_well_timed and is_telling(frame.levels)
   @read_well = if is_valid { @read_well | u64(is_proof) } else { 0 }
 
   // A search can confirm a jump of the console's clock sooner than the pace would believe it.
-  if not is_valid or not @is_understood_at(@pace.latest()) {
+  if not is_valid or not @pace.is_understood_at(@pace.latest()) {
     @score(for_error)
-  } else if not is_on_time {
+  } else if not origin.is_at_speed {
     @score(for_bad_timing)
   } else if is_proof {
     @score(for_good_frame)
   }
 }
 
-// Whether a frame came from a source that couldn't read the line, at a speed that isn't listed. The
-// clock would creep toward such a source, and the pace would take that for drift.
-fn Lock.is_unlisted_jump(self, frame: Frame, gate: Gate) -> Bool {
-  if gate.list.speeds() is none or frame.bits_to_last_fall == 0 { return false }
-
-  // An edge is only timed to a tick.
-  expected = frame.bits_to_last_fall * @pace.period
-  if (frame.last_fall - expected).abs() <= expected / tolerance + tick { return false }
-  period = Period.of(frame.last_fall / frame.bits_to_last_fall) else return true
-  not gate.allows_speed(period)
-}
-
 // Believes what the receiver's clock has measured, or takes it back, by how a frame turned out.
-fn Lock.keep_pace(edit self, frame: Frame) {
+fn Lock.keep_pace(edit self, frame: Frame, origin: Origin) {
   spec decoded = (old @verdict).format.decode(frame.levels)
   spec is_valid = decoded is :byte(_)
   spec is_clear = not (old self).is_drowned()
@@ -185,14 +167,14 @@ fn Lock.keep_pace(edit self, frame: Frame) {
   claim identical(@verdict, old @verdict)
   claim @pace.period == old @pace.period or @pace.length == long_run
   claim is_between(old @pace.period, @pace.period, old @receiver.clock.period)
-  claim if is_valid and frame.is_well_timed {
+  claim if is_valid and origin is :console {
     old @pace.length <= @pace.length <= old @pace.length + 1
   } else {
     @pace.length == if is_valid { max(old @pace.length - 1, 0) } else { 0 }
   }
 
   // A good character that hum can't have made always counts, however often it has come before.
-  claim if is_valid and frame.is_well_timed and is_clear and not is_square_wave(frame.levels) {
+  claim if is_valid and origin is :console and is_clear and not is_square_wave(frame.levels) {
     @pace.length == min(old @pace.length + 1, long_run)
       and @pace.latest() == old @receiver.clock.period
       and @receiver.clock.period == old @receiver.clock.period
@@ -210,7 +192,9 @@ fn Lock.keep_pace(edit self, frame: Frame) {
   is_drowned = @is_drowned()
   @outvoted = 0
   match @verdict.format.decode(frame.levels) {
-    :byte(_) if not frame.is_well_timed => @pace.shorten_run()
+    // The line's own output counts against the run too, so the few frames of it that noise has
+    // disguised never add up.
+    :byte(_) if origin is not :console => @pace.shorten_run()
     // One pulse measures nothing, and noise makes such frames easily.
     :byte(_) if is_one_pulse(frame.levels) => return
     :byte(_) if is_drowned => {}
@@ -229,7 +213,7 @@ fn Lock.keep_pace(edit self, frame: Frame) {
 fn Lock.is_drowned(self) -> Bool { @outvoted * tick >= outvoted_bits_of_hum * @pace.period }
 
 // Keeps the evidence for another format, and drops what noise may have supplied.
-fn Lock.watch_format(edit self, frame: Frame, is_on_time: Bool) {
+fn Lock.watch_format(edit self, frame: Frame, origin: Origin) {
   claim identical(@verdict, old @verdict)
 
   @grounds.add(frame.levels, @verdict.format)
@@ -239,7 +223,7 @@ fn Lock.watch_format(edit self, frame: Frame, is_on_time: Bool) {
   extended.add(frame.levels)
   if extended.seven_bit_format() is none {
     @seven_bit_frames = Evidence()
-  } else if is_on_time {
+  } else if origin.is_at_speed {
     @seven_bit_frames = extended
   }
 
@@ -343,16 +327,11 @@ pub fn Lock.renew(edit self, verdict: Verdict, finding: Finding) {
 // Either end of the search's run may be noise. So its speed is sent at only if what it measured,
 // both early on and at the end, shows that this one won't do.
 pub fn Lock.has_jumped_to(self, finding: Finding) -> Bool {
-  not @is_understood_at(finding.period()) and not @is_understood_at(finding.early_period)
+  not @pace.is_understood_at(finding.period()) and not @pace.is_understood_at(finding.early_period)
 }
 
 // A console reads what's sent within about 4% of its own speed.
 pub spec fn can_read(console: Period, sent: Period) -> Bool { (console - sent).abs() * 24 <= sent }
-
-// Whether a console at this speed can read what the line sends.
-fn Lock.is_understood_at(self, period: Period) -> Bool {
-  (period - @pace.period).abs() <= @pace.period / tolerance
-}
 
 fn Lock.score(edit self, points: Int) {
   require -most_trouble <= points <= most_trouble

@@ -13,6 +13,9 @@ import ./clock { Period }
 const stretch = 8
 pub const long_run = 2 * stretch
 
+// A console can't read what's off by much more than one part in this many.
+pub const tolerance = 24
+
 pub type Length = Int where 0 <= it <= long_run
 
 pub type Pace {
@@ -32,6 +35,11 @@ pub fn Pace.new(period: Period) -> Pace {
 // The last measurement that no bad frame has taken back.
 pub fn Pace.latest(self) -> Period {
   if @length > 0 { @run[@length - 1] } else { @period }
+}
+
+// Whether a console at this speed can read what the line sends.
+pub fn Pace.is_understood_at(self, period: Period) -> Bool {
+  (period - @period).abs() <= @period / tolerance
 }
 
 // Takes what the clock measures after one more character that counts.
