@@ -2,7 +2,7 @@
 
 must only panic explicitly
 
-import ./clock { Period, Ticks, longest_pulse, reach, tick }
+import ./clock { Period, Ticks, reach, tick }
 import ./evidence { Evidence, Verdict }
 import ./gate { Gate }
 import ./grounds { Grounds }
@@ -10,10 +10,11 @@ import ./history { Pulse }
 import ./inbox { Inbox }
 import ./origin { Origin, origin_of }
 import ./own_output { Ages, OwnOutput }
-import ./pace { Pace, is_between, long_run }
+import ./pace { Pace }
+import ./pace_feed { PaceFeed }
 import ./receiver { Frame, Receiver }
 import ./search { Finding }
-import ./shape { could_be_hum, is_one_pulse, is_square_wave, is_telling }
+import ./shape { is_telling }
 import ./straddle { Straddle }
 import ./trial { is_run_of }
 
@@ -41,14 +42,6 @@ type BadlyTimedRun = Int where 0 <= it <= floating_run
 // This is longer than any pulse of a console that's slower but might be read with no errors.
 const quiet_bits = 30
 
-// Hum looks the same from each of its falling edges. So its frames differ only in where a burst of
-// it stops, and make no more than this many characters.
-const hum_variety = 4
-
-// Hum that's too fast to read beats against the timer, and the vote can make any character of that.
-// About half of such a frame is outvoted, which is far more than of a console's.
-const outvoted_bits_of_hum = 3
-
 // A run that's enough to adopt has about this many pulses.
 const pulses_of_run = 40
 
@@ -56,11 +49,8 @@ pub type Lock {
   pub readonly verdict: Verdict,
   pub readonly receiver: Receiver,
   pub readonly pace: Pace,
+  pace_feed: PaceFeed = PaceFeed(),
   straddle: Straddle = Straddle(),
-  // The last few bytes that counted toward the pace's run, newest first.
-  counted: [u8; hum_variety] = [0; hum_variety],
-  // The total length of the pulses that have lost the vote since the last frame.
-  outvoted: Ticks = 0,
   own_output: OwnOutput = OwnOutput(),
   trouble: Trouble = 0,
   pub readonly is_in_doubt: Bool = false,
@@ -77,8 +67,8 @@ pub type Lock {
 }
   claim (@pace.period - @receiver.clock.nominal).abs() <= @receiver.clock.nominal / reach
   claim every method except [hold] { @receiver.log == old @receiver.log }
-  claim every method except [hold, keep_pace] { @counted == old @counted }
-  claim every method except [hold, keep_pace, renew] { identical(@pace, old @pace) }
+  claim every method except [hold] { @pace_feed.counted == old @pace_feed.counted }
+  claim every method except [hold, renew] { identical(@pace, old @pace) }
 
 // Whether the line reads at this speed, sends at it, and is named for it.
 pub spec fn Lock.is_set_to(self, period: Period) -> Bool {
@@ -130,7 +120,7 @@ pub fn Lock.hold(edit self, is_high: Bool, ticks: Ticks, gate: Gate, edit inbox:
       }
 
       origin = origin_of(frame, is_own: @own_output.end_frame(), @pace.period, gate)
-      @keep_pace(frame, origin)
+      @pace_feed.feed(frame, @verdict.format, origin, edit @pace, edit @receiver)
       @watch_format(frame, origin)
       @judge(frame, is_valid, origin)
     }
@@ -157,60 +147,6 @@ fn Lock.judge(edit self, frame: Frame, is_valid: Bool, origin: Origin) {
     @score(for_good_frame)
   }
 }
-
-// Believes what the receiver's clock has measured, or takes it back, by how a frame turned out.
-fn Lock.keep_pace(edit self, frame: Frame, origin: Origin) {
-  spec decoded = (old @verdict).format.decode(frame.levels)
-  spec is_valid = decoded is :byte(_)
-  spec is_clear = not (old self).is_drowned()
-
-  claim identical(@verdict, old @verdict)
-  claim @pace.period == old @pace.period or @pace.length == long_run
-  claim is_between(old @pace.period, @pace.period, old @receiver.clock.period)
-  claim if is_valid and origin is :console {
-    old @pace.length <= @pace.length <= old @pace.length + 1
-  } else {
-    @pace.length == if is_valid { max(old @pace.length - 1, 0) } else { 0 }
-  }
-
-  // A good character that hum can't have made always counts, however often it has come before.
-  claim if is_valid and origin is :console and is_clear and not is_square_wave(frame.levels) {
-    @pace.length == min(old @pace.length + 1, long_run)
-      and @pace.latest() == old @receiver.clock.period
-      and @receiver.clock.period == old @receiver.clock.period
-  }
-
-  // Hum's few characters over and over move the speed no more than they would once.
-  claim (@counted == old @counted
-      and @pace.period == old @pace.period
-      and @pace.length <= old @pace.length)
-    or (decoded is :byte(byte)
-      and is_clear
-      and not (is_square_wave(frame.levels) and (old @counted).has(byte))
-      and @counted[..] == [byte] + (old @counted)[..hum_variety - 1])
-
-  is_drowned = @is_drowned()
-  @outvoted = 0
-  match @verdict.format.decode(frame.levels) {
-    // The line's own output counts against the run too, so the few frames of it that noise has
-    // disguised never add up.
-    :byte(_) if origin is not :console => @pace.shorten_run()
-    // One pulse measures nothing, and noise makes such frames easily.
-    :byte(_) if is_one_pulse(frame.levels) => return
-    :byte(_) if is_drowned => {}
-    :byte(byte) => if not (could_be_hum(frame.levels) and @counted.has(byte)) {
-      for i in reverse 1..hum_variety { @counted[i] = @counted[i - 1] }
-      @counted[0] = byte
-      return @pace.extend_run(@receiver.clock.period)
-    }
-    else => @pace.end_run()
-  }
-
-  @receiver.steer(@pace.latest())
-}
-
-// Whether so much has been outvoted that the frame may be the vote's own making.
-fn Lock.is_drowned(self) -> Bool { @outvoted * tick >= outvoted_bits_of_hum * @pace.period }
 
 // Keeps the evidence for another format, and drops what noise may have supplied.
 fn Lock.watch_format(edit self, frame: Frame, origin: Origin) {
@@ -263,7 +199,7 @@ pub fn Lock.end_pulse(edit self, pulse: Pulse, fall_ages: Ages) {
   if pulse.is_high != @receiver.is_high {
     // A much faster console may cause no errors at all, because each of its pulses is outvoted.
     @score(for_outvoted_pulse)
-    @outvoted = min(@outvoted + pulse.ticks, longest_pulse)
+    @pace_feed.note_outvoted(pulse.ticks)
   } else {
     @own_output.end_pulse(pulse, fall_ages)
   }
