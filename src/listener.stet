@@ -347,7 +347,7 @@ fn Listener.adopt(edit self, finding: Finding) {
   claim if old @lock is some(before) and before.is_near(finding.period()) {
     @lock is some(after)
       and (after.verdict.format == before.verdict.format
-        or before.grounds.call_for(after.verdict.format, before.verdict.format))
+        or before.format_watch.grounds.call_for(after.verdict.format, before.verdict.format))
   }
 
   // The settings change only along with the speed or the format that's sent in.
@@ -359,25 +359,24 @@ fn Listener.adopt(edit self, finding: Finding) {
 
   before = @settings()
   if edit @lock is some(lock) and lock.is_near(finding.period()) {
-    if @search.trial.evidence.allows(lock.verdict.format) {
-      // The doubt came from noise, or a jump of the clock.
-      if lock.has_jumped_to(finding) and not @gate.admit(finding.period(), lock.verdict.format) {
-        return @refuse()
-      }
+    found = finding.verdict.format
+    match lock.format_watch.weigh(@search.trial.evidence, found, present: lock.verdict.format) {
+      :unchanged => {
+        // The doubt came from noise, or a jump of the clock.
+        if lock.has_jumped_to(finding) and not @gate.admit(finding.period(), lock.verdict.format) {
+          return @refuse()
+        }
 
-      lock.renew(lock.verdict, finding)
-    } else if lock.is_rechecking {
-      is_refuted = @search.trial.evidence.refutes(lock.verdict.format)
-        and lock.grounds.call_for(finding.verdict.format, lock.verdict.format)
-      if not is_refuted { return }  // The run goes on.
-      if not @gate.admit(finding.period(), finding.verdict.format) { return @refuse() }
-      lock.renew(finding.verdict, finding)
-    } else if @gate.is_refusing(finding.period(), finding.verdict.format) {
+        lock.renew(lock.verdict, finding)
+      }
       // This can't be the first of the two runs for a change, or the second could span that change.
-      return @refuse()
-    } else {
-      // The run may span the change of format, and 7E1 followed by 7O1 looks like 8N1.
-      lock.is_rechecking = true
+      :suspected if @gate.is_refusing(finding.period(), found) => return @refuse()
+      :suspected => lock.format_watch.begin_recheck()
+      :unconfirmed => return
+      :confirmed => {
+        if not @gate.admit(finding.period(), found) { return @refuse() }
+        lock.renew(finding.verdict, finding)
+      }
     }
 
     // The characters that the search held have been delivered already.
@@ -396,7 +395,7 @@ fn Listener.adopt(edit self, finding: Finding) {
 
 // Drops the run that the search has found, and goes on looking.
 fn Listener.refuse(edit self) {
-  if edit @lock is some(lock) { lock.is_rechecking = false }
+  if edit @lock is some(lock) { lock.format_watch.end_recheck() }
   @search.refuse()
   @history.forget()
 }

@@ -3,9 +3,9 @@
 must only panic explicitly
 
 import ./clock { Period, Ticks, reach, tick }
-import ./evidence { Evidence, Verdict }
+import ./evidence { Verdict }
+import ./format_watch { FormatWatch }
 import ./gate { Gate }
-import ./grounds { Grounds }
 import ./history { Pulse }
 import ./inbox { Inbox }
 import ./origin { Origin, origin_of }
@@ -30,15 +30,6 @@ const most_trouble = 48
 
 type Trouble = Int where 0 <= it <= most_trouble
 
-// Seven bits with parity can be read as eight bits with no errors, only wrong top bits. It takes
-// this many characters in a row to show that, which binary data won't match by chance.
-const seven_bit_run = 64
-
-// This many badly timed frames in a row are a floating input, and not a console in another format.
-const floating_run = 3
-
-type BadlyTimedRun = Int where 0 <= it <= floating_run
-
 // This is longer than any pulse of a console that's slower but might be read with no errors.
 const quiet_bits = 30
 
@@ -51,16 +42,10 @@ pub type Lock {
   pub readonly pace: Pace,
   pace_feed: PaceFeed = PaceFeed(),
   straddle: Straddle = Straddle(),
+  pub format_watch: FormatWatch = FormatWatch(),
   own_output: OwnOutput = OwnOutput(),
   trouble: Trouble = 0,
   pub readonly is_in_doubt: Bool = false,
-  // The search found another format and has begun again, so it has nothing from before the doubt
-  // arose. If the input floats, what it found no longer counts.
-  pub is_rechecking: Bool = false,
-  badly_timed_frames: BadlyTimedRun = 0,
-  // The latest frames that would all fit a format of seven bits.
-  seven_bit_frames: Evidence = Evidence(),
-  pub readonly grounds: Grounds = Grounds(),
   // A bit for each pulse since the last error or quiet, newest lowest, which is set if a telling
   // character was read during it.
   read_well: u64 = 0,
@@ -121,8 +106,8 @@ pub fn Lock.hold(edit self, is_high: Bool, ticks: Ticks, gate: Gate, edit inbox:
 
       origin = origin_of(frame, is_own: @own_output.end_frame(), @pace.period, gate)
       @pace_feed.feed(frame, @verdict.format, origin, edit @pace, edit @receiver)
-      @watch_format(frame, origin)
       @judge(frame, is_valid, origin)
+      @format_watch.observe(frame, @verdict.format, origin, @is_in_doubt)
     }
 
     prove @has_decoded(old self, inbox, old inbox) and @has_kept_pace(old self)
@@ -148,37 +133,12 @@ fn Lock.judge(edit self, frame: Frame, is_valid: Bool, origin: Origin) {
   }
 }
 
-// Keeps the evidence for another format, and drops what noise may have supplied.
-fn Lock.watch_format(edit self, frame: Frame, origin: Origin) {
-  claim identical(@verdict, old @verdict)
-
-  @grounds.add(frame.levels, @verdict.format)
-
-  // A badly timed frame can count against seven bits, but not for them.
-  var extended = @seven_bit_frames
-  extended.add(frame.levels)
-  if extended.seven_bit_format() is none {
-    @seven_bit_frames = Evidence()
-  } else if origin.is_at_speed {
-    @seven_bit_frames = extended
-  }
-
-  @badly_timed_frames = if frame.is_well_timed {
-    0
-  } else {
-    min(@badly_timed_frames + 1, floating_run)
-  }
-
-  if @badly_timed_frames == floating_run { @is_rechecking = false }
-}
-
 // Changes to a format of seven bits if a long run of characters calls for one and the gate admits
 // it, and says whether it did.
 pub fn Lock.correct_format(edit self, enough: Size, edit gate: Gate) -> Bool {
   claim identical(@verdict, old @verdict) or @verdict.witnesses.size >= enough
 
-  verdict = @seven_bit_frames.verdict(max(enough, seven_bit_run)) else return false
-  @seven_bit_frames = Evidence()
+  verdict = @format_watch.take_seven_bit_verdict(enough) else return false
   if verdict.format == @verdict.format { return false }
 
   // The settings would keep their name, but the list judges the speed that they've drifted to.
@@ -189,7 +149,7 @@ pub fn Lock.correct_format(edit self, enough: Size, edit gate: Gate) -> Bool {
 
   gate.clear_refusal()
   @verdict = verdict
-  @grounds = Grounds()
+  @format_watch.note_change()
   true
 }
 
@@ -252,12 +212,12 @@ pub fn Lock.renew(edit self, verdict: Verdict, finding: Finding) {
     @receiver.retune(period)
   }
 
-  if verdict.format != @verdict.format { @grounds = Grounds() }
+  if verdict.format != @verdict.format { @format_watch.note_change() }
   @verdict = verdict
   @receiver.steer(period)
   @trouble = 0
   @is_in_doubt = false
-  @is_rechecking = false
+  @format_watch.end_recheck()
 }
 
 // Either end of the search's run may be noise. So its speed is sent at only if what it measured,
@@ -274,5 +234,4 @@ fn Lock.score(edit self, points: Int) {
 
   @trouble = (@trouble + points).clamp(0, most_trouble)
   @is_in_doubt = @trouble >= doubtful or (@is_in_doubt and @trouble > 0)
-  if not @is_in_doubt { @is_rechecking = false }
 }
