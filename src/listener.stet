@@ -67,7 +67,7 @@ pub type Listener {
 
 // The history may be forgotten while the settings are trusted, so no search can be reading it then.
 spec fn Listener.searches_only_in_doubt(self) -> Bool {
-  @search.is_idle() or (@lock?.is_in_doubt else true)
+  @search.is_idle() or (@lock?.trust.is_in_doubt else true)
 }
 
 // `position` is the number of characters that were decoded before the adoption.
@@ -139,9 +139,9 @@ pub fn Listener.hold(edit self, ticks: Ticks) {
 
   @history.hold(ticks)
   if edit @lock is some(lock) {
-    was_in_doubt = lock.is_in_doubt
+    was_in_doubt = lock.trust.is_in_doubt
     lock.hold(@history.current.is_high, ticks, @gate, edit @inbox)
-    is_in_doubt = lock.is_in_doubt
+    is_in_doubt = lock.trust.is_in_doubt
     if lock.correct_format(@characters_to_adopt, edit @gate) { @announce() }
     if not is_in_doubt {
       if was_in_doubt { @search.reset() }
@@ -171,11 +171,11 @@ pub fn Listener.flip(edit self, fall_ages: Ages) {
   // Every pulse adds to the search's ration, and only a line that's searching spends any.
   spec earned = min(old @search.credit + (old @history).current.ticks, most_credit)
   claim @search.credit == earned
-    or ((@lock?.is_in_doubt else true) and @search.credit == earned - ticks_per_review)
+    or ((@lock?.trust.is_in_doubt else true) and @search.credit == earned - ticks_per_review)
 
   if edit @lock is some(lock) {
     // No search may decode words again that were read well and then followed by a quiet.
-    if lock.has_rested(@history.current) {
+    if lock.trust.has_rested(@history.current, lock.pace.period) {
       if @history.size() >= pulses_to_trust { @history.forget() }
       @history.note_rest(lock.pace.period)
     }
@@ -191,7 +191,7 @@ pub fn Listener.flip(edit self, fall_ages: Ages) {
 
   @search.earn(@history.current.ticks)
   @history.flip()
-  if @lock?.is_in_doubt else true { @search.note_edge(@history) }
+  if @lock?.trust.is_in_doubt else true { @search.note_edge(@history) }
 }
 
 // How soon `hold` has to be called if there's no edge, or none if the line is idle.

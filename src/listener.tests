@@ -187,7 +187,7 @@ test "noise and breaks don't take the settings away, or repeat what was delivere
 
   line.hear(spoken(banner, 100.0))
   expect line.transcript() == "<line_break>".repeat(10) + banner
-  expect line.lock?.is_in_doubt == false
+  expect line.lock?.trust.is_in_doubt == false
 }
 
 test "going back to an earlier speed doesn't repeat what was said at it" {

@@ -1,54 +1,33 @@
-// The settings that a line has adopted, and how well they're working.
+// The settings that a line has adopted. It reads frames with them, and hands each to the parts that
+// follow the console's clock, judge the settings and watch the format.
 
 must only panic explicitly
 
-import ./clock { Period, Ticks, reach, tick }
+import ./clock { Period, Ticks, reach }
 import ./evidence { Verdict }
 import ./format_watch { FormatWatch }
 import ./gate { Gate }
 import ./history { Pulse }
 import ./inbox { Inbox }
-import ./origin { Origin, origin_of }
+import ./origin { origin_of }
 import ./own_output { Ages, OwnOutput }
 import ./pace { Pace }
 import ./pace_feed { PaceFeed }
-import ./receiver { Frame, Receiver }
+import ./receiver { Receiver }
 import ./search { Finding }
-import ./shape { is_telling }
 import ./straddle { Straddle }
 import ./trial { is_run_of }
-
-// Signs of the wrong settings add to a score, and telling characters take away from it. The
-// settings are in doubt from when it reaches `doubtful` until it's back to zero. One error is
-// enough, since the whole prompt of a faster console may last only a few frames.
-const for_error = 8
-const for_bad_timing = 4
-const for_outvoted_pulse = 1
-const for_good_frame = -2
-const doubtful = for_error
-const most_trouble = 48
-
-type Trouble = Int where 0 <= it <= most_trouble
-
-// This is longer than any pulse of a console that's slower but might be read with no errors.
-const quiet_bits = 30
-
-// A run that's enough to adopt has about this many pulses.
-const pulses_of_run = 40
+import ./trust { Trust }
 
 pub type Lock {
   pub readonly verdict: Verdict,
   pub readonly receiver: Receiver,
   pub readonly pace: Pace,
+  pub readonly trust: Trust = Trust(),
   pace_feed: PaceFeed = PaceFeed(),
-  straddle: Straddle = Straddle(),
+  pub readonly straddle: Straddle = Straddle(),
   pub format_watch: FormatWatch = FormatWatch(),
   own_output: OwnOutput = OwnOutput(),
-  trouble: Trouble = 0,
-  pub readonly is_in_doubt: Bool = false,
-  // A bit for each pulse since the last error or quiet, newest lowest, which is set if a telling
-  // character was read during it.
-  read_well: u64 = 0,
 }
   claim (@pace.period - @receiver.clock.nominal).abs() <= @receiver.clock.nominal / reach
   claim every method except [hold] { @receiver.log == old @receiver.log }
@@ -106,30 +85,14 @@ pub fn Lock.hold(edit self, is_high: Bool, ticks: Ticks, gate: Gate, edit inbox:
 
       origin = origin_of(frame, is_own: @own_output.end_frame(), @pace.period, gate)
       @pace_feed.feed(frame, @verdict.format, origin, edit @pace, edit @receiver)
-      @judge(frame, is_valid, origin)
-      @format_watch.observe(frame, @verdict.format, origin, @is_in_doubt)
+      @trust.judge(frame, is_valid, origin, @pace)
+      @format_watch.observe(frame, @verdict.format, origin, @trust.is_in_doubt)
     }
 
     prove @has_decoded(old self, inbox, old inbox) and @has_kept_pace(old self)
 
     // The frame that this low cut short has counted against the settings already.
     if @receiver.take_break(@verdict.format) is not none { inbox.offer(:line_break) }
-  }
-}
-
-// Counts a frame for or against the settings. A slower console makes valid frames too, but no
-// telling ones, so only those count for them.
-fn Lock.judge(edit self, frame: Frame, is_valid: Bool, origin: Origin) {
-  is_proof = frame.is_well_timed and is_telling(frame.levels)
-  @read_well = if is_valid { @read_well | u64(is_proof) } else { 0 }
-
-  // A search can confirm a jump of the console's clock sooner than the pace would believe it.
-  if not is_valid or not @pace.is_understood_at(@pace.latest()) {
-    @score(for_error)
-  } else if not origin.is_at_speed {
-    @score(for_bad_timing)
-  } else if is_proof {
-    @score(for_good_frame)
   }
 }
 
@@ -155,24 +118,13 @@ pub fn Lock.correct_format(edit self, enough: Size, edit gate: Gate) -> Bool {
 
 // `fall_ages` are those of the line's output, as the pulse ends.
 pub fn Lock.end_pulse(edit self, pulse: Pulse, fall_ages: Ages) {
-  @read_well = if @is_quiet(pulse) { 0 } else { @read_well <<% 1 }
-  if pulse.is_high != @receiver.is_high {
-    // A much faster console may cause no errors at all, because each of its pulses is outvoted.
-    @score(for_outvoted_pulse)
+  is_outvoted = pulse.is_high != @receiver.is_high
+  @trust.end_pulse(pulse, is_outvoted, @pace.period)
+  if is_outvoted {
     @pace_feed.note_outvoted(pulse.ticks)
   } else {
     @own_output.end_pulse(pulse, fall_ages)
   }
-}
-
-// Whether this pulse is a quiet that followed characters with nothing wrong in them, of which
-// some were telling.
-pub fn Lock.has_rested(self, pulse: Pulse) -> Bool {
-  @is_quiet(pulse) and @trouble == 0 and @read_well != 0
-}
-
-fn Lock.is_quiet(self, pulse: Pulse) -> Bool {
-  pulse.is_high and pulse.ticks * tick >= quiet_bits * @pace.period
 }
 
 // Whether a speed is so close to this one that characters at it were being read already.
@@ -183,7 +135,7 @@ pub fn Lock.is_near(self, period: Period) -> Bool {
 // Whether a run at this speed may be the line's own console, with spikes that were voted out for
 // its single bits. A console that's really so fast seldom gives the line two telling characters.
 pub fn Lock.takes_for_spikes(self, period: Period) -> Bool {
-  5 * period < 2 * @pace.period and (@read_well % (1 << pulses_of_run)).count_ones() >= 2
+  5 * period < 2 * @pace.period and @trust.is_reading_well()
 }
 
 // A run that began at this speed and ended far from it came from two sources. And frames that
@@ -215,8 +167,7 @@ pub fn Lock.renew(edit self, verdict: Verdict, finding: Finding) {
   if verdict.format != @verdict.format { @format_watch.note_change() }
   @verdict = verdict
   @receiver.steer(period)
-  @trouble = 0
-  @is_in_doubt = false
+  @trust.restore()
   @format_watch.end_recheck()
 }
 
@@ -228,10 +179,3 @@ pub fn Lock.has_jumped_to(self, finding: Finding) -> Bool {
 
 // A console reads what's sent within about 4% of its own speed.
 pub spec fn can_read(console: Period, sent: Period) -> Bool { (console - sent).abs() * 24 <= sent }
-
-fn Lock.score(edit self, points: Int) {
-  require -most_trouble <= points <= most_trouble
-
-  @trouble = (@trouble + points).clamp(0, most_trouble)
-  @is_in_doubt = @trouble >= doubtful or (@is_in_doubt and @trouble > 0)
-}
