@@ -6,12 +6,14 @@
 must only panic explicitly
 
 import ./clock { Ticks }
+import ./evidence { Verdict }
 import ./gate { Gate }
 import ./history { History }
 import ./inbox { Inbox }
 import ./lock { Lock, can_read }
 import ./own_output { Ages }
 import ./receiver { characters_in }
+import ./ruling { is_set_aside, ruling_on }
 import ./search { Finding, Search, most_credit, ticks_per_review }
 import ./settings { Settings, TimerRate, baud_of, named_baud }
 import ./shortlist { Shortlist }
@@ -58,10 +60,12 @@ pub type Listener {
   }
   claim every method { @characters_to_adopt == old @characters_to_adopt }
   claim every method except [next] { @inbox.has_only_taken(old @inbox) }
-  claim every method except [next, hold, adopt] { identical(@inbox, old @inbox) }
-  claim every method except [next, hold, adopt, announce, set_list] { @notice == old @notice }
+  claim every method except [next, hold, act_on, adopt] { identical(@inbox, old @inbox) }
+  claim every method except [next, hold, act_on, adopt, renew, announce, set_list] {
+    @notice == old @notice
+  }
   claim every method except [flip] { @search.credit >= old @search.credit }
-  claim every method except [hold, adopt, forget, set_list] {
+  claim every method except [hold, act_on, adopt, renew, forget, set_list] {
     @timing() == (old self).timing() and @settings() == (old self).settings()
   }
 
@@ -131,7 +135,7 @@ pub fn Listener.hold(edit self, ticks: Ticks) {
     }
   }
 
-  claim if Listener.adopt never called and old @lock is some(before) {
+  claim if Listener.act_on never called and old @lock is some(before) {
     @lock is some(after) and after.has_kept_pace(before)
   }
 
@@ -151,16 +155,7 @@ pub fn Listener.hold(edit self, ticks: Ticks) {
 
   @search.step(@history)
   finding = @search.finding(@characters_to_adopt, @gate.list.has_only_seven_bits()) else return
-
-  // The run goes on, so a real console's words are still there once the line is sure of it.
-  if @lock is some(lock) and lock.takes_for_spikes(finding.period()) { return }
-
-  if @lock is some(lock) and lock.discredits(finding) {
-    @search.reset()
-    @history.forget()
-  } else {
-    @adopt(finding)
-  }
+  @act_on(finding)
 }
 
 // Takes the news that the line has changed its level. A call of `hold` has to come between two.
@@ -184,10 +179,7 @@ pub fn Listener.flip(edit self, fall_ages: Ages) {
   }
 
   // The last words of a console that was refused mustn't be mixed with the first of the next.
-  if @search.ends_refused_run(@history.current) {
-    @search.reset()
-    @history.forget()
-  }
+  if @search.ends_refused_run(@history.current) { @search_afresh() }
 
   @search.earn(@history.current.ticks)
   @history.flip()
@@ -256,8 +248,7 @@ pub fn Listener.forget(edit self) {
 
   @lock = none
   @gate.clear_refusal()
-  @search.reset()
-  @history.forget()
+  @search_afresh()
 }
 
 // Since `before`, it has been given its list. If that allows its settings, or it had none, then
@@ -292,15 +283,19 @@ pub fn Listener.set_list(edit self, list: Shortlist) {
   }
 }
 
-fn Listener.adopt(edit self, finding: Finding) {
+// Does what a run that the search has found calls for.
+fn Listener.act_on(edit self, finding: Finding) {
   proved require finding.verdict.witnesses.size >= @characters_to_adopt
   proved require finding.run == @search.trial.run
   spec is_allowed = (old @gate).allows(finding.period(), finding.verdict.format)
 
   claim if (old self).has_settings() { @has_settings() }
 
-  // The run is delivered after a notice if its speed is new, and else the lock has read it already.
-  claim if old @lock is some(before) and before.is_near(finding.period()) {
+  // A run that's put down to noise changes nothing but the search. Any other is delivered after a
+  // notice if its speed is new, and else the lock has read it already.
+  claim if old @lock is some(before) and is_set_aside(finding, before) {
+    identical(self, Listener { ..old self, search: @search, history: @history })
+  } else if old @lock is some(before) and before.is_near(finding.period()) {
     @lock is some(after)
       and identical(@inbox, old @inbox)
       and after.receiver.log == before.receiver.log
@@ -357,39 +352,52 @@ fn Listener.adopt(edit self, finding: Finding) {
 
   claim @has_announced(old self)
 
-  before = @settings()
-  if edit @lock is some(lock) and lock.is_near(finding.period()) {
-    found = finding.verdict.format
-    match lock.format_watch.weigh(@search.trial.evidence, found, present: lock.verdict.format) {
-      :unchanged => {
-        // The doubt came from noise, or a jump of the clock.
-        if lock.has_jumped_to(finding) and not @gate.admit(finding.period(), lock.verdict.format) {
-          return @refuse()
-        }
-
-        lock.renew(lock.verdict, finding)
-      }
-      // This can't be the first of the two runs for a change, or the second could span that change.
-      :suspected if @gate.is_refusing(finding.period(), found) => return @refuse()
-      :suspected => lock.format_watch.begin_recheck()
-      :unconfirmed => return
-      :confirmed => {
-        if not @gate.admit(finding.period(), found) { return @refuse() }
-        lock.renew(finding.verdict, finding)
-      }
+  edit lock = @lock else return @adopt(finding)
+  match ruling_on(finding, @search.trial.evidence, lock, @gate) {
+    :wait => {}
+    :drop => @search_afresh()
+    :keep => {
+      lock.renew(lock.verdict, finding)
+      @search_afresh()
     }
-
-    // The characters that the search held have been delivered already.
-    @search.reset()
-    if @settings() != before { @announce() }
-  } else {
-    if not @gate.admit(finding.period(), finding.verdict.format) { return @refuse() }
-    @lock = Lock(finding)
-    @announce()
-    @search.deliver(finding.verdict.format, edit @inbox)
+    :recheck => {
+      lock.format_watch.begin_recheck()
+      @search_afresh()
+    }
+    :refuse_again => @refuse()
+    :renew(verdict) => @renew(verdict, finding)
+    :adopt => @adopt(finding)
   }
+}
 
-  // No later search may decode these pulses again.
+// Takes a first speed, or one that isn't near, and delivers the run that it was found from.
+fn Listener.adopt(edit self, finding: Finding) {
+  proved require finding.verdict.witnesses.size >= @characters_to_adopt
+
+  if not @gate.admit(finding.period(), finding.verdict.format) { return @refuse() }
+  @lock = Lock(finding)
+  @announce()
+  @search.deliver(finding.verdict.format, edit @inbox)
+  @history.forget()
+}
+
+// Takes a near speed. The lock has delivered the run's characters already.
+fn Listener.renew(edit self, verdict: Verdict, finding: Finding) {
+  proved require verdict.witnesses.size >= @characters_to_adopt
+  proved require is_run_of(finding.run, verdict.format)
+  proved require @lock is some(lock)
+    and (lock.has_jumped_to(finding) or verdict.format != lock.verdict.format)
+
+  if not @gate.admit(finding.period(), verdict.format) { return @refuse() }
+  before = @settings()
+  if edit @lock is some(lock) { lock.renew(verdict, finding) }
+  @search_afresh()
+  if @settings() != before { @announce() }
+}
+
+// Ends the search, and drops its pulses so that no later one can decode them again.
+fn Listener.search_afresh(edit self) {
+  @search.reset()
   @history.forget()
 }
 

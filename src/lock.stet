@@ -132,19 +132,6 @@ pub fn Lock.is_near(self, period: Period) -> Bool {
   (period - @receiver.clock.period).abs() <= @receiver.clock.period / reach
 }
 
-// Whether a run at this speed may be the line's own console, with spikes that were voted out for
-// its single bits. A console that's really so fast seldom gives the line two telling characters.
-pub fn Lock.takes_for_spikes(self, period: Period) -> Bool {
-  5 * period < 2 * @pace.period and @trust.is_reading_well()
-}
-
-// A run that began at this speed and ended far from it came from two sources. And frames that
-// straddle two characters mislead a search's clock too, though not by over a sixth.
-pub fn Lock.discredits(self, finding: Finding) -> Bool {
-  (@is_near(finding.early_period) and not @is_near(finding.period()))
-    or (@straddle.is_out_of_step and (finding.period() - @pace.period).abs() <= @pace.period / 6)
-}
-
 // Takes new settings of nearly the same speed, without disturbing the frame that's being read.
 pub fn Lock.renew(edit self, verdict: Verdict, finding: Finding) {
   proved require is_run_of(finding.run, verdict.format)
