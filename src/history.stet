@@ -12,6 +12,9 @@ const pulses_kept = 128
 // About five characters, so that the guess soon forgets a speed that's no longer in use.
 const pulses_judged = 32
 
+// A console whose bits are over this percentage of a line's can't have been read well by that line.
+const much_slower_percent = 125
+
 pub data Pulse { is_high: Bool, ticks: Ticks }
 
 pub type History {
@@ -46,7 +49,7 @@ pub fn History.note_rest(edit self, period: Period) { @rest = Rest { period, age
 // How many of the pulses a console at this speed may have made. A much slower one can't have made
 // those before a rest, and they'd look like noise ahead of its first words.
 pub fn History.size_at(self, period: Period) -> Size {
-  if @rest is some(rest) and 4 * period > 5 * rest.period {
+  if @rest is some(rest) and 100 * period > much_slower_percent * rest.period {
     min(rest.age, @size())
   } else {
     @size()
