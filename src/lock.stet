@@ -3,6 +3,7 @@
 
 must only panic explicitly
 
+import hint
 import ./clock { Period, Ticks, reach }
 import ./evidence { Verdict }
 import ./format_watch { FormatWatch }
@@ -13,7 +14,7 @@ import ./origin { origin_of }
 import ./own_output { Ages, OwnOutput }
 import ./pace { Pace }
 import ./pace_feed { PaceFeed }
-import ./receiver { Receiver }
+import ./receiver { Frame, Receiver }
 import ./search { Finding }
 import ./straddle { Straddle }
 import ./trial { is_run_of }
@@ -31,8 +32,8 @@ pub type Lock {
 }
   claim (@pace.period - @receiver.clock.nominal).abs() <= @receiver.clock.nominal / reach
   claim every method except [hold] { @receiver.log == old @receiver.log }
-  claim every method except [hold] { @pace_feed.counted == old @pace_feed.counted }
-  claim every method except [hold, renew] { identical(@pace, old @pace) }
+  claim every method except [hold, learn_from] { @pace_feed.counted == old @pace_feed.counted }
+  claim every method except [hold, learn_from, renew] { identical(@pace, old @pace) }
 
 // Whether the line reads at this speed, sends at it, and is named for it.
 pub spec fn Lock.is_set_to(self, period: Period) -> Bool {
@@ -78,15 +79,7 @@ pub fn Lock.hold(edit self, is_high: Bool, ticks: Ticks, gate: Gate, edit inbox:
     if @receiver.hold(is_high, edit left) is some(frame) {
       character = frame.character(@verdict.format)
       inbox.offer(character)
-      is_valid = character is :byte(_)
-      if @straddle.correct(frame, is_valid, @pace.period) is some(period) {
-        @receiver.steer(period)
-      }
-
-      origin = origin_of(frame, is_own: @own_output.end_frame(), @pace.period, gate)
-      @pace_feed.feed(frame, @verdict.format, origin, edit @pace, edit @receiver)
-      @trust.judge(frame, is_valid, origin, @pace)
-      @format_watch.observe(frame, @verdict.format, origin, @trust.is_in_doubt)
+      @learn_from(frame, is_valid: character is :byte(_), gate)
     }
 
     prove @has_decoded(old self, inbox, old inbox) and @has_kept_pace(old self)
@@ -94,6 +87,18 @@ pub fn Lock.hold(edit self, is_high: Bool, ticks: Ticks, gate: Gate, edit inbox:
     // The frame that this low cut short has counted against the settings already.
     if @receiver.take_break(@verdict.format) is not none { inbox.offer(:line_break) }
   }
+}
+
+// Hands a frame to each of the parts.
+fn Lock.learn_from(edit self, frame: Frame, is_valid: Bool, gate: Gate) {
+  // Most calls of `hold` end no frame, and they'd all pay to set this up if it were inlined.
+  hint.no_inline()
+
+  if @straddle.correct(frame, is_valid, @pace.period) is some(period) { @receiver.steer(period) }
+  origin = origin_of(frame, is_own: @own_output.end_frame(), @pace.period, gate)
+  @pace_feed.feed(frame, @verdict.format, origin, edit @pace, edit @receiver)
+  @trust.judge(frame, is_valid, origin, @pace)
+  @format_watch.observe(frame, @verdict.format, origin, @trust.is_in_doubt)
 }
 
 // Changes to a format of seven bits if a long run of characters calls for one and the gate admits

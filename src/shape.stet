@@ -12,8 +12,8 @@ const nine_levels: Levels = 0x1ff
 // first. So bit n of this is set if the line changed just before level n.
 fn edges_in(levels: Levels) -> Levels { (levels ^ (levels << 1)) & nine_levels }
 
-// Bit n is set if the line fell just before level n. The start bit's own fall isn't among these.
-pub fn falls_in(levels: Levels) -> Levels { ~levels & (levels << 1) & nine_levels }
+// Bit n is set if level n is high and the next is low. The start bit's own fall isn't among these.
+pub fn falls_in(levels: Levels) -> Levels { levels & ~(levels >> 1) & (nine_levels >> 1) }
 
 // How many bits are low, counting the start bit.
 pub fn low_bits_in(levels: Levels) -> Int { 10 - (levels & nine_levels).count_ones() }
