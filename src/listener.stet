@@ -351,6 +351,15 @@ fn Listener.act_on(edit self, finding: Finding) {
   }
 
   claim @has_announced(old self)
+  claim if (old self).searches_only_in_doubt() { @searches_only_in_doubt() }
+
+  // Unless it delivers the run, nothing is decoded and no frame is lost.
+  claim if Search.deliver never called {
+    identical(@inbox, old @inbox) and match old @lock {
+      some(before) => @lock is some(after) and after.receiver.log == before.receiver.log
+      none => @lock is none
+    }
+  }
 
   edit lock = @lock else return @adopt(finding)
   match ruling_on(finding, @search.trial.evidence, lock, @gate) {
@@ -385,8 +394,7 @@ fn Listener.adopt(edit self, finding: Finding) {
 fn Listener.renew(edit self, verdict: Verdict, finding: Finding) {
   proved require verdict.witnesses.size >= @characters_to_adopt
   proved require is_run_of(finding.run, verdict.format)
-  proved require @lock is some(lock)
-    and (lock.has_jumped_to(finding) or verdict.format != lock.verdict.format)
+  proved require @has_settings()
 
   if not @gate.admit(finding.period(), verdict.format) { return @refuse() }
   before = @settings()
