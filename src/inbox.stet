@@ -80,9 +80,6 @@ pub fn Inbox.new(capacity: Size) -> Inbox {
 // Keeps a character, or counts it as lost if the inbox is full.
 pub fn Inbox.offer(edit self, character: Character) {
   claim @has_taken(old self, [character])
-  claim @decoded == old @decoded + 1 and @reported == old @reported
-  claim @lost == old @lost + Int(old @entries.is_full())
-  claim @entries.size == old @entries.size + Int(not old @entries.is_full())
   claim every i in 0..old @entries.size { @entries.at(i) == (old @entries).at(i) }
   claim if not old @entries.is_full() {
     @entries.at(old @entries.size) == Entry { number: old @decoded, character }

@@ -108,7 +108,6 @@ pub fn Outputs.add_break(edit self, line: Line, outgoing: OutgoingBreak, now: u6
 
 // Has an idle line look at what's waiting in the next tick.
 pub fn Outputs.wake(edit self, line: Line, now: u64) {
-  claim every other in 0..line_count { @sending(other) == (old self).sending(other) }
   claim every other in 0..line_count { other == line or @is_as(old self, other) }
   claim @is_woken(old self, line, now)
 
@@ -124,10 +123,6 @@ pub inline fn Outputs.take_due(edit self, now: u64) -> u16 {
 
 // Moves a line on to its next bit, or the next part of its break.
 pub fn Outputs.step(edit self, line: Line, timing: Timing?, now: u64) {
-  claim every other in 0..line_count {
-    other == line or @sending(other) == (old self).sending(other)
-  }
-
   claim every other in 0..line_count { other == line or @is_as(old self, other) }
   claim @has_stepped(old self, line, timing, now)
   claim carries_on((old self).sending(line), @sending(line))

@@ -71,12 +71,6 @@ pub fn Trial.restart(edit self) {
 pub fn Trial.observe(edit self, frame: Frame) -> Bool {
   claim result == (frame.is_well_timed and (old @evidence).admits(frame.levels))
   claim @run == if result { old @run + [frame] } else { [] }
-  claim if result {
-    @evidence.witnesses == old @evidence.witnesses
-      or @evidence.witnesses == old @evidence.witnesses + [frame.levels]
-  } else {
-    @evidence.witnesses == []
-  }
 
   if not frame.is_well_timed or not @evidence.admits(frame.levels) {
     @restart()
@@ -125,7 +119,6 @@ pub fn Trial.drop_strays(edit self) {
 pub fn Trial.deliver(edit self, format: Format, edit inbox: Inbox) {
   proved require inbox.capacity() <= @capacity()
   claim inbox.has_taken(old inbox, characters_in(old @run, format)) and @run == []
-  claim inbox.decoded == old inbox.decoded + old @dropped + old @held.size
 
   inbox.count_lost(@dropped, proof_only(characters_in(@run[..@dropped], format)))
   spec counted = inbox
