@@ -320,7 +320,8 @@ pub fn Driver.settings(self, line: Line) -> Settings? {
 }
 
 // The speed that the console's clock is really running at, by this board's timer. The line sends at
-// this speed, and noise doesn't move it.
+// this speed. Noise seldom moves it by more than 2%, but hum and a few other signals can pass for a
+// console. README.md gives those limits.
 pub fn Driver.measured_baud(self, line: Line) -> Int? {
   baud_of((try @listeners[line].timing()).period, @timer_rate)
 }
