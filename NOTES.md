@@ -50,9 +50,9 @@ These use README.md's words. A character is also *telling* if it has two or more
 - A list has one or more formats, and any speed or 1 to 16 different ones, at which a bit lasts from 7 to 2^20 ticks. Any other is rejected, and changes nothing. Nearness to a listed speed goes by whole baud, as `measured_baud` rounds it, and the lower wins a tie.
 - A list limits each adoption and each later change of speed or format, but not drift. A console that has drifted more than 6% from every listed speed is refused if it then changes format, even to a listed one.
 - A line that refuses settings keeps any that it has, and goes on looking. The refused run isn't delivered at those settings or counted as lost. Nor is what that console says up to its next pause of ten bits, unless that's enough by itself for settings that the list allows.
-- The last refusal isn't an event. It's named as the speed that was measured then would be with no list, but a change to seven bits that causes no errors isn't measured, so it can read as `9600 7E1` though both are listed. It's cleared when the line adopts settings, forgets them or is given a list. Hearing its own console again isn't an adoption.
+- The last refusal isn't an event. It has the name that its measured speed would have with no list. A change to seven bits that causes no errors isn't measured again, so its refusal can read as `9600 7E1` though both are listed. It's cleared when the line adopts settings, forgets them or is given a list. Hearing its own console again isn't an adoption.
 - A new list is judged against the line's format and the speed that was measured at adoption. If it renames the settings, its notice takes the place of any that's unread. On a line with no settings, the characters that it's holding count under the new list, and it adopts within a bit's time if they're enough.
 
 **Sending a break**
 - A break takes no room in the send buffer and isn't counted as unsent, and its line goes on receiving.
-- If the line adopts longer frames during a break, the low or the high that's on the pin is stretched to suit them. Neither `forget` nor `discard_unsent` cuts short a break that has begun.
+- If the line adopts longer frames during a break, the low or the high that's on the pin is stretched to suit them. Neither `forget` nor `discard_unsent` cuts short a break that has begun, though a stretch is lost if the line forgets the longer frames before that level was first due to end.
