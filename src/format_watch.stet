@@ -128,10 +128,12 @@ fn Grounds.add(edit self, levels: Levels, present: Format) {
     @counts[Int(format)] <= (old @counts)[Int(format)] + Int(is_explained)
   }
 
+  // Nearly every frame ends here, as a valid one with no grounds to take away.
   is_error = not present.fits(levels)
+  if not is_error and @counts.sum() == 0 { return }
 
   // Plugging in a cable can make a frame of one pulse.
-  if is_one_pulse(levels) or (not is_error and @counts == [0; 5]) { return }
+  if is_one_pulse(levels) { return }
   for format in Format.all {
     edit count = @counts[Int(format)]
     if not format.fits(levels) {

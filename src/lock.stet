@@ -3,7 +3,6 @@
 
 must only panic explicitly
 
-import hint
 import ./clock { Period, Ticks, reach }
 import ./evidence { Verdict }
 import ./format_watch { FormatWatch }
@@ -91,9 +90,6 @@ pub fn Lock.hold(edit self, is_high: Bool, ticks: Ticks, gate: Gate, edit inbox:
 
 // Hands a frame to each of the parts.
 fn Lock.learn_from(edit self, frame: Frame, is_valid: Bool, gate: Gate) {
-  // Most calls of `hold` end no frame, and they'd all pay to set this up if it were inlined.
-  hint.no_inline()
-
   if @straddle.correct(frame, is_valid, @pace.period) is some(period) { @receiver.steer(period) }
   origin = origin_of(frame, is_own: @own_output.end_frame(), @pace.period, gate)
   @pace_feed.feed(frame, @verdict.format, origin, edit @pace, edit @receiver)
@@ -123,9 +119,9 @@ pub fn Lock.correct_format(edit self, enough: Size, edit gate: Gate) -> Bool {
 
 // `fall_ages` are those of the line's output, as the pulse ends.
 pub fn Lock.end_pulse(edit self, pulse: Pulse, fall_ages: Ages) {
-  is_outvoted = pulse.is_high != @receiver.is_high
-  @trust.end_pulse(pulse, is_outvoted, @pace.period)
-  if is_outvoted {
+  @trust.end_pulse(pulse, @pace.period)
+  if pulse.is_high != @receiver.is_high {
+    @trust.note_outvoted()
     @pace_feed.note_outvoted(pulse.ticks)
   } else {
     @own_output.end_pulse(pulse, fall_ages)

@@ -79,7 +79,7 @@ pub fn PaceFeed.feed(
     // One pulse measures nothing, and noise makes such frames easily.
     :byte(_) if is_one_pulse(frame.levels) => return
     :byte(_) if is_drowned => {}
-    :byte(byte) => if not (could_be_hum(frame.levels) and @counted.has(byte)) {
+    :byte(byte) => if not (@counted.has(byte) and could_be_hum(frame.levels)) {
       for i in reverse 1..hum_variety { @counted[i] = @counted[i - 1] }
       @counted[0] = byte
       return pace.extend_run(receiver.clock.period)

@@ -57,12 +57,12 @@ pub fn Trust.judge(edit self, frame: Frame, is_valid: Bool, origin: Origin, pace
   }
 }
 
-pub fn Trust.end_pulse(edit self, pulse: Pulse, is_outvoted: Bool, period: Period) {
+pub fn Trust.end_pulse(edit self, pulse: Pulse, period: Period) {
   @read_well = if is_quiet(pulse, period) { 0 } else { @read_well <<% 1 }
-
-  // A much faster console may cause no errors at all, because each of its pulses is outvoted.
-  if is_outvoted { @score(for_outvoted_pulse) }
 }
+
+// A much faster console may cause no errors at all, because each of its pulses is outvoted.
+pub fn Trust.note_outvoted(edit self) { @score(for_outvoted_pulse) }
 
 // A search has settled the doubt.
 pub fn Trust.restore(edit self) {
